@@ -1,0 +1,18 @@
+// Short ways to write a day. Times are in seconds from 09:00:00.
+import time
+
+pub fn at(seconds: Int) -> Moment { Moment.from_seconds(1_799_139_600 + seconds) }
+
+fn csv_text(column: Str, entries: Str) -> Text {
+  var text = "time,{column}\n"
+  for entry in entries.words() {
+    (seconds, value) = entry.cut(':')
+    moment = at(seconds.to_int() else panic("an entry begins with its time"))
+    text.add("{time.date(moment)} {time.time_of_day(moment)},{value else ""}\n")
+  }
+
+  text
+}
+
+// Takes entries such as "0:open 60:close".
+pub fn log_text(entries: Str) -> Text { csv_text("action", entries) }

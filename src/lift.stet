@@ -1,0 +1,70 @@
+// The operator's log, which says what the lift was doing at each moment of the day.
+import ./rows { Invalid, Row, Zone }
+
+pub type Mode = full_speed | slowed | stopped
+
+table Action | mode: Mode {
+  open       | :full_speed
+  slow       | :slowed
+  stop       | :stopped
+  restart    | :full_speed
+  close      | :stopped
+}
+
+pub data Change { at: Moment, mode: Mode }
+
+// The first change is a stop at the opening time. It stands for the night before, so that the
+// opening is judged like any other start.
+pub type Log {
+  pub readonly changes: List<Change>,
+  pub readonly closed: Moment,
+  pub readonly zone: Zone,
+}
+  claim @changes.size > 0 and @changes[@changes.size - 1].mode == :stopped
+  claim is_in_order(@changes)
+
+spec fn is_in_order(changes: [Change]) -> Bool {
+  every i in 0..changes.size {
+    every j in i..changes.size { changes[i].at <= changes[j].at }
+  }
+}
+
+pub fn Log.opened(self) -> Moment { @changes[0].at }
+
+// The log has to run from `open` to `close`. Without them, nothing would say how long the lift ran,
+// and a gauge that died at noon would look like a short day.
+pub fn parse(text: Str) -> Log {
+  entries = rows.parse(text, "action")
+  first = entries.first() else fail Invalid { line: 1, message: "the log has no entries" }
+  var changes: List<Change> = [Change { at: first.at, mode: :stopped }]
+  for index, entry in entries {
+    invariant changes.size > 0 and is_in_order(changes)
+    invariant changes[changes.size - 1].at <= entries[max(index - 1, 0)].at
+
+    entry.check_zone(first.zone)
+    if index > 0 and entry.at < entries[index - 1].at {
+      fail entry.invalid("this entry is earlier than the one before it")
+    }
+
+    action = parse_action(entry, is_first: index == 0, is_last: index == entries.size - 1)
+    if action.mode != changes[changes.size - 1].mode {
+      changes.push(Change { at: entry.at, mode: action.mode })
+    }
+  }
+
+  Log { changes, closed: entries[entries.size - 1].at, zone: first.zone }
+}
+
+fn parse_action(entry: Row, is_first: Bool, is_last: Bool) -> Action {
+  action = Action.from_name(entry.value.lower_ascii())
+    else fail entry.invalid("\"{entry.value}\" isn't one of open, slow, stop, restart and close")
+  if is_first != (action == :open) {
+    fail entry.invalid("the first entry has to be \"open\", and no other may be")
+  }
+
+  if is_last != (action == :close) {
+    fail entry.invalid("the last entry has to be \"close\", and no other may be")
+  }
+
+  action
+}

@@ -1,0 +1,25 @@
+test "columns are found by name, as a spreadsheet exports them" {
+  rows = parse("\u{feff}Note, Speed ,TIME\r\n\r\n\"a, b\", 12.5 , 1970-01-01 00:01:00\r\n", "speed")
+  expect rows == [Row { line: 3, at: Moment.from_seconds(60), zone: :local, value: "12.5" }]
+}
+
+test "an offset says which instant is meant" {
+  expect parse_time("1970-01-01T01:00:05+01:00") == (Moment.from_seconds(5), :offset(60))
+  expect parse_time("1970-01-01T00:00:05Z") == (Moment.from_seconds(5), :offset(0))
+}
+
+test "a time prints as it was written" {
+  written = each("2027-01-05 09:30:00", "2027-01-05 23:30:00-07:00", "2027-01-05 09:30:00.25Z")
+  (at, zone) = parse_time(written) else panic("that's a time")
+  expect zone.format(at) == written
+}
+
+test "a time needs a real date, and seconds" {
+  written = each("", "09:30:00", "2027-01-05", "2027-01-05 09:30", "2027-02-30 09:30:00")
+  expect parse("time,speed\n{written},1\n", "speed") fails Invalid { line: 2, .. }
+}
+
+test "a file with the wrong shape is refused" {
+  expect parse(each("", "time,wind\n", "speed\n"), "speed") fails Invalid { line: 1, .. }
+  expect parse("time,speed\n2027-01-05 09:30:00,1,5\n", "speed") fails Invalid { line: 2, .. }
+}
