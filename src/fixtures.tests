@@ -16,3 +16,6 @@ fn csv_text(column: Str, entries: Str) -> Text {
 
 // Takes entries such as "0:open 60:close".
 pub fn log_text(entries: Str) -> Text { csv_text("action", entries) }
+
+// Takes readings such as "0:12 10:14.5".
+pub fn wind_text(readings: Str) -> Text { csv_text("speed", readings) }

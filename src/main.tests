@@ -1,26 +1,49 @@
 // These tests run the real main on a simulated machine.
 import server/scenarios { CommandResult, run_command }
-import ./fixtures { log_text }
+import ./fixtures { log_text, wind_text }
 
-fn with_files(log: Str, scene: fn()) {
-  scenarios.run(main, autostart: false, files: [("log.csv", log)], scene)
+const limits = "--interval 10s"
+
+fn with_files(readings: Str, entries: Str, scene: fn()) {
+  gauge = wind_text(readings)
+  log = log_text(entries)
+  scenarios.run(main, autostart: false, files: [("wind.csv", gauge), ("log.csv", log)], scene)
 }
 
 fn refused(message: Str) -> CommandResult {
   CommandResult { exit_code: 2, stderr: "wind-hold: {message}\n" }
 }
 
-test "the lift's hours are printed" with scenarios {
-  with_files(log_text("0:open 60:close"), () => {
-    expect run_command("log.csv")
-      == CommandResult { stdout: "Open from 2027-01-05 09:00:00 to 2027-01-05 09:01:00\n" }
+test "a quiet day exits with 0" with scenarios {
+  with_files("0:5 10:7.5 20:6", "0:open 20:close", () => {
+    expect run_command("wind.csv log.csv {limits}") == CommandResult {
+      stdout: """
+        Lift open:  2027-01-05 09:00:00 to 2027-01-05 09:00:20
+        Readings:   3, with a peak of 7.5 at 2027-01-05 09:00:10
+        Times:      a reading every 10s
+
+        Gaps in the readings: 0
+
+        """,
+    }
+  })
+}
+
+test "a dead gauge doesn't pass for a quiet day" with scenarios {
+  with_files("", "0:open 25200:close", () => {
+    outcome = run_command("wind.csv log.csv {limits}")
+    expect outcome.exit_code == 1
+    expect outcome.stdout.contains("GAP  2027-01-05 09:00:00\n  No readings for 7h, until")
   })
 }
 
 test "a file that can't be used is named, with its line" with scenarios {
-  with_files(log_text("0:open 60:stop"), () => {
-    expect run_command("log.csv")
+  with_files("0:5", "0:open 60:stop", () => {
+    expect run_command("wind.csv log.csv {limits}")
       == refused("log.csv:3: the last entry has to be \"close\", and no other may be")
-    expect run_command("nowhere.csv") == refused("nowhere.csv: no such file or folder")
+    expect run_command("wind.csv nowhere.csv {limits}")
+      == refused("nowhere.csv: no such file or folder")
+    expect run_command("log.csv wind.csv {limits}")
+      == refused("wind.csv:1: the header has no \"action\" column")
   })
 }

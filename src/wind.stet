@@ -1,0 +1,98 @@
+// The anemometer's readings, and the gaps between them.
+import ./rows { Row, Zone }
+
+// In whatever unit the gauge uses.
+pub type Speed = F64 where it >= 0.0, "can't be negative"
+
+pub type Interval = Duration where it > 0s, "has to be longer than 0s"
+
+pub data Reading { at: Moment, speed: Speed, line: Size }
+
+pub type Wind { pub readonly readings: List<Reading> }
+  claim is_in_order(@readings)
+
+pub spec fn is_in_order(readings: [Reading]) -> Bool {
+  every i in 0..readings.size {
+    every j in i + 1..readings.size { readings[i].at < readings[j].at }
+  }
+}
+
+// `zone` is the log's. A row with no speed is left out, since it's a reading that wasn't taken.
+pub fn parse(text: Str, zone: Zone) -> Wind {
+  entries = rows.parse(text, "speed")
+  var readings = List<Reading>()
+  for index, entry in entries {
+    invariant is_in_order(readings)
+    invariant every reading in readings { index > 0 and reading.at <= entries[index - 1].at }
+
+    entry.check_zone(zone)
+    if index > 0 and entry.at <= entries[index - 1].at {
+      fail entry.invalid("this reading isn't later than the one before it")
+    }
+
+    if parse_speed(entry) is some(speed) {
+      readings.push(Reading { at: entry.at, speed, line: entry.line })
+    }
+  }
+
+  Wind { readings }
+}
+
+fn parse_speed(entry: Row) -> Speed? {
+  if entry.value.is_empty() or entry.value.equals_no_case_ascii("nan") { return none }
+  if entry.value.to_float() is some(number) and Speed.of(number) is some(speed) { return speed }
+  fail entry.invalid("\"{entry.value}\" isn't a wind speed; leave it blank if the gauge gave none")
+}
+
+// A time with no readings. Each end is a reading, or else the opening or the closing.
+pub data Gap { from: Moment, until: Moment }
+
+// Returns each time longer than `interval` with no reading. That's between any two readings, and
+// between the readings and the ends of the day.
+pub fn Wind.gaps(self, opened: Moment, closed: Moment, interval: Interval) -> List<Gap> {
+  // Two readings that are too far apart always make a gap.
+  claim every i in 1..@readings.size {
+    if @readings[i].at - @readings[i - 1].at > interval {
+      result.has(Gap { from: @readings[i - 1].at, until: @readings[i].at })
+    }
+  }
+
+  // A dead gauge can't pass for a quiet day: each moment is near a reading or in a gap.
+  claim every moment: Moment {
+    if opened <= moment <= closed { is_accounted_for(moment, @readings, result, interval) }
+  }
+
+  // No gap is made up.
+  claim every gap in result {
+    (@readings.is_empty() or gap.until - gap.from > interval)
+      and every reading in @readings { reading.at <= gap.from or reading.at >= gap.until }
+  }
+
+  if @readings.is_empty() { return [Gap { from: opened, until: closed }] }
+
+  var gaps = List<Gap>(), previous = opened
+  for index, reading in @readings {
+    invariant previous == if index == 0 { opened } else { @readings[index - 1].at }
+    invariant every moment: Moment {
+      if index > 0 and opened <= moment <= previous {
+        is_accounted_for(moment, @readings, gaps, interval)
+      }
+    }
+
+    if reading.at - previous > interval { gaps.push(Gap { from: previous, until: reading.at }) }
+    previous = reading.at
+  }
+
+  if closed - previous > interval { gaps.push(Gap { from: previous, until: closed }) }
+  gaps
+}
+
+spec fn is_accounted_for(
+  moment: Moment,
+  readings: [Reading],
+  gaps: [Gap],
+  interval: Duration,
+) -> Bool {
+  (any reading in readings { -interval <= moment - reading.at <= interval })
+    or any gap in gaps { gap.from <= moment <= gap.until }
+}
