@@ -1,5 +1,9 @@
 // Short ways to write a day. Times are in seconds from 09:00:00.
 import time
+import ./lift
+import ./policy { Policy }
+import ./replay { Day }
+import ./wind
 
 pub fn at(seconds: Int) -> Moment { Moment.from_seconds(1_799_139_600 + seconds) }
 
@@ -19,3 +23,11 @@ pub fn log_text(entries: Str) -> Text { csv_text("action", entries) }
 
 // Takes readings such as "0:12 10:14.5".
 pub fn wind_text(readings: Str) -> Text { csv_text("speed", readings) }
+
+pub fn seconds_at(moment: Moment) -> Int { (moment - at(0)).seconds() }
+
+pub const usual = Policy { slow: 40.0, stop: 55.0, react: 20s, interval: 10s, wait: 60s }
+
+pub fn day(readings: Str, entries: Str, policy: Policy = usual) -> Day {
+  Day { wind: wind.parse(wind_text(readings), :local), log: lift.parse(log_text(entries)), policy }
+}

@@ -3,20 +3,33 @@ import cli
 import io
 import system
 import ./lift
-import ./policy { Policy }
+import ./policy { Length, Policy }
 import ./replay { Day }
 import ./report
 import ./rows
-import ./wind { Interval }
+import ./wind { Interval, Speed }
 
 // Replays a chairlift's wind readings against its operator log.
 data Options {
   wind: cli.File,      // the anemometer's CSV file, with the columns time and speed
   log: cli.File,       // the operator's CSV file, with the columns time and action
+  slow: Speed,         // wind at or above this calls for a slowdown
+  stop: Speed,         // wind at or above this calls for a stop
+  react: Length,       // the time allowed to respond, such as 60s
   interval: Interval,  // the longest expected time between readings, such as 10s
-}
+  wait: Length,        // the unbroken calm required before a restart, such as 15m
+  all_readings: Bool,  // don't shorten long lists of readings
+} where slow <= stop, "--slow is above --stop"
 
-Options is cli.Cli { wind as "WIND", log as "LOG", interval as "--interval TIME" }
+Options is cli.Cli {
+  wind as "WIND",
+  log as "LOG",
+  slow as "--slow SPEED",
+  stop as "--stop SPEED",
+  react as "--react TIME",
+  interval as "--interval TIME",
+  wait as "--wait TIME"
+}
 
 fn load<T: Owned>(file: cli.File, parse: fn(Str) -> T fails rows.Invalid) -> T {
   text = io.read_text(file.path()) catch e { fail Refusal { message: e.unquoted() } }
@@ -33,7 +46,13 @@ fn load_day(options: Options) -> Day {
   Day {
     wind: load(options.wind, text => wind.parse(text, log.zone)),
     log,
-    policy: Policy { interval: options.interval },
+    policy: Policy {
+      slow: options.slow,
+      stop: options.stop,
+      react: options.react,
+      interval: options.interval,
+      wait: options.wait,
+    },
   }
 }
 
@@ -44,7 +63,7 @@ fn main() -> u8 {
   }
 
   findings = day.findings()
-  io.with_stdout(add => add(report.render(day, findings))) catch e {
+  io.with_stdout(add => add(report.render(day, findings, options.all_readings))) catch e {
     return io.report(3, "wind-hold: the report is incomplete: {e}")
   }
 

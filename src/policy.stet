@@ -1,4 +1,10 @@
 // The limits that the safety manager sets.
-import ./wind { Interval }
+import ./wind { Interval, Speed }
 
-pub data Policy { interval: Interval }
+pub type Length = Duration where it >= 0s, "can't be negative"
+
+pub data Policy { slow: Speed, stop: Speed, react: Length, interval: Interval, wait: Length }
+
+// How long a windy reading still explains what the operator does. A stop within this time is a
+// response to that wind, however late, and a stop after it is for something else.
+pub fn Policy.memory(self) -> Duration { max(@react, @wait) }

@@ -1,13 +1,35 @@
 // Puts a day's findings together.
 import ./lift { Log }
 import ./policy { Policy }
+import ./responses { Lapse }
 import ./wind { Gap, Wind }
 
 pub data Day { wind: Wind, log: Log, policy: Policy }
 
-pub type Finding = gap(Gap)
+pub type Finding = lapse(Lapse) | gap(Gap)
 
 // Returns all that the report has to tell, in order of time.
 pub fn Day.findings(self) -> List<Finding> {
-  @wind.gaps(@log.opened(), @log.closed, @policy.interval).map(gap => Finding.gap(gap))
+  slowdowns =
+    responses.lapses(@wind, @log, @policy, :slow).filter(lapse => not @is_all_stop_wind(lapse))
+  stops = responses.lapses(@wind, @log, @policy, :stop)
+  gaps = @wind.gaps(@log.opened(), @log.closed, @policy.interval)
+
+  findings =
+    (slowdowns + stops).map(lapse => Finding.lapse(lapse)) + gaps.map(gap => Finding.gap(gap))
+  findings.sorted_by(finding => @time_of(finding))
+}
+
+// If a slowdown's readings all called for a stop, the finding about that stop says it all.
+fn Day.is_all_stop_wind(self, lapse: Lapse) -> Bool {
+  @wind.readings[lapse.first..=lapse.last].all(
+    reading => not (@policy.slow <= reading.speed < @policy.stop)
+  )
+}
+
+pub fn Day.time_of(self, finding: Finding) -> Moment {
+  match finding {
+    :lapse(lapse) => @wind.readings[lapse.first].at
+    :gap(gap) => gap.from
+  }
 }

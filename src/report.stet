@@ -1,16 +1,42 @@
 // Words a day's findings for the safety manager.
 import time
 import ./replay { Day, Finding }
-import ./wind { Gap }
+import ./responses { Lapse }
+import ./wind { Gap, Reading }
 
-type Report { day: read Day, text: Text = "" }
+// A long list of readings is cut down to this many at each end, and its peak.
+const readings_at_each_end = 4
 
-pub fn render(day: Day, findings: [Finding]) -> Text {
-  var report = Report { day }
+table Kind        | heading: Str      | total: Str {
+  late_slowdown   | "LATE SLOWDOWN"   | "Late slowdowns:"
+  missed_slowdown | "MISSED SLOWDOWN" | "Missed slowdowns:"
+  late_stop       | "LATE STOP"       | "Late stops:"
+  missed_stop     | "MISSED STOP"     | "Missed stops:"
+  gap             | "GAP"             | "Gaps in readings:"
+}
+
+fn kind_of(finding: Finding, day: Day) -> Kind {
+  match finding {
+    :lapse(lapse) => match (lapse.demand, lapse.is_missed(day.wind, day.policy)) {
+      (:slow, false) => :late_slowdown
+      (:slow, true) => :missed_slowdown
+      (:stop, false) => :late_stop
+      (:stop, true) => :missed_stop
+    }
+    :gap(_) => :gap
+  }
+}
+
+type Report { day: read Day, lists_all_readings: Bool, text: Text = "" }
+
+pub fn render(day: Day, findings: [Finding], lists_all_readings: Bool) -> Text {
+  var report = Report { day, lists_all_readings }
   report.add_heading()
   for finding in findings {
     report.add_line("")
+    report.add_line("{kind_of(finding, day).heading}  {report.when(day.time_of(finding))}")
     match finding {
+      :lapse(lapse) => report.add_lapse(lapse)
       :gap(gap) => report.add_gap(gap)
     }
   }
@@ -39,17 +65,66 @@ fn Report.add_heading(edit self) {
     @add_line("Readings:   none")
   }
 
-  @add_line("Times:      a reading every {length(@day.policy.interval)}")
+  policy = @day.policy
+  @add_line("Speeds:     slow at {policy.slow}, stop at {policy.stop}")
+  @add_line(
+    "Times:      {length(policy.react)} to react, a reading every {length(policy.interval)}, a wait of {length(policy.wait)}"
+  )
+}
+
+fn Report.add_lapse(edit self, lapse: Lapse) {
+  threshold = lapse.demand.threshold(@day.policy)
+  spell = @day.wind.readings[lapse.first..=lapse.last]
+  deadline = spell[0].at + @day.policy.react
+  needed = match lapse.demand {
+    :slow => "slowed or stopped"
+    :stop => "stopped"
+  }
+
+  @add_line(
+    "  The wind read {spell[0].speed}, so the lift had to be {needed} by {@when(deadline)}."
+  )
+  if lapse.is_missed(@day.wind, @day.policy) {
+    @add_line("  There was no response. It wasn't {needed} until {@when(lapse.response)}.")
+  } else {
+    @add_line(
+      "  That was done at {@when(lapse.response)}, {length(lapse.response - deadline)} late."
+    )
+  }
+
+  @add_line("  Readings of {threshold} or more:")
+  @add_readings(spell.filter(reading => reading.speed >= threshold))
 }
 
 fn Report.add_gap(edit self, gap: Gap) {
-  @add_line("GAP  {@when(gap.from)}")
   @add_line(
     "  No readings for {length(gap.until - gap.from)}, until {@when(gap.until)}. The wind in that time is unknown."
   )
 }
 
+fn Report.add_readings(edit self, readings: [Reading]) {
+  peak = readings.find_max_by(reading => reading.speed)
+  var left_out = 0
+  for index, reading in readings {
+    is_near_an_end = min(index, readings.size - 1 - index) < readings_at_each_end
+    if not (@lists_all_readings or is_near_an_end or index == peak) {
+      left_out += 1
+      continue
+    }
+
+    if left_out > 0 {
+      @add_line("    ... {left_out.with_commas()} more (see --all-readings)")
+    }
+
+    left_out = 0
+    @add_line("    {@when(reading.at)}  {"{reading.speed}".pad_start(5)}  (line {reading.line})")
+  }
+}
+
 fn Report.add_summary(edit self, findings: [Finding]) {
   @add_line("")
-  @add_line("Gaps in the readings: {findings.size}")
+  for kind in Kind.all {
+    count = findings.count(finding => kind_of(finding, @day) == kind)
+    @add_line("{kind.total.pad_end(18)} {count.with_commas()}")
+  }
 }

@@ -1,10 +1,10 @@
-import ./fixtures { at, wind_text }
+import ./fixtures { at, seconds_at, wind_text }
 import ./rows { Invalid }
 
 // The gaps of a day that lasts a minute, with a reading due every 10 seconds.
 fn gaps_in(readings: Str) -> List<(Int, Int)> {
   gaps = parse(wind_text(readings), :local).gaps(at(0), at(60), 10s)
-  gaps.map(gap => ((gap.from - at(0)).seconds(), (gap.until - at(0)).seconds()))
+  gaps.map(gap => (seconds_at(gap.from), seconds_at(gap.until)))
 }
 
 test "readings that are on time or early leave no gap" {

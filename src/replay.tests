@@ -1,0 +1,26 @@
+import ./fixtures { day, seconds_at }
+
+fn outline(readings: Str, entries: Str) -> List<Text> {
+  today = day(readings, entries)
+  today.findings().map(finding => {
+    kind = match finding {
+      :lapse(lapse) => "{lapse.demand.name}"
+      :gap(_) => "gap"
+    }
+
+    "{kind} {seconds_at(today.time_of(finding))}"
+  })
+}
+
+test "findings come in order of time" {
+  expect outline("0:5 20:45 30:60 40:5 60:5", "0:open 60:close")
+    == ["gap 0", "slow 20", "stop 30", "gap 40"]
+}
+
+test "wind that jumps straight to the stop speed is one finding" {
+  expect outline("0:5 10:60 20:5 30:60 40:5", "0:open 40:close") == ["stop 10"]
+}
+
+test "a missed stop doesn't hide a slowdown that was called for after it" {
+  expect outline("0:5 10:60 20:45 30:45 40:5 50:5", "0:open 50:close") == ["slow 10", "stop 10"]
+}
