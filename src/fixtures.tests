@@ -26,7 +26,14 @@ pub fn wind_text(readings: Str) -> Text { csv_text("speed", readings) }
 
 pub fn seconds_at(moment: Moment) -> Int { (moment - at(0)).seconds() }
 
-pub const usual = Policy { slow: 40.0, stop: 55.0, react: 20s, interval: 10s, wait: 60s }
+pub const usual = Policy {
+  slow: 40.0,
+  stop: 55.0,
+  calm: 30.0,
+  react: 20s,
+  interval: 10s,
+  wait: 60s,
+}
 
 pub fn day(readings: Str, entries: Str, policy: Policy = usual) -> Day {
   Day { wind: wind.parse(wind_text(readings), :local), log: lift.parse(log_text(entries)), policy }

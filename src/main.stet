@@ -15,17 +15,19 @@ data Options {
   log: cli.File,       // the operator's CSV file, with the columns time and action
   slow: Speed,         // wind at or above this calls for a slowdown
   stop: Speed,         // wind at or above this calls for a stop
+  calm: Speed,         // wind at or below this is calm
   react: Length,       // the time allowed to respond, such as 60s
   interval: Interval,  // the longest expected time between readings, such as 10s
   wait: Length,        // the unbroken calm required before a restart, such as 15m
   all_readings: Bool,  // don't shorten long lists of readings
-} where slow <= stop, "--slow is above --stop"
+} where slow <= stop, "--slow is above --stop", calm < stop, "--calm has to be below --stop"
 
 Options is cli.Cli {
   wind as "WIND",
   log as "LOG",
   slow as "--slow SPEED",
   stop as "--stop SPEED",
+  calm as "--calm SPEED",
   react as "--react TIME",
   interval as "--interval TIME",
   wait as "--wait TIME"
@@ -49,6 +51,7 @@ fn load_day(options: Options) -> Day {
     policy: Policy {
       slow: options.slow,
       stop: options.stop,
+      calm: options.calm,
       react: options.react,
       interval: options.interval,
       wait: options.wait,

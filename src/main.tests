@@ -2,7 +2,7 @@
 import server/scenarios { CommandResult, run_command }
 import ./fixtures { log_text, wind_text }
 
-const limits = "--slow 40 --stop 55 --react 20s --interval 10s --wait 1m"
+const limits = "--slow 40 --stop 55 --calm 30 --react 20s --interval 10s --wait 1m"
 
 fn with_files(readings: Str, entries: Str, scene: fn()) {
   gauge = wind_text(readings)
@@ -20,7 +20,7 @@ test "a quiet day exits with 0" with scenarios {
       stdout: """
         Lift open:  2027-01-05 09:00:00 to 2027-01-05 09:00:20
         Readings:   3, with a peak of 7.5 at 2027-01-05 09:00:10
-        Speeds:     slow at 40, stop at 55
+        Speeds:     slow at 40, stop at 55, calm up to 30
         Times:      20s to react, a reading every 10s, a wait of 1m
 
         Late slowdowns:    0

@@ -3,7 +3,14 @@ import ./wind { Interval, Speed }
 
 pub type Length = Duration where it >= 0s, "can't be negative"
 
-pub data Policy { slow: Speed, stop: Speed, react: Length, interval: Interval, wait: Length }
+pub data Policy {
+  slow: Speed,
+  stop: Speed,
+  calm: Speed,
+  react: Length,
+  interval: Interval,
+  wait: Length,
+}
 
 // How long a windy reading still explains what the operator does. A stop within this time is a
 // response to that wind, however late, and a stop after it is for something else.

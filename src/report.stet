@@ -66,7 +66,7 @@ fn Report.add_heading(edit self) {
   }
 
   policy = @day.policy
-  @add_line("Speeds:     slow at {policy.slow}, stop at {policy.stop}")
+  @add_line("Speeds:     slow at {policy.slow}, stop at {policy.stop}, calm up to {policy.calm}")
   @add_line(
     "Times:      {length(policy.react)} to react, a reading every {length(policy.interval)}, a wait of {length(policy.wait)}"
   )

@@ -18,7 +18,7 @@ expect_text() {
   grep -qF -- "$2" "$1" || { echo "expected '$2' in $1, but got: $(cat "$1")"; exit 1; }
 }
 
-expect_exit 2 "$PROGRAM" missing missing --slow 40 --stop 55 --react 20s --interval 10s --wait 1m
+expect_exit 2 "$PROGRAM" missing missing --slow 40 --stop 55 --calm 30 --react 20s --interval 10s --wait 1m
 expect_text err 'no such file or folder'
 
 expect_exit 0 "$PROGRAM" --help
