@@ -31,6 +31,20 @@ spec fn is_in_order(changes: [Change]) -> Bool {
 
 pub fn Log.opened(self) -> Moment { @changes[0].at }
 
+// A stop that ended in a start, at either speed. The first is the opening.
+pub data Stop { from: Moment, until: Moment }
+
+pub fn Log.stops(self) -> List<Stop> {
+  var stops = List<Stop>()
+  for i in 1..@changes.size {
+    if @changes[i - 1].mode == :stopped {
+      stops.push(Stop { from: @changes[i - 1].at, until: @changes[i].at })
+    }
+  }
+
+  stops
+}
+
 // The log has to run from `open` to `close`. Without them, nothing would say how long the lift ran,
 // and a gauge that died at noon would look like a short day.
 pub fn parse(text: Str) -> Log {

@@ -11,6 +11,7 @@ test "the log becomes the lift's changes of speed, without repeats" {
     (at(30), :full_speed),
     (at(40), :stopped),
   ]
+  expect log.stops() == [Stop { from: at(0), until: at(0) }, Stop { from: at(20), until: at(30) }]
   expect log.opened() == at(0) and log.closed == at(50)
 }
 

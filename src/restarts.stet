@@ -1,0 +1,98 @@
+// Finds the restarts after a wind stop that didn't wait for enough calm.
+import ./calm { was_calm_for_wait }
+import ./lift { Stop }
+import ./policy { Policy }
+import ./wind { Reading, Wind }
+
+// `stop` is a position among the day's stops, and `cause` is that of the last reading that called
+// for it.
+pub data EarlyRestart { stop: Size, cause: Size }
+
+pub fn early_restarts(wind: Wind, stops: [Stop], policy: Policy) -> List<EarlyRestart> {
+  // After a wind stop, a restart passes only if the wind stayed calm for the entire wait.
+  claim every k in 0..stops.size {
+    if is_early(wind.readings, stops, k, policy) {
+      any restart in result { restart.stop == k }
+    }
+  }
+
+  // No other restart is flagged.
+  claim every restart in result { is_early(wind.readings, stops, restart.stop, policy) }
+
+  // Whatever counts as a wind stop, nobody is blamed unless the wind really reached the stop speed.
+  claim every restart in result {
+    restart.cause < wind.readings.size and wind.readings[restart.cause].speed >= policy.stop
+  }
+
+  var found = List<EarlyRestart>()
+  for index, stop in stops {
+    invariant every restart in found { restart.stop < index }
+    invariant every k in 0..index {
+      if is_early(wind.readings, stops, k, policy) {
+        any restart in found { restart.stop == k }
+      }
+    }
+
+    invariant if index > 0 and is_early(wind.readings, stops, index - 1, policy) {
+      found.size > 0 and found[found.size - 1].stop == index - 1
+    }
+
+    cause = find_cause(wind, stops, index, policy) else unserved_cause(found, stops, index, policy)
+    if cause is some(position) and not calm.has_waited(wind, stop.until, policy) {
+      found.push(EarlyRestart { stop: index, cause: position })
+    }
+  }
+
+  found
+}
+
+// Returns the last reading at the stop speed during a stop, or shortly before it. Wind from before
+// the previous restart belongs to the previous stop.
+fn find_cause(wind: Wind, stops: [Stop], index: Size, policy: Policy) -> Size? {
+  require index < stops.size
+  claim (result is not none) == has_stop_wind(wind.readings, stops, index, policy)
+  claim if result is some(i) {
+    i < wind.readings.size and wind.readings[i].speed >= policy.stop
+  }
+
+  stop = stops[index]
+  taken = wind.readings.partition_point(reading => reading.at <= stop.until)
+  for position in reverse 0..taken {
+    invariant every i in position..taken { not (wind.readings[i].speed >= policy.stop) }
+
+    reading = wind.readings[position]
+    if stop.from - reading.at > policy.memory() { break }
+    if index > 0 and reading.at <= stops[index - 1].until { break }
+    if reading.speed >= policy.stop { return position }
+  }
+
+  none
+}
+
+// An early restart doesn't cancel the wait. If the lift stops again soon, it's still owed.
+fn unserved_cause(found: [EarlyRestart], stops: [Stop], index: Size, policy: Policy) -> Size? {
+  previous = try found.last()
+  is_soon_after =
+    previous.stop == index - 1 and stops[index].from - stops[previous.stop].until <= policy.memory()
+  if is_soon_after { previous.cause } else { none }
+}
+
+// The rule itself, for the claims: stop k was a wind stop, and its restart didn't wait.
+spec fn is_early(readings: [Reading], stops: [Stop], k: Int, policy: Policy) -> Bool {
+  if not (0 <= k < stops.size) { return false }
+
+  is_wait_still_owed = k > 0
+    and is_early(readings, stops, k - 1, policy)
+    and stops[k].from - stops[k - 1].until <= max(policy.react, policy.wait)
+  (has_stop_wind(readings, stops, k, policy) or is_wait_still_owed)
+    and not was_calm_for_wait(readings, stops[k].until, policy)
+}
+
+spec fn has_stop_wind(readings: [Reading], stops: [Stop], k: Int, policy: Policy) -> Bool {
+  0 <= k < stops.size and any reading in readings {
+    reading.speed >= policy.stop
+      and reading.at <= stops[k].until
+      and stops[k].from - reading.at <= max(policy.react, policy.wait)
+      and (k == 0 or reading.at > stops[k - 1].until)
+  }
+}
