@@ -22,16 +22,37 @@ pub fn calm_before(wind: Wind, at: Moment, policy: Policy) -> Calm {
   Calm { from, until }
 }
 
-// A reading counts if it's calm, and the one after it came on time or isn't yet due at `at`.
 fn extends_calm(readings: [Reading], index: Size, until: Size, at: Moment, policy: Policy) -> Bool {
-  reading = readings[index]
-  is_followed_in_time = if index + 1 < until {
-    readings[index + 1].at - reading.at <= policy.interval
-  } else {
-    at - reading.at < policy.interval
-  }
+  readings[index].speed <= policy.calm and is_followed_in_time(readings, index, until, at, policy)
+}
 
-  reading.speed <= policy.calm and is_followed_in_time
+// The next reading came on time, or else it isn't yet due at `at`.
+fn is_followed_in_time(
+  readings: [Reading],
+  index: Size,
+  until: Size,
+  at: Moment,
+  policy: Policy,
+) -> Bool {
+  if index + 1 < until {
+    readings[index + 1].at - readings[index].at <= policy.interval
+  } else {
+    at - readings[index].at < policy.interval
+  }
+}
+
+pub type Break = gust(at: Moment) | missing_reading(due: Moment)
+
+// Says what last started the wait over.
+pub fn Calm.last_break(self, wind: Wind, at: Moment, policy: Policy) -> Break {
+  require @from > 0
+
+  reading = wind.readings[@from - 1]
+  if is_followed_in_time(wind.readings, @from - 1, @until, at, policy) {
+    :gust(reading.at)
+  } else {
+    :missing_reading(reading.at + policy.interval)
+  }
 }
 
 // The wait runs from the first calm reading, since nothing is known of the wind before it.

@@ -27,6 +27,7 @@ test "a quiet day exits with 0" with scenarios {
         Missed slowdowns:  0
         Late stops:        0
         Missed stops:      0
+        Early restarts:    0
         Gaps in readings:  0
 
         """,
@@ -50,5 +51,24 @@ test "a file that can't be used is named, with its line" with scenarios {
       == refused("nowhere.csv: no such file or folder")
     expect run_command("log.csv wind.csv {limits}")
       == refused("wind.csv:1: the header has no \"action\" column")
+  })
+}
+
+test "limits that contradict each other or make no sense are refused" with scenarios {
+  (good, bad, message) = each(
+    ("--slow 40", "--slow 56", "--slow is above --stop"),
+    ("--calm 30", "--calm 55", "--calm has to be below --stop"),
+    ("--calm 30", "--calm -1", "can't be negative"),
+    ("--calm 30", "--calm nan", "--calm"),
+    ("--react 20s", "--react=-20s", "--react has to be a length of time"),
+    ("--interval 10s", "--interval 0s", "has to be longer than 0s"),
+    ("--wait 1m", "--wait 15", "--wait"),
+    ("--wait 1m", "", "--wait"),
+    ("--wait 1m", "--wait 1m --wait 1s", "--wait"),
+  )
+  with_files("0:5", "0:open 5:close", () => {
+    outcome = run_command("wind.csv log.csv {limits.replace(good, bad)}")
+    expect outcome.exit_code == 2 and outcome.stdout == ""
+    expect outcome.stderr.contains(message)
   })
 }

@@ -10,7 +10,7 @@ pub data Policy {
   react: Length,
   interval: Interval,
   wait: Length,
-}
+} where slow <= stop, calm < stop
 
 // How long a windy reading still explains what the operator does. A stop within this time is a
 // response to that wind, however late, and a stop after it is for something else.

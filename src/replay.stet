@@ -1,12 +1,13 @@
 // Puts a day's findings together.
-import ./lift { Log }
+import ./lift { Log, Stop }
 import ./policy { Policy }
 import ./responses { Lapse }
-import ./wind { Gap, Wind }
+import ./restarts
+import ./wind { Gap, Reading, Wind }
 
 pub data Day { wind: Wind, log: Log, policy: Policy }
 
-pub type Finding = lapse(Lapse) | gap(Gap)
+pub type Finding = lapse(Lapse) | early_restart(stop: Stop, cause: Reading) | gap(Gap)
 
 // Returns all that the report has to tell, in order of time.
 pub fn Day.findings(self) -> List<Finding> {
@@ -17,7 +18,13 @@ pub fn Day.findings(self) -> List<Finding> {
 
   findings =
     (slowdowns + stops).map(lapse => Finding.lapse(lapse)) + gaps.map(gap => Finding.gap(gap))
-  findings.sorted_by(finding => @time_of(finding))
+  (findings + @early_restarts()).sorted_by(finding => @time_of(finding))
+}
+
+fn Day.early_restarts(self) -> List<Finding> {
+  stops = @log.stops()
+  restarts.early_restarts(@wind, stops, @policy)
+    .map(restart => Finding.early_restart(stops[restart.stop], @wind.readings[restart.cause]))
 }
 
 // If a slowdown's readings all called for a stop, the finding about that stop says it all.
@@ -30,6 +37,7 @@ fn Day.is_all_stop_wind(self, lapse: Lapse) -> Bool {
 pub fn Day.time_of(self, finding: Finding) -> Moment {
   match finding {
     :lapse(lapse) => @wind.readings[lapse.first].at
+    :early_restart(stop, _) => stop.until
     :gap(gap) => gap.from
   }
 }

@@ -5,6 +5,7 @@ fn outline(readings: Str, entries: Str) -> List<Text> {
   today.findings().map(finding => {
     kind = match finding {
       :lapse(lapse) => "{lapse.demand.name}"
+      :early_restart(_, _) => "restart"
       :gap(_) => "gap"
     }
 
@@ -13,8 +14,8 @@ fn outline(readings: Str, entries: Str) -> List<Text> {
 }
 
 test "findings come in order of time" {
-  expect outline("0:5 20:45 30:60 40:5 60:5", "0:open 60:close")
-    == ["gap 0", "slow 20", "stop 30", "gap 40"]
+  expect outline("0:5 20:45 30:60 40:5 60:5", "0:open 55:stop 58:restart 60:close")
+    == ["gap 0", "slow 20", "stop 30", "gap 40", "restart 58"]
 }
 
 test "wind that jumps straight to the stop speed is one finding" {

@@ -1,5 +1,7 @@
 // Words a day's findings for the safety manager.
 import time
+import ./calm
+import ./lift { Stop }
 import ./replay { Day, Finding }
 import ./responses { Lapse }
 import ./wind { Gap, Reading }
@@ -12,6 +14,7 @@ table Kind        | heading: Str      | total: Str {
   missed_slowdown | "MISSED SLOWDOWN" | "Missed slowdowns:"
   late_stop       | "LATE STOP"       | "Late stops:"
   missed_stop     | "MISSED STOP"     | "Missed stops:"
+  early_restart   | "EARLY RESTART"   | "Early restarts:"
   gap             | "GAP"             | "Gaps in readings:"
 }
 
@@ -23,6 +26,7 @@ fn kind_of(finding: Finding, day: Day) -> Kind {
       (:stop, false) => :late_stop
       (:stop, true) => :missed_stop
     }
+    :early_restart(_, _) => :early_restart
     :gap(_) => :gap
   }
 }
@@ -37,6 +41,7 @@ pub fn render(day: Day, findings: [Finding], lists_all_readings: Bool) -> Text {
     report.add_line("{kind_of(finding, day).heading}  {report.when(day.time_of(finding))}")
     match finding {
       :lapse(lapse) => report.add_lapse(lapse)
+      :early_restart(stop, cause) => report.add_early_restart(stop, cause)
       :gap(gap) => report.add_gap(gap)
     }
   }
@@ -94,6 +99,38 @@ fn Report.add_lapse(edit self, lapse: Lapse) {
 
   @add_line("  Readings of {threshold} or more:")
   @add_readings(spell.filter(reading => reading.speed >= threshold))
+}
+
+fn Report.add_early_restart(edit self, stop: Stop, cause: Reading) {
+  wind = @day.wind
+  policy = @day.policy
+  stopped = if stop.until == @day.log.opened() {
+    "was opening for the day"
+  } else {
+    "had been stopped since {@when(stop.from)}"
+  }
+
+  @add_line("  The lift {stopped}, and this reading called for a stop:")
+  @add_readings([cause])
+
+  lull = calm.calm_before(wind, stop.until, policy)
+  if lull.length(wind, stop.until) is some(waited) {
+    @add_line(
+      "  The wind had been calm for {length(waited)}, which is {length(policy.wait - waited)} short of the wait."
+    )
+  } else {
+    @add_line("  None of the {length(policy.wait)} wait had been served.")
+  }
+
+  // The calm can't reach back to the first reading, because `cause` wasn't calm.
+  match lull.last_break(wind, stop.until, policy) {
+    :gust(at) => @add_line("  The wait last started over with the gust at {@when(at)}.")
+    :missing_reading(due) =>
+      @add_line("  The wait last started over with the missing reading due at {@when(due)}.")
+  }
+
+  @add_line("  Readings up to the restart:")
+  @add_readings(wind.readings[lull.from - 1..lull.until])
 }
 
 fn Report.add_gap(edit self, gap: Gap) {

@@ -42,3 +42,33 @@ test "a long list of readings keeps its ends and its peak, unless all are asked 
     """)
   expect report_on(readings, "0:open 30:close", lists_all_readings: true).count("(line ") == 14
 }
+
+test "an early restart shows the gust that started the wait over" {
+  expect report_on("10:60 20:5 30:33 40:5 50:6 60:7", "0:open 15:stop 55:restart 60:close")
+    .contains("""
+      EARLY RESTART  2027-01-05 09:00:55
+        The lift had been stopped since 2027-01-05 09:00:15, and this reading called for a stop:
+          2027-01-05 09:00:10     60  (line 2)
+        The wind had been calm for 15s, which is 45s short of the wait.
+        The wait last started over with the gust at 2027-01-05 09:00:30.
+        Readings up to the restart:
+          2027-01-05 09:00:30     33  (line 4)
+          2027-01-05 09:00:40      5  (line 5)
+          2027-01-05 09:00:50      6  (line 6)
+
+      """)
+}
+
+test "a restart with a dead gauge shows the last reading that it gave" {
+  expect report_on("10:60 20:35", "0:open 15:stop 500:restart 600:close").contains("""
+      None of the 1m wait had been served.
+      The wait last started over with the missing reading due at 2027-01-05 09:00:30.
+      Readings up to the restart:
+        2027-01-05 09:00:20     35  (line 3)
+
+    """)
+}
+
+test "an early opening isn't said to follow a stop" {
+  expect report_on("-5:60 5:5", "0:open 10:close").contains("The lift was opening for the day, and")
+}

@@ -4,8 +4,8 @@ import ./lift { Stop }
 import ./policy { Policy }
 import ./wind { Reading, Wind }
 
-// `stop` is a position among the day's stops, and `cause` is that of the last reading that called
-// for it.
+// `stop` is a position among the day's stops, and `cause` is the position of the last reading that
+// called for that stop.
 pub data EarlyRestart { stop: Size, cause: Size }
 
 pub fn early_restarts(wind: Wind, stops: [Stop], policy: Policy) -> List<EarlyRestart> {
