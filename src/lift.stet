@@ -45,6 +45,18 @@ pub fn Log.stops(self) -> List<Stop> {
   stops
 }
 
+// Returns the times strictly between `from` and `until` when the lift restarted.
+pub fn Log.restarts_between(self, from: Moment, until: Moment) -> List<Moment> {
+  // The first two changes are the night and the opening.
+  first = max(2, @changes.partition_point(change => change.at <= from))
+  var times = List<Moment>()
+  for i in first..@changes.partition_point(change => change.at < until) {
+    if @changes[i - 1].mode == :stopped { times.push(@changes[i].at) }
+  }
+
+  times
+}
+
 // The log has to run from `open` to `close`. Without them, nothing would say how long the lift ran,
 // and a gauge that died at noon would look like a short day.
 pub fn parse(text: Str) -> Log {

@@ -137,6 +137,11 @@ fn Report.add_gap(edit self, gap: Gap) {
   @add_line(
     "  No readings for {length(gap.until - gap.from)}, until {@when(gap.until)}. The wind in that time is unknown."
   )
+
+  // With no reading at the stop speed, such a restart isn't flagged as early, so point it out here.
+  for at in @day.log.restarts_between(gap.from, gap.until) {
+    @add_line("  The lift was restarted during this gap, at {@when(at)}.")
+  }
 }
 
 fn Report.add_readings(edit self, readings: [Reading]) {

@@ -72,3 +72,18 @@ test "a restart with a dead gauge shows the last reading that it gave" {
 test "an early opening isn't said to follow a stop" {
   expect report_on("-5:60 5:5", "0:open 10:close").contains("The lift was opening for the day, and")
 }
+
+test "a gap points out a restart that no reading backs up" {
+  entries = "0:open 3:stop 5:restart 100:stop 200:slow 210:restart 400:stop 505:restart 510:close"
+  expect report_on("-20:5 10:5 500:5 510:5", entries).contains("""
+    GAP  2027-01-05 08:59:40
+      No readings for 30s, until 2027-01-05 09:00:10. The wind in that time is unknown.
+      The lift was restarted during this gap, at 2027-01-05 09:00:05.
+
+    GAP  2027-01-05 09:00:10
+      No readings for 8m10s, until 2027-01-05 09:08:20. The wind in that time is unknown.
+      The lift was restarted during this gap, at 2027-01-05 09:03:20.
+
+    Late slowdowns
+    """)
+}
