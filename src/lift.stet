@@ -22,6 +22,7 @@ pub type Log {
 }
   claim @changes.size > 0 and @changes[@changes.size - 1].mode == :stopped
   claim is_in_order(@changes)
+  claim every i in 1..@changes.size { @changes[i].mode != @changes[i - 1].mode }
 
 spec fn is_in_order(changes: [Change]) -> Bool {
   every i in 0..changes.size {
@@ -35,6 +36,21 @@ pub fn Log.opened(self) -> Moment { @changes[0].at }
 pub data Stop { from: Moment, until: Moment }
 
 pub fn Log.stops(self) -> List<Stop> {
+  // Every start is listed, and nothing else is.
+  claim every i in 1..@changes.size {
+    if @changes[i - 1].mode == :stopped and @changes[i].mode != :stopped {
+      result.has(Stop { from: @changes[i - 1].at, until: @changes[i].at })
+    }
+  }
+
+  claim every stop in result {
+    any i in 1..@changes.size {
+      @changes[i - 1] == Change { at: stop.from, mode: :stopped }
+        and @changes[i].at == stop.until
+        and @changes[i].mode != :stopped
+    }
+  }
+
   var stops = List<Stop>()
   for i in 1..@changes.size {
     if @changes[i - 1].mode == :stopped {

@@ -4,6 +4,7 @@ import random
 import ./fixtures { day, seconds_at }
 import ./policy { Policy }
 import ./report
+import ./restarts { EarlyRestart }
 
 // These lie on and beside the limits in `policy_for`.
 table Sample | speed: Int? {
@@ -166,7 +167,8 @@ fn program_findings(model: Model) -> List<Text> {
       is_missed = lapse.is_missed(today.wind, today.policy)
       "{lapse.demand.name} {first}-{last} {seconds_at(lapse.response)} missed={is_missed}"
     }
-    :early_restart(stop, _) => "restart {seconds_at(stop.from)}-{seconds_at(stop.until)}"
+    :early_restart(EarlyRestart { stop, .. }) =>
+      "restart {seconds_at(stop.from)}-{seconds_at(stop.until)}"
     :gap(gap) => "gap {seconds_at(gap.from)}-{seconds_at(gap.until)}"
   })
 }

@@ -1,34 +1,72 @@
 // Puts a day's findings together.
-import ./lift { Log, Stop }
+import ./lift { Log }
 import ./policy { Policy }
-import ./responses { Lapse }
-import ./restarts
-import ./wind { Gap, Reading, Wind }
+import ./responses { Demand, Lapse, is_ignored }
+import ./restarts { EarlyRestart }
+import ./wind { Gap, Wind }
 
 pub data Day { wind: Wind, log: Log, policy: Policy }
 
-pub type Finding = lapse(Lapse) | early_restart(stop: Stop, cause: Reading) | gap(Gap)
+pub type Finding = lapse(Lapse) | early_restart(EarlyRestart) | gap(Gap)
 
 // Returns all that the report has to tell, in order of time.
 pub fn Day.findings(self) -> List<Finding> {
-  slowdowns =
-    responses.lapses(@wind, @log, @policy, :slow).filter(lapse => not @is_all_stop_wind(lapse))
-  stops = responses.lapses(@wind, @log, @policy, :stop)
-  gaps = @wind.gaps(@log.opened(), @log.closed, @policy.interval)
+  // Nothing is dropped or added on the way to the report.
+  claim every lapse: Lapse { result.has(:lapse(lapse)) == @lapses().has(lapse) }
+  claim every restart: EarlyRestart {
+    result.has(:early_restart(restart)) == @early_restarts().has(restart)
+  }
 
-  findings =
-    (slowdowns + stops).map(lapse => Finding.lapse(lapse)) + gaps.map(gap => Finding.gap(gap))
-  (findings + @early_restarts()).sorted_by(finding => @time_of(finding))
+  claim every gap: Gap { result.has(:gap(gap)) == @gaps().has(gap) }
+
+  findings = @lapses().map(lapse => Finding.lapse(lapse))
+    + @gaps().map(gap => Finding.gap(gap))
+    + @early_restarts().map(restart => Finding.early_restart(restart))
+  findings.sorted_by(finding => @time_of(finding))
 }
 
-fn Day.early_restarts(self) -> List<Finding> {
-  stops = @log.stops()
-  restarts.early_restarts(@wind, stops, @policy)
-    .map(restart => Finding.early_restart(stops[restart.stop], @wind.readings[restart.cause]))
+fn Day.gaps(self) -> List<Gap> { @wind.gaps(@log.opened(), @log.closed, @policy.interval) }
+
+fn Day.early_restarts(self) -> List<EarlyRestart> {
+  restarts.early_restarts(@wind, @log.stops(), @policy)
+}
+
+fn Day.lapses(self) -> List<Lapse> {
+  // Wind that was ignored is always reported, even though some slowdowns are left out.
+  claim every i in 0..@wind.readings.size {
+    if is_ignored(@wind.readings[i], @log, @policy, :stop) { is_reported(i, :stop, result) }
+  }
+
+  claim every i in 0..@wind.readings.size {
+    if is_ignored(@wind.readings[i], @log, @policy, :slow)
+        and @wind.readings[i].speed < @policy.stop {
+      is_reported(i, :slow, result)
+    }
+  }
+
+  // An operator who responded in time isn't blamed for any response.
+  claim every lapse in result {
+    lapse.first < @wind.readings.size
+      and is_ignored(@wind.readings[lapse.first], @log, @policy, lapse.demand)
+  }
+
+  slowdowns = responses.lapses(@wind, @log, @policy, :slow)
+  stops = responses.lapses(@wind, @log, @policy, :stop)
+  slowdowns.filter(lapse => not @is_all_stop_wind(lapse)) + stops
+}
+
+spec fn is_reported(reading: Int, demand: Demand, lapses: [Lapse]) -> Bool {
+  any lapse in lapses {
+    lapse.demand == demand and lapse.first <= reading <= lapse.last
+  }
 }
 
 // If a slowdown's readings all called for a stop, the finding about that stop says it all.
 fn Day.is_all_stop_wind(self, lapse: Lapse) -> Bool {
+  claim every i in lapse.first..=lapse.last {
+    if result { not (@policy.slow <= @wind.readings[i].speed < @policy.stop) }
+  }
+
   @wind.readings[lapse.first..=lapse.last].all(
     reading => not (@policy.slow <= reading.speed < @policy.stop)
   )
@@ -37,7 +75,7 @@ fn Day.is_all_stop_wind(self, lapse: Lapse) -> Bool {
 pub fn Day.time_of(self, finding: Finding) -> Moment {
   match finding {
     :lapse(lapse) => @wind.readings[lapse.first].at
-    :early_restart(stop, _) => stop.until
+    :early_restart(restart) => restart.stop.until
     :gap(gap) => gap.from
   }
 }

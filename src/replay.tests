@@ -5,7 +5,7 @@ fn outline(readings: Str, entries: Str) -> List<Text> {
   today.findings().map(finding => {
     kind = match finding {
       :lapse(lapse) => "{lapse.demand.name}"
-      :early_restart(_, _) => "restart"
+      :early_restart(_) => "restart"
       :gap(_) => "gap"
     }
 

@@ -1,9 +1,9 @@
 // Words a day's findings for the safety manager.
 import time
 import ./calm
-import ./lift { Stop }
 import ./replay { Day, Finding }
 import ./responses { Lapse }
+import ./restarts { EarlyRestart }
 import ./wind { Gap, Reading }
 
 // A long list of readings is cut down to this many at each end, and its peak.
@@ -26,7 +26,7 @@ fn kind_of(finding: Finding, day: Day) -> Kind {
       (:stop, false) => :late_stop
       (:stop, true) => :missed_stop
     }
-    :early_restart(_, _) => :early_restart
+    :early_restart(_) => :early_restart
     :gap(_) => :gap
   }
 }
@@ -41,7 +41,7 @@ pub fn render(day: Day, findings: [Finding], lists_all_readings: Bool) -> Text {
     report.add_line("{kind_of(finding, day).heading}  {report.when(day.time_of(finding))}")
     match finding {
       :lapse(lapse) => report.add_lapse(lapse)
-      :early_restart(stop, cause) => report.add_early_restart(stop, cause)
+      :early_restart(restart) => report.add_early_restart(restart)
       :gap(gap) => report.add_gap(gap)
     }
   }
@@ -101,7 +101,8 @@ fn Report.add_lapse(edit self, lapse: Lapse) {
   @add_readings(spell.filter(reading => reading.speed >= threshold))
 }
 
-fn Report.add_early_restart(edit self, stop: Stop, cause: Reading) {
+fn Report.add_early_restart(edit self, restart: EarlyRestart) {
+  stop = restart.stop
   wind = @day.wind
   policy = @day.policy
   stopped = if stop.until == @day.log.opened() {
@@ -111,7 +112,7 @@ fn Report.add_early_restart(edit self, stop: Stop, cause: Reading) {
   }
 
   @add_line("  The lift {stopped}, and this reading called for a stop:")
-  @add_readings([cause])
+  @add_readings([wind.readings[restart.cause]])
 
   lull = calm.calm_before(wind, stop.until, policy)
   if lull.length(wind, stop.until) is some(waited) {
@@ -122,7 +123,7 @@ fn Report.add_early_restart(edit self, stop: Stop, cause: Reading) {
     @add_line("  None of the {length(policy.wait)} wait had been served.")
   }
 
-  // The calm can't reach back to the first reading, because `cause` wasn't calm.
+  // The calm can't reach back to the first reading, because the stop's cause wasn't calm.
   match lull.last_break(wind, stop.until, policy) {
     :gust(at) => @add_line("  The wait last started over with the gust at {@when(at)}.")
     :missing_reading(due) =>

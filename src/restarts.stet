@@ -4,20 +4,22 @@ import ./lift { Stop }
 import ./policy { Policy }
 import ./wind { Reading, Wind }
 
-// `stop` is a position among the day's stops, and `cause` is the position of the last reading that
-// called for that stop.
-pub data EarlyRestart { stop: Size, cause: Size }
+// `number` is the stop's position among the day's stops, and `cause` is the position of the last
+// reading that called for it.
+pub data EarlyRestart { number: Size, stop: Stop, cause: Size }
 
 pub fn early_restarts(wind: Wind, stops: [Stop], policy: Policy) -> List<EarlyRestart> {
   // After a wind stop, a restart passes only if the wind stayed calm for the entire wait.
   claim every k in 0..stops.size {
     if is_early(wind.readings, stops, k, policy) {
-      any restart in result { restart.stop == k }
+      any restart in result { restart.number == k }
     }
   }
 
   // No other restart is flagged.
-  claim every restart in result { is_early(wind.readings, stops, restart.stop, policy) }
+  claim every restart in result {
+    is_early(wind.readings, stops, restart.number, policy) and restart.stop == stops[restart.number]
+  }
 
   // Whatever counts as a wind stop, nobody is blamed unless the wind really reached the stop speed.
   claim every restart in result {
@@ -26,20 +28,20 @@ pub fn early_restarts(wind: Wind, stops: [Stop], policy: Policy) -> List<EarlyRe
 
   var found = List<EarlyRestart>()
   for index, stop in stops {
-    invariant every restart in found { restart.stop < index }
+    invariant every restart in found { restart.number < index }
     invariant every k in 0..index {
       if is_early(wind.readings, stops, k, policy) {
-        any restart in found { restart.stop == k }
+        any restart in found { restart.number == k }
       }
     }
 
     invariant if index > 0 and is_early(wind.readings, stops, index - 1, policy) {
-      found.size > 0 and found[found.size - 1].stop == index - 1
+      found.size > 0 and found[found.size - 1].number == index - 1
     }
 
     cause = find_cause(wind, stops, index, policy) else unserved_cause(found, stops, index, policy)
     if cause is some(position) and not calm.has_waited(wind, stop.until, policy) {
-      found.push(EarlyRestart { stop: index, cause: position })
+      found.push(EarlyRestart { number: index, stop, cause: position })
     }
   }
 
@@ -72,8 +74,8 @@ fn find_cause(wind: Wind, stops: [Stop], index: Size, policy: Policy) -> Size? {
 // An early restart doesn't cancel the wait. If the lift stops again soon, it's still owed.
 fn unserved_cause(found: [EarlyRestart], stops: [Stop], index: Size, policy: Policy) -> Size? {
   previous = try found.last()
-  is_soon_after =
-    previous.stop == index - 1 and stops[index].from - stops[previous.stop].until <= policy.memory()
+  is_soon_after = previous.number == index - 1
+    and stops[index].from - stops[previous.number].until <= policy.memory()
   if is_soon_after { previous.cause } else { none }
 }
 

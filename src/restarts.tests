@@ -6,8 +6,8 @@ fn judge(speeds: Str, entries: Str, policy: Policy = usual) -> List<Int> {
   var readings = ""
   for index, speed in speeds.words().list() { readings.add("{index * 10}:{speed} ") }
   today = day(readings, "{entries} 900:close", policy)
-  stops = today.log.stops()
-  early_restarts(today.wind, stops, policy).map(restart => seconds_at(stops[restart.stop].until))
+  early_restarts(today.wind, today.log.stops(), policy)
+    .map(restart => seconds_at(restart.stop.until))
 }
 
 const one_gust = "5 60 5 5 5 5 5 5 5 5"
