@@ -18,8 +18,47 @@ expect_text() {
   grep -qF -- "$2" "$1" || { echo "expected '$2' in $1, but got: $(cat "$1")"; exit 1; }
 }
 
-expect_exit 2 "$PROGRAM" missing missing --slow 40 --stop 55 --calm 30 --react 20s --interval 10s --wait 1m
+example=$(dirname "$0")/../example
+limits='--slow 40 --stop 55 --calm 30 --react 60s --interval 1m --wait 5m'
+
+# The example in README.md.
+expect_exit 1 "$PROGRAM" "$example/wind.csv" "$example/log.csv" $limits
+diff "$example/report.txt" out
+
+expect_exit 2 "$PROGRAM" missing "$example/log.csv" $limits
 expect_text err 'no such file or folder'
 
 expect_exit 0 "$PROGRAM" --help
 expect_text out usage
+
+# A report that couldn't be written doesn't pass for one that was.
+if [ -w /dev/full ]; then
+  expect_exit 3 sh -c '"$@" > /dev/full' sh "$PROGRAM" "$example/wind.csv" "$example/log.csv" $limits
+fi
+
+# Four weeks at one reading a second. Each hour has a minute of wind that's stopped for late, a
+# restart that's early, and one dropped reading.
+awk 'BEGIN {
+  print "time,speed" > "wind.csv"
+  print "time,action\n2027-02-01 00:00:00,open" > "log.csv"
+  for (day = 1; day <= 28; day++) for (hour = 0; hour < 24; hour++) {
+    start = sprintf("2027-02-%02d %02d", day, hour)
+    for (minute = 0; minute < 60; minute++) for (second = 0; second < 60; second++) {
+      if (minute == 50 && second == 0) continue
+      printf "%s:%02d:%02d,%s\n", start, minute, second, (minute == 10 ? 60 : 12.5) > "wind.csv"
+    }
+    print start ":11:01,stop\n" start ":15:59,restart" > "log.csv"
+  }
+  print "2027-03-01 00:00:00,close" > "log.csv"
+}'
+expect_exit 1 "$PROGRAM" wind.csv log.csv \
+  --slow 40 --stop 55 --calm 30 --react 60s --interval 1s --wait 5m
+tail -n 6 out > totals
+diff - totals <<END
+Late slowdowns:    0
+Missed slowdowns:  0
+Late stops:        672
+Missed stops:      0
+Early restarts:    672
+Gaps in readings:  672
+END
