@@ -21,3 +21,22 @@
 4. Every gap in the readings is in the report, even at the start or the end of the day, so a dead
    gauge can't pass for a quiet day.
 5. A file that can't be understood is refused. It never gets a clean report.
+
+## Other rules
+"Shortly" and "soon" mean within `--wait`, or within `--react` if that's longer.
+- A stop is a wind stop if a reading reached the stop speed during it, or shortly before it and
+  after the previous restart. So is a stop soon after an early restart, since the wait is still owed.
+- A response after the deadline is late if it came soon after the last windy reading, and otherwise
+  it's missed.
+- Windy readings that follow each other soon, with no response between them, are one finding.
+- A stop, or the closing, also counts as a slowdown. If all the readings behind a late or missed
+  slowdown called for a stop, only the stop is reported.
+- Going from slow back to full speed needs no wait, but the next windy reading calls for a new response.
+- A gust, or a reading that's due and missing, at the very instant of a restart counts against it.
+- A stop with no reading at the stop speed isn't a wind stop, even if the gauge was dead. The gap is
+  reported, and names any restart that was made during it.
+- Wind outside the lift's hours calls for no response, but gaps between those readings are reported.
+- Log entries with the same time apply in the order written, and one that changes nothing is ignored.
+  Two readings with the same time are refused, and so is a negative speed.
+- `--slow` can't be above `--stop`, and `--calm` has to be below `--stop`.
+- If the files have offsets, the report gives all its times in the offset of the log's `open`.
