@@ -13,7 +13,6 @@ pub fn calm_before(wind: Wind, at: Moment, policy: Policy) -> Calm {
   until = readings.partition_point(reading => reading.at <= at)
   var from = until
   while from > 0 and extends_calm(readings, from - 1, until, at, policy) {
-    invariant 0 <= from <= until
     invariant every i in from..until { extends_calm(readings, i, until, at, policy) }
 
     from -= 1

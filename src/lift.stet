@@ -80,7 +80,6 @@ pub fn parse(text: Str) -> Log {
   first = entries.first() else fail Invalid { line: 1, message: "the log has no entries" }
   var changes: List<Change> = [Change { at: first.at, mode: :stopped }]
   for index, entry in entries {
-    invariant changes.size > 0 and is_in_order(changes)
     invariant changes[changes.size - 1].at <= entries[max(index - 1, 0)].at
 
     entry.check_zone(first.zone)

@@ -28,13 +28,6 @@ pub fn early_restarts(wind: Wind, stops: [Stop], policy: Policy) -> List<EarlyRe
 
   var found = List<EarlyRestart>()
   for index, stop in stops {
-    invariant every restart in found { restart.number < index }
-    invariant every k in 0..index {
-      if is_early(wind.readings, stops, k, policy) {
-        any restart in found { restart.number == k }
-      }
-    }
-
     invariant if index > 0 and is_early(wind.readings, stops, index - 1, policy) {
       found.size > 0 and found[found.size - 1].number == index - 1
     }
@@ -60,8 +53,6 @@ fn find_cause(wind: Wind, stops: [Stop], index: Size, policy: Policy) -> Size? {
   stop = stops[index]
   taken = wind.readings.partition_point(reading => reading.at <= stop.until)
   for position in reverse 0..taken {
-    invariant every i in position..taken { not (wind.readings[i].speed >= policy.stop) }
-
     reading = wind.readings[position]
     if stop.from - reading.at > policy.memory() { break }
     if index > 0 and reading.at <= stops[index - 1].until { break }

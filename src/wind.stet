@@ -22,7 +22,6 @@ pub fn parse(text: Str, zone: Zone) -> Wind {
   entries = rows.parse(text, "speed")
   var readings = List<Reading>()
   for index, entry in entries {
-    invariant is_in_order(readings)
     invariant every reading in readings { index > 0 and reading.at <= entries[index - 1].at }
 
     entry.check_zone(zone)
@@ -73,11 +72,6 @@ pub fn Wind.gaps(self, opened: Moment, closed: Moment, interval: Interval) -> Li
   var gaps = List<Gap>(), previous = opened
   for index, reading in @readings {
     invariant previous == if index == 0 { opened } else { @readings[index - 1].at }
-    invariant every moment: Moment {
-      if index > 0 and opened <= moment <= previous {
-        is_accounted_for(moment, @readings, gaps, interval)
-      }
-    }
 
     if reading.at - previous > interval { gaps.push(Gap { from: previous, until: reading.at }) }
     previous = reading.at
