@@ -38,11 +38,12 @@ For any readings, log and limits, once the files have been read:
   Each such finding begins with a reading that didn't get its response in time.
 - A restart is flagged exactly when it follows a wind stop, and the wind wasn't known to be calm at
   every instant of the wait. No wait passes with a gust in it.
-- Two readings that are more than an interval apart always make a gap, and no gap has a reading in
-  it. Each moment from opening to closing is in a gap, or within one interval of a reading.
+- A reading that comes more than an interval after the last one always makes a gap, and no gap has a
+  reading in it. Each moment from opening to closing is in a gap, or within an interval of a reading.
 
-Only tested: reading the files and options, whether a response is called late or missed, how readings
-are grouped into findings, the report's text with its times and amounts, and the exit code. The
-findings are also compared with a second-by-second model, on random days.
+Only tested: reading the options and the files, including the lift's hours; whether a response is
+called late or missed; how readings are grouped into findings; the report's text, with its times and
+amounts; and the exit code. The findings are also compared with a second-by-second model, on random
+days.
 
 A gauge that's stuck, but keeps sending a believable speed, can't be told from one that works.

@@ -51,8 +51,13 @@ pub fn Log.stops(self) -> List<Stop> {
     }
   }
 
+  // The rule for restarts looks back at the previous stop, so the order matters.
+  claim every k in 1..result.size { result[k - 1].until <= result[k].from }
+
   var stops = List<Stop>()
   for i in 1..@changes.size {
+    invariant every stop in stops { stop.until <= @changes[i - 1].at }
+
     if @changes[i - 1].mode == :stopped {
       stops.push(Stop { from: @changes[i - 1].at, until: @changes[i].at })
     }
