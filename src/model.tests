@@ -1,116 +1,78 @@
-// Compares the findings with a slow model that walks through the day a second at a time. The model
+// Compares the findings with a slow model that walks through the day a tick at a time. The model
 // calls none of the program's rules.
-import random
-import ./fixtures { day, seconds_at }
-import ./policy { Policy }
+import ./random_days { Act, Limits, Model, Speeds, random_model }
 import ./report
-import ./restarts { EarlyRestart }
 
-// These lie on and beside the limits in `policy_for`.
-table Sample | speed: Int? {
-  dropout    | none
-  still      | 0
-  light      | 10
-  just_calm  | 30
-  breeze     | 31
-  just_slow  | 40
-  just_stop  | 55
-}
+// The model's findings. All their numbers are ticks.
+pub data Lapse { needed: Act, first: Int, last: Int, response: Int, is_missed: Bool }
+pub data Restart { since: Int, at: Int, cause: Int }
+pub data Gap { from: Int, until: Int }
+pub type Finding = lapse(Lapse) | restart(Restart) | gap(Gap)
 
-// `caution` is 0 at full speed, 1 when slowed and 2 when stopped.
-table Act | caution: Int {
-  restart | 0
-  slow    | 1
-  stop    | 2
-}
+// The most cautious that the lift was at any point in tick t.
+fn caution(model: Model, t: Int) -> Int {
+  if t <= model.opened or t >= model.closed { return 2 }
 
-type Few = Int where 0 <= it <= 6
-type Spacing = Int where 1 <= it <= 3
-data Limits { react: Few, wait: Few, interval: Spacing }
-
-// What the gauge and the operator did in one second.
-data Second { sample: Sample, acts: List<Act> }
-
-// The lift opens in second `opened`, and closes in second `closed`. The gauge may run for longer.
-data Model { seconds: List<Second>, opened: Int, closed: Int, limits: Limits }
-
-fn policy_for(limits: Limits) -> Policy {
-  Policy {
-    slow: 40.0,
-    stop: 55.0,
-    calm: 30.0,
-    react: limits.react * 1s,
-    interval: limits.interval * 1s,
-    wait: limits.wait * 1s,
-  }
-}
-
-fn Model.speed(self, t: Int) -> Int? { (try @seconds.get(t)).sample.speed }
-
-fn Model.reaches(self, t: Int, limit: Int) -> Bool { @speed(t) is some(speed) and speed >= limit }
-
-fn Model.acts(self, t: Int) -> List<Act> {
-  if @opened <= t <= @closed and @seconds.get(t) is some(second) { second.acts } else { [] }
-}
-
-// The most cautious that the lift was at any point in second t.
-fn Model.caution(self, t: Int) -> Int {
-  if t <= @opened or t >= @closed { return 2 }
-
-  var caution = 0
-  for earlier in @opened..t {
-    for act in @acts(earlier) { caution = act.caution }
+  var most = 0
+  for earlier in model.opened..t {
+    for act in model.acts(earlier) { most = act.caution }
   }
 
-  for act in @acts(t) { caution = max(caution, act.caution) }
-  caution
+  for act in model.acts(t) { most = max(most, act.caution) }
+  most
 }
 
-fn Model.memory(self) -> Int { max(@limits.react, @limits.wait) }
+fn memory(model: Model) -> Int { max(model.limits.react, model.limits.wait) }
 
-fn Model.lapses(self, name: Str, limit: Int, caution: Int) -> List<Text> {
-  var lines = List<Text>(), reported_through = -1
-  for first in 0..@seconds.size {
+fn lapses(model: Model, needed: Act, limit: F64) -> List<Finding> {
+  stop_speed = model.limits.speeds.stop
+  var found = List<Finding>(), reported_through = -1
+  for first in 0..model.ticks.size {
+    if first <= reported_through or not model.reaches(first, limit) { continue }
+
     var response = first
-    while @caution(response) < caution { response += 1 }
-    if first <= reported_through or not @reaches(first, limit) { continue }
-    if response <= first + @limits.react { continue }
+    while caution(model, response) < needed.caution { response += 1 }
+    if response <= first + model.limits.react { continue }
 
-    var last = first, is_all_stop_wind = @reaches(first, 55)
+    var last = first, is_all_stop_wind = model.reaches(first, stop_speed)
     for t in first..=response {
-      if @reaches(t, limit) and t <= last + @memory() {
+      if model.reaches(t, limit) and t <= last + memory(model) {
         last = t
-        if not @reaches(t, 55) { is_all_stop_wind = false }
+        if not model.reaches(t, stop_speed) { is_all_stop_wind = false }
       }
     }
 
     reported_through = last
-    if name == "slow" and is_all_stop_wind { continue }
-    lines.push("{name} {first}-{last} {response} missed={response > last + @memory()}")
+    if needed == :slow and is_all_stop_wind { continue }
+    is_missed = response > last + memory(model)
+    found.push(:lapse(Lapse { needed, first, last, response, is_missed }))
   }
 
-  lines
+  found
 }
 
 // Runs a stopwatch, which a gust or an overdue reading resets, and a calm reading starts.
-fn Model.has_waited(self, now: Int) -> Bool {
+pub fn has_waited(model: Model, now: Int) -> Bool {
   var calm_since: Int? = none, due = 0
   for t in 0..=now {
-    if @speed(t) is some(speed) {
-      calm_since = if speed <= 30 { some(calm_since else t) } else { none }
-      due = t + @limits.interval
+    if model.speed(t) is some(speed) {
+      calm_since = if speed <= model.limits.speeds.calm { some(calm_since else t) } else { none }
+      due = t + model.limits.interval
     } else if t >= due {
       calm_since = none
     }
   }
 
-  calm_since is some(since) and now - since >= @limits.wait
+  calm_since is some(since) and now - since >= model.limits.wait
 }
 
-fn Model.early_restarts(self) -> List<Text> {
-  var lines = List<Text>(), stopped_at: Int? = @opened, started_at = -1, was_early = false
-  for now in @opened..=@closed {
-    acts = if now == @opened { [Act.restart] + @acts(now) } else { @acts(now) }
+fn early_restarts(model: Model) -> List<Finding> {
+  var found = List<Finding>(), stopped_at: Int? = model.opened, started_at = -1
+
+  // The reading whose wait the last restart didn't serve.
+  var owed: Int? = none
+  for now in model.opened..=model.closed {
+    acts = if now == model.opened { [Act.restart] + model.acts(now) } else { model.acts(now) }
     for act in acts {
       if act == :stop {
         stopped_at = stopped_at else now
@@ -118,81 +80,95 @@ fn Model.early_restarts(self) -> List<Text> {
       }
 
       since = stopped_at else continue
-      var is_wind_stop = was_early and since <= started_at + @memory()
-      for t in since - @memory()..=now {
-        if t > started_at and @reaches(t, 55) { is_wind_stop = true }
+      if since > started_at + memory(model) { owed = none }
+      for t in since - memory(model)..=now {
+        if t > started_at and model.reaches(t, model.limits.speeds.stop) { owed = t }
       }
 
-      was_early = is_wind_stop and not @has_waited(now)
-      if was_early { lines.push("restart {since}-{now}") }
+      if has_waited(model, now) { owed = none }
+      if owed is some(cause) { found.push(:restart(Restart { since, at: now, cause })) }
       stopped_at = none
       started_at = now
     }
   }
 
-  lines
+  found
 }
 
-fn Model.gaps(self) -> List<Text> {
+fn gaps(model: Model) -> List<Finding> {
   var marks = List<Int>()
-  for t in 0..@seconds.size {
-    if @speed(t) is not none { marks.push(t) }
+  for t in 0..model.ticks.size {
+    if model.speed(t) is not none { marks.push(t) }
   }
 
-  if marks.is_empty() { return ["gap {@opened}-{@closed}"] }
+  if marks.is_empty() {
+    return [:gap(Gap { from: model.opened, until: model.closed })]
+  }
 
-  marks = [@opened] + marks + [@closed]
-  var lines = List<Text>()
+  marks = [model.opened] + marks + [model.closed]
+  var found = List<Finding>()
   for i in 1..marks.size {
-    if marks[i] > marks[i - 1] + @limits.interval { lines.push("gap {marks[i - 1]}-{marks[i]}") }
+    if marks[i] > marks[i - 1] + model.limits.interval {
+      found.push(:gap(Gap { from: marks[i - 1], until: marks[i] }))
+    }
   }
 
-  lines
+  found
 }
 
-fn program_findings(model: Model) -> List<Text> {
-  var readings = "", entries = "{model.opened}:open "
-  for t, second in model.seconds {
-    if second.sample.speed is some(speed) { readings.add("{t}:{speed} ") }
-    for act in model.acts(t) { entries.add("{t}:{act.name} ") }
-  }
-
-  today = day(readings, "{entries} {model.closed}:close", policy_for(model.limits))
-  findings = today.findings()
-  _ = report.render(today, findings, lists_all_readings: false)  // It must not panic.
-  findings.map(finding => match finding {
-    :lapse(lapse) => {
-      first = seconds_at(today.wind.readings[lapse.first].at)
-      last = seconds_at(today.wind.readings[lapse.last].at)
-      is_missed = lapse.is_missed(today.wind, today.policy)
-      "{lapse.demand.name} {first}-{last} {seconds_at(lapse.response)} missed={is_missed}"
-    }
-    :early_restart(EarlyRestart { stop, .. }) =>
-      "restart {seconds_at(stop.from)}-{seconds_at(stop.until)}"
-    :gap(gap) => "gap {seconds_at(gap.from)}-{seconds_at(gap.until)}"
+pub fn expected_findings(model: Model) -> List<Finding> {
+  findings = lapses(model, :slow, model.limits.speeds.slow)
+    + lapses(model, :stop, model.limits.speeds.stop)
+    + gaps(model)
+    + early_restarts(model)
+  findings.sorted_by(finding => match finding {
+    :lapse(lapse) => lapse.first
+    :restart(restart) => restart.at
+    :gap(gap) => gap.from
   })
 }
 
-// Most seconds are quiet ones for the operator, and the wind tends to stay as it is, so that a day
-// has long stops and long calms.
-fn random_model(seed: u64, limits: Limits) -> Model {
-  var rng = random.new(seed), seconds = List<Second>(), sample = Sample.still
-  for _ in 0..rng.below(60) {
-    if rng.below(2) == 0 { sample = Sample.all[rng.below(Sample.all.size)] }
-    var acts = List<Act>()
-    while rng.below(5) == 0 { acts.push(Act.all[rng.below(Act.all.size)]) }
-    seconds.push(Second { sample, acts })
-  }
-
-  opened = rng.below(12) - 4
-  Model { seconds, opened, closed: opened + rng.below(60), limits }
+pub fn program_findings(model: Model) -> List<Finding> {
+  today = model.day()
+  timing = model.timing
+  readings = today.wind.readings
+  findings = today.findings()
+  _ = report.render(today, findings, lists_all_readings: false)  // It must not panic.
+  findings.map(finding => match finding {
+    :lapse(lapse) => Finding.lapse(Lapse {
+      needed: if lapse.demand == :stop { :stop } else { :slow },
+      first: timing.tick_at(readings[lapse.first].at),
+      last: timing.tick_at(readings[lapse.last].at),
+      response: timing.tick_at(lapse.response),
+      is_missed: lapse.is_missed(today.wind, today.policy),
+    })
+    :early_restart(restart) => Finding.restart(Restart {
+      since: timing.tick_at(restart.stop.from),
+      at: timing.tick_at(restart.stop.until),
+      cause: timing.tick_at(readings[restart.cause].at),
+    })
+    :gap(gap) =>
+      Finding.gap(Gap { from: timing.tick_at(gap.from), until: timing.tick_at(gap.until) })
+  })
 }
 
 test "the findings match the model's" (seed: u64, limits: Limits) {
   model = random_model(seed, limits)
-  expected = model.lapses("slow", 40, 1)
-    + model.lapses("stop", 55, 2)
-    + model.early_restarts()
-    + model.gaps()
-  expect program_findings(model).sorted() == expected.sorted()
+  expect program_findings(model) == expected_findings(model)
+}
+
+// Otherwise the test above could pass on days when nothing happens.
+test "with any speeds, the random days have late and missed stops, early restarts and gaps" {
+  limits = Limits { speeds: each(Speeds.all), react: 1, wait: 3, interval: 2 }
+  var findings = List<Finding>()
+  for seed in 0..20 {
+    findings += expected_findings(random_model(u64(seed), limits))
+  }
+
+  expect findings.any(finding => finding is :lapse(Lapse { needed: :stop, is_missed: true, .. }))
+  expect findings.any(finding => finding is :lapse(Lapse { needed: :stop, is_missed: false, .. }))
+  expect findings.any(finding => finding is :restart(_))
+  expect findings.any(finding => finding is :gap(_))
+  expect findings.any(finding => finding is :lapse(Lapse { needed: :slow, .. }))
+    == (limits.speeds.slow < limits.speeds.stop)
 }
