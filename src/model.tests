@@ -1,7 +1,6 @@
 // Compares the findings with a slow model that walks through the day a tick at a time. The model
 // calls none of the program's rules.
 import ./random_days { Act, Limits, Model, Speeds, random_model }
-import ./report
 
 // The model's findings. All their numbers are ticks.
 pub data Lapse { needed: Act, first: Int, last: Int, response: Int, is_missed: Bool }
@@ -52,18 +51,22 @@ fn lapses(model: Model, needed: Act, limit: F64) -> List<Finding> {
 }
 
 // Runs a stopwatch, which a gust or an overdue reading resets, and a calm reading starts.
-pub fn has_waited(model: Model, now: Int) -> Bool {
-  var calm_since: Int? = none, due = 0
+pub fn calm_since(model: Model, now: Int) -> Int? {
+  var since: Int? = none, due = 0
   for t in 0..=now {
     if model.speed(t) is some(speed) {
-      calm_since = if speed <= model.limits.speeds.calm { some(calm_since else t) } else { none }
+      since = if speed <= model.limits.speeds.calm { some(since else t) } else { none }
       due = t + model.limits.interval
     } else if t >= due {
-      calm_since = none
+      since = none
     }
   }
 
-  calm_since is some(since) and now - since >= model.limits.wait
+  since
+}
+
+pub fn has_waited(model: Model, now: Int) -> Bool {
+  calm_since(model, now) is some(since) and now - since >= model.limits.wait
 }
 
 fn early_restarts(model: Model) -> List<Finding> {
@@ -132,9 +135,7 @@ pub fn program_findings(model: Model) -> List<Finding> {
   today = model.day()
   timing = model.timing
   readings = today.wind.readings
-  findings = today.findings()
-  _ = report.render(today, findings, lists_all_readings: false)  // It must not panic.
-  findings.map(finding => match finding {
+  today.findings().map(finding => match finding {
     :lapse(lapse) => Finding.lapse(Lapse {
       needed: if lapse.demand == :stop { :stop } else { :slow },
       first: timing.tick_at(readings[lapse.first].at),

@@ -1,0 +1,193 @@
+// Runs the real main on random days, and compares all that it prints with a report that's written
+// from the model's findings. Nothing here calls the program's own rules or wording.
+import server/scenarios { CommandResult, run_command }
+import ./main
+import ./model { Finding, Gap, Lapse, Restart, calm_since, expected_findings }
+import ./random_days { Limits, Model, random_model }
+
+// The report uses the offset of the log's first row.
+fn when(model: Model, t: Int) -> Text { model.timing.written(t, row: 0) }
+
+// Every tick is a whole number of microseconds, or of quarter seconds.
+fn length(model: Model, ticks: Int) -> Text {
+  span = model.timing.tick * ticks
+  if span == 0s { return "0s" }
+  if span < 1ms { return "{span.micros()}µs" }
+  if span < 1s { return "{span.ms()}ms" }
+
+  parts = [(F64(span / 1h), "h"), (F64(span % 1h / 1m), "m"), ((span % 1m).float_seconds(), "s")]
+  parts.filter(((amount, _)) => amount > 0.0).map(((amount, unit)) => "{amount}{unit}").join("")
+}
+
+fn speed_at(model: Model, t: Int) -> F64 { model.speed(t) else panic("that tick has a reading") }
+
+// Returns the ticks in `from..=until` that have a reading of at least `limit`.
+fn readings(model: Model, from: Int, until: Int, limit: F64 = 0.0) -> List<Int> {
+  var ticks = List<Int>()
+  for t in from..=until {
+    if model.reaches(t, limit) { ticks.push(t) }
+  }
+
+  ticks
+}
+
+fn peak(model: Model, ticks: [Int]) -> Int? { ticks.sorted_by(t => -speed_at(model, t)).first() }
+
+fn listing(model: Model, ticks: [Int], is_whole: Bool) -> List<Text> {
+  var lines = List<Text>(), next = 0
+  for index, t in ticks {
+    if is_whole or index < 4 or index >= ticks.size - 4 or t == peak(model, ticks) {
+      if index > next {
+        lines.push("    ... {index - next} more (see --all-readings)")
+      }
+
+      line = 2 + model.ticks[..t].count(tick => tick.sample is not :silent)
+      lines.push("    {when(model, t)}  {"{speed_at(model, t)}".pad_start(5)}  (line {line})")
+      next = index + 1
+    }
+  }
+
+  lines
+}
+
+fn heading(model: Model) -> List<Text> {
+  Limits { speeds, react, wait, interval } = model.limits
+  ticks = readings(model, 0, model.ticks.size)
+  [
+    "Lift open:  {when(model, model.opened)} to {when(model, model.closed)}",
+    match peak(model, ticks) {
+      some(t) => "Readings:   {ticks.size}, with a peak of {speed_at(model, t)} at {when(model, t)}"
+      none => "Readings:   none"
+    },
+    "Speeds:     slow at {speeds.slow}, stop at {speeds.stop}, calm up to {speeds.calm}",
+    "Times:      {length(model, react)} to react, a reading every {length(model, interval)}, "
+      + "a wait of {length(model, wait)}",
+  ]
+}
+
+fn lapse_lines(model: Model, lapse: Lapse, is_whole: Bool) -> List<Text> {
+  (title, needed, limit) = if lapse.needed == :stop {
+    ("STOP", "stopped", model.limits.speeds.stop)
+  } else {
+    ("SLOWDOWN", "slowed or stopped", model.limits.speeds.slow)
+  }
+
+  deadline = lapse.first + model.limits.react
+  response = when(model, lapse.response)
+  lines: List<Text> = [
+    "{if lapse.is_missed { "MISSED" } else { "LATE" }} {title}  {when(model, lapse.first)}",
+    "  The wind read {speed_at(model, lapse.first)}, "
+      + "so the lift had to be {needed} by {when(model, deadline)}.",
+    if lapse.is_missed {
+      "  There was no response. It wasn't {needed} until {response}."
+    } else {
+      "  That was done at {response}, {length(model, lapse.response - deadline)} late."
+    },
+    "  Readings of {limit} or more:",
+  ]
+  lines + listing(model, readings(model, lapse.first, lapse.last, limit), is_whole)
+}
+
+fn restart_lines(model: Model, restart: Restart, is_whole: Bool) -> List<Text> {
+  var lines: List<Text> = ["EARLY RESTART  {when(model, restart.at)}"]
+  lines.push(
+    if restart.at == model.opened {
+      "  The lift was opening for the day, and this reading called for a stop:"
+    } else {
+      "  The lift had been stopped since {when(model, restart.since)}, "
+        + "and this reading called for a stop:"
+    }
+  )
+  lines += listing(model, [restart.cause], is_whole)
+
+  since = calm_since(model, restart.at)
+  lines.push(match since {
+    some(start) => "  The wind had been calm for {length(model, restart.at - start)}, "
+      + "which is {length(model, start + model.limits.wait - restart.at)} short of the wait."
+    none => "  None of the {length(model, model.limits.wait)} wait had been served."
+  })
+
+  // The last tick that's known not to be part of the calm, and the last reading by then.
+  broken = if since is some(start) { start - 1 } else { restart.at }
+  before = readings(model, 0, broken).last() else panic("the stop had a cause")
+  due = before + model.limits.interval
+  lines.push(
+    if due <= broken {
+      "  The wait last started over with the missing reading due at {when(model, due)}."
+    } else {
+      "  The wait last started over with the gust at {when(model, before)}."
+    }
+  )
+  lines.push("  Readings up to the restart:")
+  lines + listing(model, readings(model, before, restart.at), is_whole)
+}
+
+fn gap_lines(model: Model, gap: Gap) -> List<Text> {
+  var lines: List<Text> = [
+    "GAP  {when(model, gap.from)}",
+    "  No readings for {length(model, gap.until - gap.from)}, until {when(model, gap.until)}. "
+      + "The wind in that time is unknown.",
+  ]
+  var is_stopped = false
+  for t in 0..gap.until {
+    for act in model.acts(t) {
+      if is_stopped and act != :stop and t > gap.from {
+        lines.push("  The lift was restarted during this gap, at {when(model, t)}.")
+      }
+
+      is_stopped = act == :stop
+    }
+  }
+
+  lines
+}
+
+const totals = [
+  ("LATE SLOWDOWN", "Late slowdowns:    "),
+  ("MISSED SLOWDOWN", "Missed slowdowns:  "),
+  ("LATE STOP", "Late stops:        "),
+  ("MISSED STOP", "Missed stops:      "),
+  ("EARLY RESTART", "Early restarts:    "),
+  ("GAP", "Gaps in readings:  "),
+]
+
+fn expected_report(model: Model, findings: [Finding], is_whole: Bool) -> Text {
+  var lines = heading(model)
+  for finding in findings {
+    lines.push("")
+    lines += match finding {
+      :lapse(lapse) => lapse_lines(model, lapse, is_whole)
+      :restart(restart) => restart_lines(model, restart, is_whole)
+      :gap(gap) => gap_lines(model, gap)
+    }
+  }
+
+  lines.push("")
+  for (title, label) in totals {
+    lines.push("{label}{lines.count(line => line.starts_with(title))}")
+  }
+
+  lines.join("\n") + "\n"
+}
+
+fn command_line(model: Model, is_whole: Bool) -> Text {
+  Limits { speeds, react, wait, interval } = model.limits
+  tick = model.timing.tick.micros()
+  "wind.csv log.csv --slow {speeds.slow} --stop {speeds.stop} --calm {speeds.calm} "
+    + "--react {react * tick}us --interval {interval * tick}us --wait {wait * tick}us"
+    + if is_whole { " --all-readings" } else { "" }
+}
+
+test "the report and the exit code match the model's" (seed: u64, limits: Limits, is_whole: Bool)
+    with scenarios {
+  model = random_model(seed, limits)
+  findings = expected_findings(model)
+  gauge = model.wind_text()
+  log = model.log_text()
+  scenarios.run(main.main, autostart: false, files: [("wind.csv", gauge), ("log.csv", log)], () => {
+    expect run_command(command_line(model, is_whole)) == CommandResult {
+      exit_code: if findings.is_empty() { 0 } else { 1 },
+      stdout: expected_report(model, findings, is_whole),
+    }
+  })
+}
