@@ -1,6 +1,9 @@
 # Notes
 
 ## Open questions about the spec
+- **Can extra caution excuse a restart?** No. Rules 2 and 3 below disagree when an operator stops, or
+  stays stopped, without having to, and then restarts without the wait that the wind calls for. Rule 3
+  wins, so that restart is flagged, even if a less cautious operator would have had a clean day.
 - **Which stops are wind stops?** The log gives no reasons, so the readings decide: only wind at the
   stop speed makes one. A precaution in lighter wind, or a stop for a fallen skier, needs no wait,
   since a cautious operator is never flagged. A stop for any reason becomes a wind stop if the wind
