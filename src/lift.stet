@@ -21,6 +21,7 @@ pub type Log {
   pub readonly zone: Zone,
 }
   claim @changes.size > 0 and @changes[@changes.size - 1].mode == :stopped
+  claim @changes[0].mode == :stopped and @changes[@changes.size - 1].at <= @closed
   claim is_in_order(@changes)
   claim every i in 1..@changes.size { @changes[i].mode != @changes[i - 1].mode }
 
@@ -80,12 +81,30 @@ pub fn Log.restarts_between(self, from: Moment, until: Moment) -> List<Moment> {
 
 // The log has to run from `open` to `close`. Without them, nothing would say how long the lift ran,
 // and a gauge that died at noon would look like a short day.
-pub fn parse(text: Str) -> Log {
-  entries = rows.parse(text, "action")
+pub fn parse(text: Str) -> Log { from_entries(rows.parse(text, "action")) }
+
+fn from_entries(entries: [Row]) -> Log {
+  // A log is refused exactly when one of its entries makes no sense.
+  claim succeeds == (entries.size > 0 and every i in 0..entries.size { is_valid_entry(entries, i) })
+
+  // The lift's hours are the log's own.
+  claim if succeeds {
+    result.changes[0].at == entries[0].at
+      and result.closed == entries[entries.size - 1].at
+      and result.zone == entries[0].zone
+  }
+
+  // No entry is lost or made up.
+  claim if succeeds { result.changes[1..] == changes_in(entries) }
+
   first = entries.first() else fail Invalid { line: 1, message: "the log has no entries" }
   var changes: List<Change> = [Change { at: first.at, mode: :stopped }]
   for index, entry in entries {
     invariant changes[changes.size - 1].at <= entries[max(index - 1, 0)].at
+    invariant every i in 0..index { is_valid_entry(entries, i) }
+    invariant changes[1..] == changes_in(entries[..index])
+    invariant changes[changes.size - 1].mode
+      == if index == 0 { Mode.stopped } else { mode_after(entries[index - 1]) }
 
     entry.check_zone(first.zone)
     if index > 0 and entry.at < entries[index - 1].at {
@@ -113,4 +132,36 @@ fn parse_action(entry: Row, is_first: Bool, is_last: Bool) -> Action {
   }
 
   action
+}
+
+// The log's format, for the claims.
+spec fn is_valid_entry(entries: [Row], i: Int) -> Bool {
+  if not (0 <= i < entries.size) { return false }
+
+  word = entries[i].value.lower_ascii()
+  (word == "open" or word == "slow" or word == "stop" or word == "restart" or word == "close")
+    and (word == "open") == (i == 0)
+    and (word == "close") == (i == entries.size - 1)
+    and (entries[i].zone is :local) == (entries[0].zone is :local)
+    and (i == 0 or entries[i - 1].at <= entries[i].at)
+}
+
+spec fn mode_after(entry: Row) -> Mode {
+  word = entry.value.lower_ascii()
+  if word == "slow" {
+    :slowed
+  } else if word == "stop" or word == "close" {
+    :stopped
+  } else {
+    :full_speed
+  }
+}
+
+// Each entry that leaves the lift in a different mode than the one before it did.
+spec fn changes_in(entries: [Row]) -> [Change] {
+  entry = entries.last() else return []
+  earlier = entries[..entries.size - 1]
+  before = if earlier.last() is some(previous) { mode_after(previous) } else { Mode.stopped }
+  if mode_after(entry) == before { return changes_in(earlier) }
+  changes_in(earlier) + [Change { at: entry.at, mode: mode_after(entry) }]
 }
