@@ -18,8 +18,25 @@ pub spec fn is_in_order(readings: [Reading]) -> Bool {
 }
 
 // `zone` is the log's. A row with no speed is left out, since it's a reading that wasn't taken.
-pub fn parse(text: Str, zone: Zone) -> Wind {
-  entries = rows.parse(text, "speed")
+pub fn parse(text: Str, zone: Zone) -> Wind { from_entries(rows.parse(text, "speed"), zone) }
+
+fn from_entries(entries: [Row], zone: Zone) -> Wind {
+  // A file is refused exactly when one of its rows makes no sense.
+  claim succeeds == every i in 0..entries.size { is_valid_entry(entries, i, zone) }
+
+  // No reading is lost, and a blank never passes for one.
+  claim if succeeds {
+    every entry in entries {
+      is_blank(entry) or any reading in result.readings { is_reading_of(reading, entry) }
+    }
+  }
+
+  claim if succeeds {
+    every reading in result.readings {
+      any entry in entries { not is_blank(entry) and is_reading_of(reading, entry) }
+    }
+  }
+
   var readings = List<Reading>()
   for index, entry in entries {
     invariant every reading in readings { index > 0 and reading.at <= entries[index - 1].at }
@@ -41,6 +58,25 @@ fn parse_speed(entry: Row) -> Speed? {
   if entry.value.is_empty() or entry.value.equals_no_case_ascii("nan") { return none }
   if entry.value.to_float() is some(number) and Speed.of(number) is some(speed) { return speed }
   fail entry.invalid("\"{entry.value}\" isn't a wind speed; leave it blank if the gauge gave none")
+}
+
+// The file's format, for the claims.
+spec fn is_valid_entry(entries: [Row], i: Int, zone: Zone) -> Bool {
+  0 <= i < entries.size
+    and (entries[i].zone is :local) == (zone is :local)
+    and (i == 0 or entries[i - 1].at < entries[i].at)
+    and (is_blank(entries[i]) or (entries[i].value.to_float() is some(speed) and speed >= 0.0))
+}
+
+spec fn is_blank(entry: Row) -> Bool {
+  entry.value == "" or entry.value.equals_no_case_ascii("nan")
+}
+
+spec fn is_reading_of(reading: Reading, entry: Row) -> Bool {
+  reading.at == entry.at
+    and reading.line == entry.line
+    and entry.value.to_float() is some(speed)
+    and reading.speed == speed
 }
 
 // A time with no readings. Each end is a reading, or else the opening or the closing.
