@@ -24,6 +24,8 @@ pub data Lapse { demand: Demand, first: Size, last: Size, response: Moment }
 
 // A response that came long after the wind had dropped, such as the day's closing, wasn't one.
 pub fn Lapse.is_missed(self, wind: Wind, policy: Policy) -> Bool {
+  claim result == (@response - wind.readings[@last].at > max(policy.react, policy.wait))
+
   @response - wind.readings[@last].at > policy.memory()
 }
 
@@ -35,15 +37,29 @@ pub fn lapses(wind: Wind, log: Log, policy: Policy, demand: Demand) -> List<Laps
     }
   }
 
-  // Every lapse begins with a reading that was ignored.
+  // Every lapse is one whole spell of ignored wind, with the response that it really got.
   claim every lapse in result {
-    lapse.demand == demand
-      and lapse.first <= lapse.last < wind.readings.size
-      and is_ignored(wind.readings[lapse.first], log, policy, demand)
+    lapse.demand == demand and is_lapse(lapse, wind.readings, log, policy)
   }
+
+  // No reading is part of two.
+  claim every k in 1..result.size { result[k - 1].last < result[k].first }
 
   var found = List<Lapse>()
   for index, reading in wind.readings {
+    invariant every lapse in found {
+      lapse.demand == demand
+        and lapse.last < index
+        and is_spell(lapse, wind.readings, log, policy)
+        and is_complete(lapse, wind.readings, index, policy)
+    }
+
+    invariant every k in 0..found.size - 1 {
+      is_complete(found[k], wind.readings, wind.readings.size, policy)
+    }
+
+    invariant every k in 1..found.size { found[k - 1].last < found[k].first }
+
     if reading.speed < demand.threshold(policy) { continue }
 
     if edit found.last() is some(lapse)
@@ -76,13 +92,59 @@ fn response_time(log: Log, demand: Demand, at: Moment) -> Moment {
 // The rule itself, for the claims: the wind was at the limit or above it, and the lift was going
 // too fast then and for the whole of the time to react.
 pub spec fn is_ignored(reading: Reading, log: Log, policy: Policy, demand: Demand) -> Bool {
-  reading.speed >= (if demand == :stop { policy.stop } else { policy.slow })
+  is_windy(reading, policy, demand)
     and reading.at > log.changes[0].at
     and every i in 0..log.changes.size {
       if is_cautious_enough(log.changes[i].mode, demand) {
         log.changes[i].at - reading.at > policy.react or has_ended(log.changes, i, reading.at)
       }
     }
+}
+
+pub spec fn is_lapse(lapse: Lapse, readings: [Reading], log: Log, policy: Policy) -> Bool {
+  is_spell(lapse, readings, log, policy) and is_complete(lapse, readings, readings.size, policy)
+}
+
+// It runs from an ignored reading to a windy one, with no response and no long lull in between.
+spec fn is_spell(lapse: Lapse, readings: [Reading], log: Log, policy: Policy) -> Bool {
+  lapse.first <= lapse.last < readings.size
+    and is_ignored(readings[lapse.first], log, policy, lapse.demand)
+    and is_next_response(lapse.response, readings[lapse.first].at, log, lapse.demand)
+    and is_windy(readings[lapse.last], policy, lapse.demand)
+    and readings[lapse.last].at <= lapse.response
+    and every i in lapse.first + 1..=lapse.last {
+      any earlier in lapse.first..i {
+        is_windy(readings[earlier], policy, lapse.demand)
+          and readings[i].at - readings[earlier].at <= max(policy.react, policy.wait)
+      }
+    }
+}
+
+// None of the first `count` readings could make it longer.
+spec fn is_complete(lapse: Lapse, readings: [Reading], count: Int, policy: Policy) -> Bool {
+  count <= readings.size and every i in lapse.last + 1..count {
+    if is_windy(readings[i], policy, lapse.demand) {
+      readings[i].at > lapse.response
+        or readings[i].at - readings[lapse.last].at > max(policy.react, policy.wait)
+    }
+  }
+}
+
+// The lift did as `demand` asks at `response`, and at no time from `at` until then.
+spec fn is_next_response(response: Moment, at: Moment, log: Log, demand: Demand) -> Bool {
+  at < response
+    and (any change in log.changes {
+      change.at == response and is_cautious_enough(change.mode, demand)
+    })
+    and every i in 0..log.changes.size {
+      if is_cautious_enough(log.changes[i].mode, demand) {
+        log.changes[i].at >= response or has_ended(log.changes, i, at)
+      }
+    }
+}
+
+spec fn is_windy(reading: Reading, policy: Policy, demand: Demand) -> Bool {
+  reading.speed >= if demand == :stop { policy.stop } else { policy.slow }
 }
 
 spec fn is_cautious_enough(mode: Mode, demand: Demand) -> Bool {
