@@ -53,7 +53,10 @@ pub fn Log.stops(self) -> List<Stop> {
   }
 
   // The rule for restarts looks back at the previous stop, so the order matters.
-  claim every k in 1..result.size { result[k - 1].until <= result[k].from }
+  claim every k in 1..result.size { result[k - 1].until <= result[k].from <= result[k].until }
+
+  // Two starts can share an instant, so this is what rules out a repeat.
+  claim result.size == @changes[..@changes.size - 1].count(change => change.mode == :stopped)
 
   var stops = List<Stop>()
   for i in 1..@changes.size {

@@ -1,9 +1,10 @@
 // Puts a day's findings together.
+import ./calm { was_calm_for_wait }
 import ./lift { Log }
 import ./policy { Policy }
-import ./responses { Demand, Lapse, is_ignored }
-import ./restarts { EarlyRestart }
-import ./wind { Gap, Wind }
+import ./responses { Demand, Lapse, is_ignored, is_lapse }
+import ./restarts { EarlyRestart, is_early, is_last_stop_wind }
+import ./wind { Gap, Wind, is_accounted_for, is_gap }
 
 pub data Day { wind: Wind, log: Log, policy: Policy }
 
@@ -25,9 +26,48 @@ pub fn Day.findings(self) -> List<Finding> {
   findings.sorted_by(finding => @time_of(finding))
 }
 
-fn Day.gaps(self) -> List<Gap> { @wind.gaps(@log.opened(), @log.closed, @policy.interval) }
+fn Day.gaps(self) -> List<Gap> {
+  // The gaps are those of the day's own readings, hours and interval.
+  claim every gap: Gap {
+    result.has(gap)
+      == is_gap(gap, @wind.readings, @log.changes[0].at, @log.closed, @policy.interval)
+  }
+
+  // The gauge is accounted for from the log's first change to its last, whenever the lift ran.
+  claim every moment: Moment {
+    if @log.changes[0].at <= moment <= @log.changes[@log.changes.size - 1].at {
+      is_accounted_for(moment, @wind.readings, result, @policy.interval)
+    }
+  }
+
+  @wind.gaps(@log.opened(), @log.closed, @policy.interval)
+}
 
 fn Day.early_restarts(self) -> List<EarlyRestart> {
+  // The restarts that are judged are the log's own, by the day's own readings and limits.
+  claim every k in 0..@log.stops().size {
+    is_early(@wind.readings, @log.stops(), k, @policy)
+      == any restart in result { restart.number == k }
+  }
+
+  claim every restart in result {
+    restart.number < @log.stops().size
+      and restart.stop == @log.stops()[restart.number]
+      and is_last_stop_wind(@wind.readings, restart.cause, restart.stop.until, @policy)
+  }
+
+  // Whatever counts as a wind stop, a lift that stood in wind at the stop speed needs the wait.
+  claim every i in 1..@log.changes.size {
+    if @log.changes[i - 1].mode == :stopped
+        and not was_calm_for_wait(@wind.readings, @log.changes[i].at, @policy)
+        and any reading in @wind.readings {
+          reading.speed >= @policy.stop
+            and @log.changes[i - 1].at < reading.at <= @log.changes[i].at
+        } {
+      any restart in result { restart.stop.until == @log.changes[i].at }
+    }
+  }
+
   restarts.early_restarts(@wind, @log.stops(), @policy)
 }
 
@@ -48,6 +88,14 @@ fn Day.lapses(self) -> List<Lapse> {
   claim every lapse in result {
     lapse.first < @wind.readings.size
       and is_ignored(@wind.readings[lapse.first], @log, @policy, lapse.demand)
+      and is_lapse(lapse, @wind.readings, @log, @policy)
+  }
+
+  // A slowdown is only reported if it says something that the finding about the stop doesn't.
+  claim every lapse in result {
+    lapse.demand == :stop or any i in lapse.first..=lapse.last {
+      @policy.slow <= @wind.readings[i].speed < @policy.stop
+    }
   }
 
   slowdowns = responses.lapses(@wind, @log, @policy, :slow)

@@ -9,6 +9,8 @@ import ./wind { Reading, Wind }
 pub data EarlyRestart { number: Size, stop: Stop, cause: Size }
 
 pub fn early_restarts(wind: Wind, stops: [Stop], policy: Policy) -> List<EarlyRestart> {
+  proved require every k in 1..stops.size { stops[k - 1].until <= stops[k].until }
+
   // After a wind stop, a restart passes only if the wind stayed calm for the entire wait.
   claim every k in 0..stops.size {
     if is_early(wind.readings, stops, k, policy) {
@@ -23,7 +25,7 @@ pub fn early_restarts(wind: Wind, stops: [Stop], policy: Policy) -> List<EarlyRe
 
   // Whatever counts as a wind stop, nobody is blamed unless the wind really reached the stop speed.
   claim every restart in result {
-    restart.cause < wind.readings.size and wind.readings[restart.cause].speed >= policy.stop
+    is_last_stop_wind(wind.readings, restart.cause, restart.stop.until, policy)
   }
 
   var found = List<EarlyRestart>()
@@ -47,7 +49,7 @@ fn find_cause(wind: Wind, stops: [Stop], index: Size, policy: Policy) -> Size? {
   require index < stops.size
   claim (result is not none) == has_stop_wind(wind.readings, stops, index, policy)
   claim if result is some(i) {
-    i < wind.readings.size and wind.readings[i].speed >= policy.stop
+    is_last_stop_wind(wind.readings, i, stops[index].until, policy)
   }
 
   stop = stops[index]
@@ -71,7 +73,7 @@ fn unserved_cause(found: [EarlyRestart], stops: [Stop], index: Size, policy: Pol
 }
 
 // The rule itself, for the claims: stop k was a wind stop, and its restart didn't wait.
-spec fn is_early(readings: [Reading], stops: [Stop], k: Int, policy: Policy) -> Bool {
+pub spec fn is_early(readings: [Reading], stops: [Stop], k: Int, policy: Policy) -> Bool {
   if not (0 <= k < stops.size) { return false }
 
   is_wait_still_owed = k > 0
@@ -88,4 +90,14 @@ spec fn has_stop_wind(readings: [Reading], stops: [Stop], k: Int, policy: Policy
       and stops[k].from - reading.at <= max(policy.react, policy.wait)
       and (k == 0 or reading.at > stops[k - 1].until)
   }
+}
+
+// Reading i is the last one up to `at` that reached the stop speed.
+pub spec fn is_last_stop_wind(readings: [Reading], i: Int, at: Moment, policy: Policy) -> Bool {
+  0 <= i < readings.size
+    and readings[i].speed >= policy.stop
+    and readings[i].at <= at
+    and every later in i + 1..readings.size {
+      readings[later].speed < policy.stop or readings[later].at > at
+    }
 }

@@ -85,6 +85,10 @@ pub data Gap { from: Moment, until: Moment }
 // Returns each time longer than `interval` with no reading. That's between any two readings, and
 // between the readings and the ends of the day.
 pub fn Wind.gaps(self, opened: Moment, closed: Moment, interval: Interval) -> List<Gap> {
+  claim every gap: Gap {
+    result.has(gap) == is_gap(gap, @readings, opened, closed, interval)
+  }
+
   // Two readings that are too far apart always make a gap.
   claim every i in 1..@readings.size {
     if @readings[i].at - @readings[i - 1].at > interval {
@@ -108,6 +112,15 @@ pub fn Wind.gaps(self, opened: Moment, closed: Moment, interval: Interval) -> Li
   var gaps = List<Gap>(), previous = opened
   for index, reading in @readings {
     invariant previous == if index == 0 { opened } else { @readings[index - 1].at }
+    invariant if index > 0 and @readings[0].at - opened > interval {
+      gaps.has(Gap { from: opened, until: @readings[0].at })
+    }
+
+    invariant every i in 1..index {
+      if @readings[i].at - @readings[i - 1].at > interval {
+        gaps.has(Gap { from: @readings[i - 1].at, until: @readings[i].at })
+      }
+    }
 
     if reading.at - previous > interval { gaps.push(Gap { from: previous, until: reading.at }) }
     previous = reading.at
@@ -117,7 +130,26 @@ pub fn Wind.gaps(self, opened: Moment, closed: Moment, interval: Interval) -> Li
   gaps
 }
 
-spec fn is_accounted_for(
+// The rule itself, for the claims.
+pub spec fn is_gap(
+  gap: Gap,
+  readings: [Reading],
+  opened: Moment,
+  closed: Moment,
+  interval: Duration,
+) -> Bool {
+  if readings.size == 0 { return gap.from == opened and gap.until == closed }
+
+  is_at_start = gap.from == opened and gap.until == readings[0].at
+  is_at_end = gap.from == readings[readings.size - 1].at and gap.until == closed
+  is_between = any i in 1..readings.size {
+    gap.from == readings[i - 1].at and gap.until == readings[i].at
+  }
+
+  gap.until - gap.from > interval and (is_at_start or is_between or is_at_end)
+}
+
+pub spec fn is_accounted_for(
   moment: Moment,
   readings: [Reading],
   gaps: [Gap],
