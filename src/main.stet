@@ -44,6 +44,32 @@ fn load<T: Owned>(file: cli.File, parse: fn(Str) -> T fails rows.Invalid) -> T {
 type Refusal { message: Text }
 
 fn load_day(options: Options) -> Day {
+  // Each limit is the option of the same name.
+  claim if succeeds {
+    result.policy.slow == options.slow
+      and result.policy.stop == options.stop
+      and result.policy.calm == options.calm
+      and result.policy.react == options.react
+      and result.policy.interval == options.interval
+      and result.policy.wait == options.wait
+  }
+
+  // The day is what the parsers made of the two files, so neither one's refusal is passed over.
+  claim if succeeds {
+    any io.read_text(path, _) returned text {
+      path == options.log.path()
+        and any lift.parse(parsed) returned log { parsed == text and identical(log, result.log) }
+    }
+  }
+
+  claim if succeeds {
+    any io.read_text(path, _) returned text {
+      path == options.wind.path() and any wind.parse(parsed, zone) returned readings {
+        parsed == text and zone == result.log.zone and identical(readings, result.wind)
+      }
+    }
+  }
+
   log = load(options.log, text => lift.parse(text))
   Day {
     wind: load(options.wind, text => wind.parse(text, log.zone)),
@@ -60,6 +86,25 @@ fn load_day(options: Options) -> Day {
 }
 
 fn main() -> u8 {
+  // The day that's judged is the one that the command line names.
+  claim cli.read failed _ or load_day called
+  claim before load_day(given) {
+    any cli.read<Options>(_, _, _, _, _) returned options { identical(given, options) }
+  }
+
+  // The whole report is printed, and the exit code is 0 only if it has no findings.
+  claim every load_day(options) returned day {
+    if io.with_stdout failed _ {
+      result == 3
+    } else {
+      result == (if day.findings().is_empty() { 0 } else { 1 })
+        and io.printed() == report.render(day, day.findings(), options.all_readings).bytes
+    }
+  }
+
+  // A file that's refused never gets a report.
+  claim if load_day failed _ { result == 2 and io.with_stdout never called }
+
   options = cli.read<Options>("wind-hold", reject_repeats: true) catch e { return cli.report(e) }
   day = load_day(options) catch refusal {
     return io.report(2, "wind-hold: {system.unquoted_line(refusal.message)}")
