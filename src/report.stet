@@ -31,14 +31,49 @@ fn kind_of(finding: Finding, day: Day) -> Kind {
   }
 }
 
+fn title(finding: Finding, day: Day) -> Text {
+  // The title says what happened, and when.
+  claim match finding {
+    :gap(gap) => result == "GAP  {day.log.zone.format(gap.from)}"
+    :early_restart(restart) => result == "EARLY RESTART  {day.log.zone.format(restart.stop.until)}"
+    :lapse(lapse) => result
+      == (if lapse.is_missed(day.wind, day.policy) { "MISSED " } else { "LATE " })
+        + (if lapse.demand == :stop { "STOP  " } else { "SLOWDOWN  " })
+        + day.log.zone.format(day.wind.readings[lapse.first].at)
+  }
+
+  "{kind_of(finding, day).heading}  {day.log.zone.format(day.time_of(finding))}"
+}
+
+fn total(kind: Kind, findings: [Finding], day: Day) -> Text {
+  claim result.starts_with(kind.total)
+    and result.ends_with(
+      " {findings.count(finding => kind_of(finding, day) == kind).with_commas()}"
+    )
+
+  count = findings.count(finding => kind_of(finding, day) == kind)
+  "{kind.total.pad_end(18)} {count.with_commas()}"
+}
+
 type Report { day: read Day, lists_all_readings: Bool, text: Text = "" }
+  // Nothing that has been written is ever taken back.
+  claim every method { @text.starts_with(old @text) }
 
 pub fn render(day: Day, findings: [Finding], lists_all_readings: Bool) -> Text {
+  // Every finding is printed under its own title.
+  claim every finding in findings { result.contains(title(finding, day)) }
+
+  // So is the number of findings of each kind.
+  claim every kind in Kind.all { result.contains(total(kind, findings, day)) }
+
   var report = Report { day, lists_all_readings }
   report.add_heading()
-  for finding in findings {
+  for index, finding in findings {
+    invariant identical(report.day, day)
+    invariant every done in findings[..index] { report.text.contains(title(done, day)) }
+
     report.add_line("")
-    report.add_line("{kind_of(finding, day).heading}  {report.when(day.time_of(finding))}")
+    report.add_line(title(finding, day))
     match finding {
       :lapse(lapse) => report.add_lapse(lapse)
       :early_restart(restart) => report.add_early_restart(restart)
@@ -50,7 +85,12 @@ pub fn render(day: Day, findings: [Finding], lists_all_readings: Bool) -> Text {
   report.text
 }
 
-fn Report.add_line(edit self, line: Str) { @text.add("{line}\n") }
+fn Report.add_line(edit self, line: Str) {
+  claim @text.contains(line)
+
+  prove appears_at(@text + "{line}\n", line, @text.size)
+  @text.add("{line}\n")
+}
 
 fn Report.when(self, at: Moment) -> Text { @day.log.zone.format(at) }
 
@@ -165,9 +205,12 @@ fn Report.add_readings(edit self, readings: [Reading]) {
 }
 
 fn Report.add_summary(edit self, findings: [Finding]) {
+  claim every kind in Kind.all { @text.contains(total(kind, findings, @day)) }
+
   @add_line("")
-  for kind in Kind.all {
-    count = findings.count(finding => kind_of(finding, @day) == kind)
-    @add_line("{kind.total.pad_end(18)} {count.with_commas()}")
+  for index, kind in Kind.all {
+    invariant every done in Kind.all[..index] { @text.contains(total(done, findings, @day)) }
+
+    @add_line(total(kind, findings, @day))
   }
 }
