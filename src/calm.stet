@@ -45,6 +45,15 @@ pub type Break = gust(at: Moment) | missing_reading(due: Moment)
 // Says what last started the wait over.
 pub fn Calm.last_break(self, wind: Wind, at: Moment, policy: Policy) -> Break {
   require @from > 0
+  proved require @from > 0 and is_longest_calm(self, wind.readings, at, policy)
+
+  // A gust that's blamed was really read, and a reading that's blamed was really due and missing.
+  claim match result {
+    :gust(moment) => moment <= at
+      and any reading in wind.readings { reading.at == moment and reading.speed > policy.calm }
+    :missing_reading(due) => due <= at
+      and every reading in wind.readings { reading.at <= due - policy.interval or reading.at > due }
+  }
 
   reading = wind.readings[@from - 1]
   if is_followed_in_time(wind.readings, @from - 1, @until, at, policy) {

@@ -20,10 +20,23 @@ pub fn Day.findings(self) -> List<Finding> {
 
   claim every gap: Gap { result.has(:gap(gap)) == @gaps().has(gap) }
 
+  // The report can find the readings behind each one.
+  claim every finding in result { is_about(finding, self) }
+  claim never panics
+
   findings = @lapses().map(lapse => Finding.lapse(lapse))
     + @gaps().map(gap => Finding.gap(gap))
     + @early_restarts().map(restart => Finding.early_restart(restart))
   findings.sorted_by(finding => @time_of(finding))
+}
+
+pub spec fn is_about(finding: Finding, day: Day) -> Bool {
+  match finding {
+    :lapse(lapse) => lapse.first <= lapse.last < day.wind.readings.size
+    :early_restart(restart) =>
+      is_last_stop_wind(day.wind.readings, restart.cause, restart.stop.until, day.policy)
+    :gap(_) => true
+  }
 }
 
 fn Day.gaps(self) -> List<Gap> {

@@ -1,9 +1,9 @@
 // Words a day's findings for the safety manager.
 import time
 import ./calm
-import ./replay { Day, Finding }
+import ./replay { Day, Finding, is_about }
 import ./responses { Lapse }
-import ./restarts { EarlyRestart }
+import ./restarts { EarlyRestart, is_last_stop_wind }
 import ./wind { Gap, Reading }
 
 // A long list of readings is cut down to this many at each end, and its peak.
@@ -60,6 +60,9 @@ type Report { day: read Day, lists_all_readings: Bool, text: Text = "" }
   claim every method { @text.starts_with(old @text) }
 
 pub fn render(day: Day, findings: [Finding], lists_all_readings: Bool) -> Text {
+  proved require every finding in findings { is_about(finding, day) }
+  claim never panics
+
   // Every finding is printed under its own title.
   claim every finding in findings { result.contains(title(finding, day)) }
 
@@ -142,6 +145,10 @@ fn Report.add_lapse(edit self, lapse: Lapse) {
 }
 
 fn Report.add_early_restart(edit self, restart: EarlyRestart) {
+  proved require is_last_stop_wind(
+    @day.wind.readings, restart.cause, restart.stop.until, @day.policy,
+  )
+
   stop = restart.stop
   wind = @day.wind
   policy = @day.policy
