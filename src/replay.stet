@@ -2,7 +2,7 @@
 import ./calm { was_calm_for_wait }
 import ./lift { Log }
 import ./policy { Policy }
-import ./responses { Demand, Lapse, is_ignored, is_lapse }
+import ./responses { Demand, Lapse, is_ignored, is_lapse, was_cautious_at }
 import ./restarts { EarlyRestart, is_early, is_last_stop_wind }
 import ./wind { Gap, Wind, is_accounted_for, is_gap }
 
@@ -138,5 +138,24 @@ pub fn Day.time_of(self, finding: Finding) -> Moment {
     :lapse(lapse) => @wind.readings[lapse.first].at
     :early_restart(restart) => restart.stop.until
     :gap(gap) => gap.from
+  }
+}
+
+// If a day has no late or missed response, then it has none with any log that's at least as
+// cautious at every moment. That covers responses that are earlier, stronger, longer or not called
+// for.
+pub proof fn more_caution_is_never_blamed(day: Day, careful: Log) {
+  require every demand: Demand {
+    every moment: Moment {
+      if was_cautious_at(day.log, demand, moment) { was_cautious_at(careful, demand, moment) }
+    }
+  }
+
+  claim if day.lapses().is_empty() { Day { ..day, log: careful }.lapses().is_empty() }
+
+  if Day { ..day, log: careful }.lapses().first() is some(lapse) {
+    reading = day.wind.readings[lapse.first]
+    responses.ignored_means_never_cautious(reading, careful, day.policy, lapse.demand)
+    responses.ignored_means_never_cautious(reading, day.log, day.policy, lapse.demand)
   }
 }

@@ -147,6 +147,38 @@ spec fn is_windy(reading: Reading, policy: Policy, demand: Demand) -> Bool {
   reading.speed >= if demand == :stop { policy.stop } else { policy.slow }
 }
 
+// The lift was as `demand` asks at that moment, or else it hadn't opened.
+pub spec fn was_cautious_at(log: Log, demand: Demand, moment: Moment) -> Bool {
+  moment <= log.changes[0].at or any i in 0..log.changes.size {
+    is_cautious_enough(log.changes[i].mode, demand)
+      and log.changes[i].at <= moment
+      and not has_ended(log.changes, i, moment)
+  }
+}
+
+// A reading is ignored exactly when the lift wasn't cautious enough at any moment up to the
+// deadline.
+pub proof fn ignored_means_never_cautious(
+  reading: Reading,
+  log: Log,
+  policy: Policy,
+  demand: Demand,
+) {
+  claim is_ignored(reading, log, policy, demand)
+    == (is_windy(reading, policy, demand) and every moment: Moment {
+      if 0s <= moment - reading.at <= policy.react { not was_cautious_at(log, demand, moment) }
+    })
+
+  prove every i in 0..log.changes.size {
+    if is_cautious_enough(log.changes[i].mode, demand)
+        and not has_ended(log.changes, i, reading.at) {
+      was_cautious_at(log, demand, max(log.changes[i].at, reading.at))
+    }
+  }
+
+  prove if reading.at <= log.changes[0].at { was_cautious_at(log, demand, reading.at) }
+}
+
 spec fn is_cautious_enough(mode: Mode, demand: Demand) -> Bool {
   if demand == :stop { mode == :stopped } else { mode != :full_speed }
 }
