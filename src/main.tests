@@ -1,6 +1,7 @@
 // These tests run the real main on a simulated machine.
-import server/scenarios { CommandResult, run_command }
+import server/scenarios { CommandResult, run_command, write_file }
 import ./fixtures { log_text, wind_text }
+import ./random_days { Limits, random_model }
 
 const limits = "--slow 40 --stop 55 --calm 30 --react 20s --interval 10s --wait 1m"
 
@@ -51,6 +52,49 @@ test "a file that can't be used is named, with its line" with scenarios {
       == refused("nowhere.csv: no such file or folder")
     expect run_command("log.csv wind.csv {limits}")
       == refused("wind.csv:1: the header has no \"action\" column")
+  })
+}
+
+table Damage      | from: Str | to: Str {
+  unknown_value   | ","       | ",?"
+  negative_value  | ","       | ",-1"
+  extra_cell      | ","       | ",,"
+  missing_cell    | ","       | ""
+  unclosed_quote  | ","       | ",\""
+  unreadable_time | "-"       | "/"
+}
+
+test "one bad row anywhere in either file is refused, with its line" (
+  seed: u64,
+  day_limits: Limits,
+  damage: Damage,
+  position: u8,
+) with scenarios {
+  model = random_model(seed, day_limits)
+  gauge = model.wind_text()
+  log = model.log_text()
+  (name, text) = each(("wind.csv", gauge), ("log.csv", log))
+  var lines = text.lines().map(line => copy line)
+  if lines.size == 1 { return }
+
+  index = 1 + position % (lines.size - 1)
+  lines[index] = lines[index].replace(damage.from, damage.to)
+  scenarios.run(main, autostart: false, files: [("wind.csv", gauge), ("log.csv", log)], () => {
+    write_file(name, lines.join("\n"))
+    outcome = run_command("wind.csv log.csv {limits}")
+    expect outcome.exit_code == 2 and outcome.stdout == ""
+    expect outcome.stderr.starts_with("wind-hold: {name}:{index + 1}: ")
+  })
+}
+
+test "a file that isn't text, or has two speed columns, is refused" with scenarios {
+  with_files("0:5", "0:open 5:close", () => {
+    write_file("wind.csv", concat(["time,speed,note\n2027-01-05 09:00:00,5,", [u8(0xff)]]))
+    expect run_command("wind.csv log.csv {limits}") == refused("wind.csv: it isn't UTF-8 text")
+
+    write_file("wind.csv", "time,speed,{each("speed", " Speed")}\n2027-01-05 09:00:00,5,70\n")
+    expect run_command("wind.csv log.csv {limits}")
+      == refused("wind.csv:1: two columns have the same name")
   })
 }
 

@@ -3,6 +3,16 @@ test "columns are found by name, as a spreadsheet exports them" {
   expect rows == [Row { line: 3, at: Moment.from_seconds(60), zone: :local, value: "12.5" }]
 }
 
+test "a row's line counts blank lines, and the lines inside an earlier cell" {
+  text = "time,speed,note\n\n2027-01-05 09:30:00,1,\"a\nb\"\n\n2027-01-05 09:30:01,2,\n"
+  expect parse(text, "speed").map(row => row.line) == [3, 6]
+}
+
+test "a time is kept to the microsecond" {
+  (at, _) = parse_time("1970-01-01 00:00:00.0000019{each("", "Z")}") else panic("that's a time")
+  expect at.micros() == 1
+}
+
 test "an offset says which instant is meant" {
   expect parse_time("1970-01-01T01:00:05+01:00") == (Moment.from_seconds(5), :offset(60))
   expect parse_time("1970-01-01T00:00:05Z") == (Moment.from_seconds(5), :offset(0))
