@@ -104,7 +104,6 @@ fn from_entries(entries: [Row]) -> Log {
   var changes: List<Change> = [Change { at: first.at, mode: :stopped }]
   for index, entry in entries {
     invariant changes[changes.size - 1].at <= entries[max(index - 1, 0)].at
-    invariant every i in 0..index { is_valid_entry(entries, i) }
     invariant changes[1..] == changes_in(entries[..index])
     invariant changes[changes.size - 1].mode
       == if index == 0 { Mode.stopped } else { mode_after(entries[index - 1]) }

@@ -155,7 +155,6 @@ pub proof fn more_caution_is_never_blamed(day: Day, careful: Log) {
 
   if Day { ..day, log: careful }.lapses().first() is some(lapse) {
     reading = day.wind.readings[lapse.first]
-    responses.ignored_means_never_cautious(reading, careful, day.policy, lapse.demand)
     responses.ignored_means_never_cautious(reading, day.log, day.policy, lapse.demand)
   }
 }

@@ -71,10 +71,7 @@ pub fn render(day: Day, findings: [Finding], lists_all_readings: Bool) -> Text {
 
   var report = Report { day, lists_all_readings }
   report.add_heading()
-  for index, finding in findings {
-    invariant identical(report.day, day)
-    invariant every done in findings[..index] { report.text.contains(title(done, day)) }
-
+  for finding in findings {
     report.add_line("")
     report.add_line(title(finding, day))
     match finding {
@@ -91,7 +88,6 @@ pub fn render(day: Day, findings: [Finding], lists_all_readings: Bool) -> Text {
 fn Report.add_line(edit self, line: Str) {
   claim @text.contains(line)
 
-  prove appears_at(@text + "{line}\n", line, @text.size)
   @text.add("{line}\n")
 }
 
@@ -215,9 +211,5 @@ fn Report.add_summary(edit self, findings: [Finding]) {
   claim every kind in Kind.all { @text.contains(total(kind, findings, @day)) }
 
   @add_line("")
-  for index, kind in Kind.all {
-    invariant every done in Kind.all[..index] { @text.contains(total(done, findings, @day)) }
-
-    @add_line(total(kind, findings, @day))
-  }
+  for kind in Kind.all { @add_line(total(kind, findings, @day)) }
 }

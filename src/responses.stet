@@ -58,8 +58,6 @@ pub fn lapses(wind: Wind, log: Log, policy: Policy, demand: Demand) -> List<Laps
       is_complete(found[k], wind.readings, wind.readings.size, policy)
     }
 
-    invariant every k in 1..found.size { found[k - 1].last < found[k].first }
-
     if reading.speed < demand.threshold(policy) { continue }
 
     if edit found.last() is some(lapse)
@@ -168,15 +166,6 @@ pub proof fn ignored_means_never_cautious(
     == (is_windy(reading, policy, demand) and every moment: Moment {
       if 0s <= moment - reading.at <= policy.react { not was_cautious_at(log, demand, moment) }
     })
-
-  prove every i in 0..log.changes.size {
-    if is_cautious_enough(log.changes[i].mode, demand)
-        and not has_ended(log.changes, i, reading.at) {
-      was_cautious_at(log, demand, max(log.changes[i].at, reading.at))
-    }
-  }
-
-  prove if reading.at <= log.changes[0].at { was_cautious_at(log, demand, reading.at) }
 }
 
 spec fn is_cautious_enough(mode: Mode, demand: Demand) -> Bool {
