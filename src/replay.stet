@@ -30,6 +30,7 @@ pub fn Day.findings(self) -> List<Finding> {
   findings.sorted_by(finding => @time_of(finding))
 }
 
+// The finding's positions are those of readings that the day has.
 pub spec fn is_about(finding: Finding, day: Day) -> Bool {
   match finding {
     :lapse(lapse) => lapse.first <= lapse.last < day.wind.readings.size
@@ -124,8 +125,8 @@ spec fn is_reported(reading: Int, demand: Demand, lapses: [Lapse]) -> Bool {
 
 // If a slowdown's readings all called for a stop, the finding about that stop says it all.
 fn Day.is_all_stop_wind(self, lapse: Lapse) -> Bool {
-  claim every i in lapse.first..=lapse.last {
-    if result { not (@policy.slow <= @wind.readings[i].speed < @policy.stop) }
+  claim result == every i in lapse.first..=lapse.last {
+    not (@policy.slow <= @wind.readings[i].speed < @policy.stop)
   }
 
   @wind.readings[lapse.first..=lapse.last].all(

@@ -99,6 +99,7 @@ pub spec fn is_ignored(reading: Reading, log: Log, policy: Policy, demand: Deman
     }
 }
 
+// One whole spell of ignored wind, for the claims.
 pub spec fn is_lapse(lapse: Lapse, readings: [Reading], log: Log, policy: Policy) -> Bool {
   is_spell(lapse, readings, log, policy) and is_complete(lapse, readings, readings.size, policy)
 }
