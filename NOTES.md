@@ -11,6 +11,8 @@
 - **Does a wait that was served stay served?** No. If the lift stays stopped after enough calm, and a
   gust or a gap comes before the restart, the wait starts over. That flags an operator who could
   have restarted sooner, but the other reading would pass a restart straight into a gust.
+- **Is a blank always a missing reading?** No, only `--interval` decides. If the readings on either
+  side of a blank are within it, there's no gap and the wait goes on.
 - **Does one reading call for a response?** Yes, even if the wind drops before the time to react is up.
 - **Is the morning's opening a restart?** It's treated as the end of a stop of no length, so it needs
   the wait only if the wind reached the stop speed shortly before.
@@ -41,5 +43,6 @@
 - Wind outside the lift's hours calls for no response, but gaps between those readings are reported.
 - Log entries with the same time apply in the order written, and one that changes nothing is ignored.
   Two readings with the same time are refused, and so is a negative speed.
+- Times are kept to the microsecond, and anything finer is dropped.
 - `--slow` can't be above `--stop`, and `--calm` has to be below `--stop`.
 - If the files have offsets, the report gives all its times in the offset of the log's `open`.

@@ -19,6 +19,10 @@ test "a gust or a missing reading starts the wait over" {
   expect is_over_at(70, readings)
 }
 
+test "a blank between readings that are within the interval doesn't start the wait over" {
+  expect is_over_at(70, "0:60 {minute_of_calm.replace("40:30", "35: 40:30")}")
+}
+
 test "calm that has already lasted long enough is broken too" {
   expect not is_over_at(80, "{minute_of_calm} 80:31")
 }

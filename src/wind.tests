@@ -15,6 +15,10 @@ test "a late reading, a blank one and NaN each leave a gap" {
   expect gaps_in("0:1 11:1 20:1 30: 40:1 50:NAN 60:1") == [(0, 11), (20, 40), (40, 60)]
 }
 
+test "a blank between readings that are within the interval isn't a gap" {
+  expect gaps_in("10:1 20:1 25: 30:1 40:1 50:1") == []
+}
+
 test "a gauge that starts late or dies early leaves a gap" {
   expect gaps_in("20:1 30:1") == [(0, 20), (30, 60)]
 }
