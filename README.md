@@ -33,17 +33,37 @@ Use offsets if the clocks changed during the readings.
 [NOTES.md](NOTES.md) has the finer rules, such as what counts as a wind stop.
 
 ## What's proved
-For any readings, log and limits, once the files have been read:
-- Each reading that called for a stop or a slowdown, and didn't get it in time, is part of a finding.
-  Each such finding begins with a reading that didn't get its response in time.
-- A restart is flagged exactly when it follows a wind stop, and the wind wasn't known to be calm at
-  every instant of the wait. No wait passes with a gust in it.
-- A reading that comes more than an interval after the last one always makes a gap, and no gap has a
-  reading in it. Each moment from opening to closing is in a gap, or within an interval of a reading.
+For any readings, log and limits, once the files have been split into rows:
+- **The files.** The readings, the lift's hours and its changes of speed are those in the rows, with
+  none lost or made up, and a blank is never a reading. The rows are refused exactly when one is out of
+  order, has a speed or an action that makes no sense, or mixes local times with offsets, or when the
+  log doesn't run from `open` to `close`.
+- **Responses.** Each reading that called for a stop or a slowdown, and didn't get it in time, is part
+  of a finding. Each such finding begins with a reading that didn't get its response in time, and
+  covers one whole spell of wind. Its response is the first time that the lift did as it should, and
+  it's called late or missed by the rule in NOTES.md.
+- **Caution.** If a day has no late or missed response, it has none with any log that's at least as
+  cautious at every moment.
+- **Restarts.** A restart in the log is flagged exactly when it follows a wind stop, and the wind
+  wasn't known to be calm at every instant of the wait. No wait passes with a gust in it. The finding
+  has the last reading at the stop speed.
+- **Gaps.** The gaps are exactly the times of more than an interval between two readings, from the
+  opening to the first, and from the last to the closing. With no readings, the day is one gap. Each
+  moment that the lift ran is in a gap, or within an interval of a reading.
+- **The report.** It has the title of every finding, with its kind and its time, and the total of each
+  kind. Judging the day and wording the report never panic, short of running out of memory.
+- **The exit code.** The day is judged by the files and the limits in the options. The whole report is
+  printed, and the code is 0 with no findings and 1 with any, unless printing fails, when it's 3. A
+  file that's refused gets 2 and no report.
 
-Only tested: reading the options and the files, including the lift's hours; whether a response is
-called late or missed; how readings are grouped into findings; the report's text, with its times and
-amounts; and the exit code. The findings are also compared with a second-by-second model, on random
-days.
+## What's only tested
+- Reading the command line, and turning a file's text into rows with their times and line numbers.
+- The rest of the report: its heading, the order of the findings, that none is printed twice, how times
+  and amounts are written, and all that's under a title, such as the readings and how late a response
+  was. On random days, all that the command prints is compared with a report from a separate model.
+  Those days have the three speeds in each allowed order, fractions of a second and mixed offsets.
+- That earlier or stronger responses don't get a restart flagged. That's tried on random days whose
+  operator did the least that was required. A restart that skips a wait is flagged however cautious the
+  stop before it was, which is the first open question in NOTES.md.
 
 A gauge that's stuck, but keeps sending a believable speed, can't be told from one that works.
