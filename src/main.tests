@@ -87,6 +87,24 @@ test "one bad row anywhere in either file is refused, with its line" (
   })
 }
 
+test "ditto marks in a column of notes don't hide an early restart" with scenarios {
+  with_files("0:5 10:60 20:5 30:5 40:5", "", () => {
+    write_file(
+      "log.csv",
+      """
+        time,action,note
+        2027-01-05 09:00:00,open,
+        2027-01-05 09:00:12,slow,wind
+        2027-01-05 09:00:15,stop,"
+        2027-01-05 09:00:30,restart,"
+        2027-01-05 09:00:40,close,
+        """,
+    )
+    expect run_command("wind.csv log.csv {limits}")
+      == refused("log.csv:4: a quoted cell runs on past its line, and may be hiding a row")
+  })
+}
+
 test "a file that isn't text, or has two speed columns, is refused" with scenarios {
   with_files("0:5", "0:open 5:close", () => {
     write_file("wind.csv", concat(["time,speed,note\n2027-01-05 09:00:00,5,", [u8(0xff)]]))
