@@ -33,3 +33,19 @@ test "a file with the wrong shape is refused" {
   expect parse(each("", "time,wind\n", "speed\n"), "speed") fails Invalid { line: 1, .. }
   expect parse("time,speed\n2027-01-05 09:30:00,1,5\n", "speed") fails Invalid { line: 2, .. }
 }
+
+// There's a column of notes on each side, and their headings are drawn too.
+test "whatever the notes hold, each line is a row, or else a stray quote gets the file refused" {
+  notes = ["", `"gusty, cold, icy, dark"`, `"`, `new snow 6"`]
+  var text = ""
+  for cells in ["time,speed", "2027-01-05 09:30:00,5", "2027-01-05 09:30:01,5"] {
+    text.add("{each(notes)},{cells},{each(notes)}\n")
+  }
+
+  rows = parse(text, "speed") catch _ {
+    expect text.replace(notes[1], "").contains(`"`)
+    return
+  }
+
+  expect rows.map(row => row.line) == [2, 3]
+}
