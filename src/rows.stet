@@ -20,6 +20,9 @@ pub fn parse(text: Str, column: Str) -> List<Row> {
 
 fn parse_csv(text: Str, column: Str) -> List<Row> {
   var reader = csv.named_reader(text, ',')
+
+  // A header that hides rows is no guide to how many columns they have.
+  check_for_hidden_rows(reader.names, reader.line, row_commas: 1)
   reader.rename_columns(name => name.trim().lower_ascii())
   time_column = find_column(reader.names, "time")
   value_column = find_column(reader.names, column)
@@ -27,6 +30,7 @@ fn parse_csv(text: Str, column: Str) -> List<Row> {
   var rows = List<Row>()
   while reader.next() {
     line = reader.line
+    check_for_hidden_rows(reader.row, line, row_commas: reader.names.size - 1)
     written = reader.row[time_column].trim()
     (at, zone) = parse_time(written)
       else fail Invalid { line, message: "\"{written}\" isn't a time such as 2027-01-05 09:30:00" }
@@ -35,6 +39,14 @@ fn parse_csv(text: Str, column: Str) -> List<Row> {
   }
 
   rows
+}
+
+// Two stray quotes, such as ditto marks, make one cell of all that's between them. If that hides a
+// row, the cell has a line break and a whole row's commas.
+fn check_for_hidden_rows(cells: [Text], line: Size, row_commas: Int) {
+  if cells.any(cell => cell.has('\n') and cell.count(",") >= row_commas) {
+    fail Invalid { line, message: "a quoted cell runs on past its line, and may be hiding a row" }
+  }
 }
 
 fn find_column(names: [Text], wanted: Str) -> Size {
