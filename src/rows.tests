@@ -3,6 +3,16 @@ test "columns are found by name, as a spreadsheet exports them" {
   expect rows == [Row { line: 3, at: Moment.from_seconds(60), zone: :local, value: "12.5" }]
 }
 
+test "other columns are ignored, even if they share a name" {
+  rows =
+    parse("time,speed,unit,temp,{each("unit", "Unit")}\n2027-01-05 09:30:00,5,mph,-3,C\n", "speed")
+  expect rows.map(row => row.value) == ["5"]
+}
+
+test "a header that's refused is named by its own line" {
+  expect parse("\n\ntime,{each("wind", "speed,speed")}\n", "speed") fails Invalid { line: 3, .. }
+}
+
 test "a row's line counts blank lines, and the lines inside an earlier cell" {
   text = "time,speed,note\n\n2027-01-05 09:30:00,1,\"a\nb\"\n\n2027-01-05 09:30:01,2,\n"
   expect parse(text, "speed").map(row => row.line) == [3, 6]
