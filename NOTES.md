@@ -43,8 +43,8 @@
 - Wind outside the lift's hours calls for no response, but gaps between those readings are reported.
 - Log entries with the same time apply in the order written, and one that changes nothing is ignored.
   Two readings with the same time are refused, and so is a negative speed.
-- A quoted cell can have line breaks, but not together with a whole row's commas, or in the header with
-  any. That's refused, since it's how a row looks between two stray quotes, such as ditto marks.
+- A quoted cell can have line breaks, but not in the header, or together with a whole row's commas.
+  That's refused, since it's how a row looks between two stray quotes, such as ditto marks.
 - Times are kept to the microsecond, and anything finer is dropped.
 - `--slow` can't be above `--stop`, and `--calm` has to be below `--stop`.
 - If the files have offsets, the report gives all its times in the offset of the log's `open`.

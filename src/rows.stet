@@ -19,18 +19,22 @@ pub fn parse(text: Str, column: Str) -> List<Row> {
 }
 
 fn parse_csv(text: Str, column: Str) -> List<Row> {
-  var reader = csv.named_reader(text, ',')
+  // A named reader would refuse a name that's repeated among the columns that we ignore.
+  var reader = csv.reader(text, ',')
+  if not reader.next() { fail Invalid { line: 1, message: "the file has no header" } }
 
-  // A header that hides rows is no guide to how many columns they have.
-  check_for_hidden_rows(reader.names, reader.line, row_commas: 1)
-  reader.rename_columns(name => name.trim().lower_ascii())
-  time_column = find_column(reader.names, "time")
-  value_column = find_column(reader.names, column)
+  // In the header a line break is enough, since the next row's cells would pass for more names.
+  check_for_hidden_rows(reader.row, reader.line, min_commas: 0)
+  names = reader.row.map(name => name.trim().lower_ascii())
+  time_column = find_column(names, "time", reader.line)
+  value_column = find_column(names, column, reader.line)
 
   var rows = List<Row>()
   while reader.next() {
     line = reader.line
-    check_for_hidden_rows(reader.row, line, row_commas: reader.names.size - 1)
+    if reader.row.size != names.size { fail csv.ParseError { line, kind: :wrong_cell_count } }
+    check_for_hidden_rows(reader.row, line, min_commas: names.size - 1)
+
     written = reader.row[time_column].trim()
     (at, zone) = parse_time(written)
       else fail Invalid { line, message: "\"{written}\" isn't a time such as 2027-01-05 09:30:00" }
@@ -43,15 +47,19 @@ fn parse_csv(text: Str, column: Str) -> List<Row> {
 
 // Two stray quotes, such as ditto marks, make one cell of all that's between them. If that hides a
 // row, the cell has a line break and a whole row's commas.
-fn check_for_hidden_rows(cells: [Text], line: Size, row_commas: Int) {
-  if cells.any(cell => cell.has('\n') and cell.count(",") >= row_commas) {
+fn check_for_hidden_rows(cells: [Text], line: Size, min_commas: Int) {
+  if cells.any(cell => cell.has('\n') and cell.count(",") >= min_commas) {
     fail Invalid { line, message: "a quoted cell runs on past its line, and may be hiding a row" }
   }
 }
 
-fn find_column(names: [Text], wanted: Str) -> Size {
+fn find_column(names: [Text], wanted: Str, line: Size) -> Size {
+  if names.count(name => name == wanted) > 1 {
+    fail csv.ParseError { line, kind: :duplicate_column }
+  }
+
   names.find_where(name => name == wanted)
-    else fail Invalid { line: 1, message: "the header has no \"{wanted}\" column" }
+    else fail Invalid { line, message: "the header has no \"{wanted}\" column" }
 }
 
 fn parse_time(text: Str) -> (Moment, Zone)? {
