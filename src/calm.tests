@@ -19,8 +19,15 @@ test "a gust or a missing reading starts the wait over" {
   expect is_over_at(70, readings)
 }
 
-test "a blank between readings that are within the interval doesn't start the wait over" {
-  expect is_over_at(70, "0:60 {minute_of_calm.replace("40:30", "35: 40:30")}")
+test "a blank starts the wait over, even between readings that are within the interval" {
+  readings = "0:60 {minute_of_calm.replace("40:30", "35: 40:30")} 80:5 90:5 100:5"
+  expect not is_over_at(each(70, 99), readings)
+  expect is_over_at(100, readings)
+}
+
+test "a gauge whose latest row is blank isn't calm" {
+  expect is_over_at(74, "{minute_of_calm} 75:NaN")
+  expect not is_over_at(75, "{minute_of_calm} 75:NaN")
 }
 
 test "calm that has already lasted long enough is broken too" {

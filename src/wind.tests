@@ -15,8 +15,13 @@ test "a late reading, a blank one and NaN each leave a gap" {
   expect gaps_in("0:1 11:1 20:1 30: 40:1 50:NAN 60:1") == [(0, 11), (20, 40), (40, 60)]
 }
 
-test "a blank between readings that are within the interval isn't a gap" {
-  expect gaps_in("10:1 20:1 25: 30:1 40:1 50:1") == []
+test "a blank is a gap, even within the interval" {
+  expect gaps_in("10:1 20:1 25: 30:1 40:1 50:1") == [(20, 30)]
+  expect gaps_in("0: 10:1 20:1 30:1 40:1 50:1 60:") == [(0, 10), (50, 60)]
+}
+
+test "a blank outside both the readings and the lift's hours isn't a gap" {
+  expect gaps_in("-1: 10:1 20:1 30:1 40:1 50:1 61:") == []
 }
 
 test "a gauge that starts late or dies early leaves a gap" {
