@@ -1,5 +1,6 @@
 // Compares the findings with a slow model that walks through the day a tick at a time. The model
 // calls none of the program's rules.
+import ./calm
 import ./random_days { Act, Limits, Model, Speeds, random_model }
 
 // The model's findings. All their numbers are ticks.
@@ -158,7 +159,28 @@ test "the findings match the model's" (seed: u64, limits: Limits) {
   expect program_findings(model) == expected_findings(model)
 }
 
-// Otherwise the test above could pass on days when nothing happens.
+test "a blank is in a gap if the lift was open, and no wait passes over it" (
+  seed: u64,
+  limits: Limits,
+) {
+  model = random_model(seed, limits)
+  today = model.day()
+  findings = program_findings(model)
+  for t in 0..model.ticks.size {
+    if not model.is_blank(t) { continue }
+
+    if model.opened <= t <= model.closed {
+      expect findings.any(finding => finding is :gap(gap) and gap.from <= t <= gap.until)
+    }
+
+    for now in t..=t + limits.wait {
+      at = model.timing.start + model.timing.tick * now
+      expect not calm.has_waited(today.wind, at, today.policy)
+    }
+  }
+}
+
+// Otherwise the tests above could pass on days when nothing happens.
 test "with any speeds, the random days have late and missed stops, early restarts and gaps" {
   limits = Limits { speeds: each(Speeds.all), react: 1, wait: 3, interval: 2 }
   var findings = List<Finding>()

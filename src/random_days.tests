@@ -46,6 +46,10 @@ pub fn Model.speed(self, t: Int) -> F64? {
   if (try @ticks.get(t)).sample is :reading(speed) { speed } else { none }
 }
 
+pub fn Model.is_blank(self, t: Int) -> Bool {
+  @ticks.get(t) is some(tick) and tick.sample is :blank(_)
+}
+
 pub fn Model.reaches(self, t: Int, limit: F64) -> Bool {
   @speed(t) is some(speed) and speed >= limit
 }
