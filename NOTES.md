@@ -11,8 +11,8 @@
 - **Does a wait that was served stay served?** No. If the lift stays stopped after enough calm, and a
   gust or a gap comes before the restart, the wait starts over. That flags an operator who could
   have restarted sooner, but the other reading would pass a restart straight into a gust.
-- **Is a blank always a missing reading?** No, only `--interval` decides. If the readings on either
-  side of a blank are within it, there's no gap and the wait goes on.
+- **Is a blank always a missing reading?** Yes. If a logger leaves the speed blank in rows that are
+  for its other sensors, those rows have to be taken out first, or each one is a gap.
 - **Does one reading call for a response?** Yes, even if the wind drops before the time to react is up.
 - **Is the morning's opening a restart?** It's treated as the end of a stop of no length, so it needs
   the wait only if the wind reached the stop speed shortly before.

@@ -25,7 +25,8 @@ Both are UTF-8 CSV with a header, in order of time. Other columns are ignored. T
 They can be local, as in [example/](example), or all have an offset, as in `2027-01-05T09:00:00-07:00`.
 Use offsets if the clocks changed during the readings.
 
-- **The anemometer's** has `time` and `speed`. A blank speed, or `NaN`, is a reading that wasn't taken.
+- **The anemometer's** has `time` and `speed`. A blank speed, or `NaN`, is a missing reading, so
+  it makes a gap and starts the wait over, whatever `--interval` is.
 - **The operator's** has `time` and `action`. It begins with `open` and ends with `close`, so that
   it's known how long the gauge had to work. Between them come `slow`, `stop` and `restart`, which
   means full speed. A `slow` after a `stop` is a restart at slow speed.
@@ -34,8 +35,8 @@ Use offsets if the clocks changed during the readings.
 
 ## What's proved
 For any readings, log and limits, once the files have been split into rows:
-- **The files.** The readings, the lift's hours and its changes of speed are those in the rows, with
-  none lost or made up, and a blank is never a reading. The rows are refused exactly when one is out of
+- **The files.** The readings, the blanks, the lift's hours and its changes of speed are those in the
+  rows, with none lost or made up. The rows are refused exactly when one is out of
   order, has a speed or an action that makes no sense, or mixes local times with offsets, or when the
   log doesn't run from `open` to `close`.
 - **Responses.** Each reading that called for a stop or a slowdown, and didn't get it in time, is part
@@ -45,11 +46,11 @@ For any readings, log and limits, once the files have been split into rows:
 - **Caution.** If a day has no late or missed response, it has none with any log that's at least as
   cautious at every moment.
 - **Restarts.** A restart in the log is flagged exactly when it follows a wind stop, and the wind
-  wasn't known to be calm at every instant of the wait. No wait passes with a gust in it. The finding
-  has the last reading at the stop speed.
-- **Gaps.** The gaps are exactly the times of more than an interval between two readings, from the
-  opening to the first, and from the last to the closing. With no readings, the day is one gap. Each
-  moment that the lift ran is in a gap, or within an interval of a reading.
+  wasn't known to be calm at every instant of the wait. No wait passes with a gust or a blank in it.
+  The finding has the last reading at the stop speed.
+- **Gaps.** The gaps are exactly the times between two readings, from the opening to the first, and
+  from the last to the closing, that are longer than an interval or have a blank. With no readings, the
+  day is one gap. Each moment that the lift ran is in a gap, or within an interval of a reading.
 - **The report.** It has the title of every finding, with its kind and its time, and the total of each
   kind. Judging the day and wording the report never panic, short of running out of memory.
 - **The exit code.** The day is judged by the files and the limits in the options. The whole report is

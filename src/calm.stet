@@ -7,13 +7,12 @@ import ./wind { Reading, Wind }
 pub data Calm { from: Size, until: Size }
 
 pub fn calm_before(wind: Wind, at: Moment, policy: Policy) -> Calm {
-  claim is_longest_calm(result, wind.readings, at, policy)
+  claim is_longest_calm(result, wind, at, policy)
 
-  readings = wind.readings
-  until = readings.partition_point(reading => reading.at <= at)
+  until = wind.readings.partition_point(reading => reading.at <= at)
   var from = until
-  while from > 0 and extends_calm(readings, from - 1, until, at, policy) {
-    invariant every i in from..until { extends_calm(readings, i, until, at, policy) }
+  while from > 0 and extends_calm(wind, from - 1, until, at, policy) {
+    invariant every i in from..until { extends_calm(wind, i, until, at, policy) }
 
     from -= 1
   }
@@ -21,22 +20,18 @@ pub fn calm_before(wind: Wind, at: Moment, policy: Policy) -> Calm {
   Calm { from, until }
 }
 
-fn extends_calm(readings: [Reading], index: Size, until: Size, at: Moment, policy: Policy) -> Bool {
-  readings[index].speed <= policy.calm and is_followed_in_time(readings, index, until, at, policy)
+fn extends_calm(wind: Wind, index: Size, until: Size, at: Moment, policy: Policy) -> Bool {
+  wind.readings[index].speed <= policy.calm and is_followed_in_time(wind, index, until, at, policy)
 }
 
-// The next reading came on time, or else it isn't yet due at `at`.
-fn is_followed_in_time(
-  readings: [Reading],
-  index: Size,
-  until: Size,
-  at: Moment,
-  policy: Policy,
-) -> Bool {
+// The next reading came on time, or else it isn't yet due at `at`. A blank is one that didn't come.
+fn is_followed_in_time(wind: Wind, index: Size, until: Size, at: Moment, policy: Policy) -> Bool {
+  taken = wind.readings[index].at
   if index + 1 < until {
-    readings[index + 1].at - readings[index].at <= policy.interval
+    next = wind.readings[index + 1].at
+    next - taken <= policy.interval and wind.first_blank(taken, next) is none
   } else {
-    at - readings[index].at < policy.interval
+    at - taken < policy.interval and wind.first_blank(taken, at) is none
   }
 }
 
@@ -45,21 +40,24 @@ pub type Break = gust(at: Moment) | missing_reading(due: Moment)
 // Says what last started the wait over.
 pub fn Calm.last_break(self, wind: Wind, at: Moment, policy: Policy) -> Break {
   require @from > 0
-  proved require @from > 0 and is_longest_calm(self, wind.readings, at, policy)
+  proved require @from > 0 and is_longest_calm(self, wind, at, policy)
 
   // A gust that's blamed was really read, and a reading that's blamed was really due and missing.
   claim match result {
     :gust(moment) => moment <= at
       and any reading in wind.readings { reading.at == moment and reading.speed > policy.calm }
     :missing_reading(due) => due <= at
-      and every reading in wind.readings { reading.at <= due - policy.interval or reading.at > due }
+      and (wind.blanks.has(due) or every reading in wind.readings {
+        reading.at <= due - policy.interval or reading.at > due
+      })
   }
 
   reading = wind.readings[@from - 1]
-  if is_followed_in_time(wind.readings, @from - 1, @until, at, policy) {
+  if is_followed_in_time(wind, @from - 1, @until, at, policy) {
     :gust(reading.at)
   } else {
-    :missing_reading(reading.at + policy.interval)
+    deadline = reading.at + policy.interval
+    :missing_reading(wind.first_blank(reading.at, deadline) else deadline)
   }
 }
 
@@ -69,13 +67,18 @@ pub fn Calm.length(self, wind: Wind, at: Moment) -> Duration? {
 }
 
 pub fn has_waited(wind: Wind, at: Moment, policy: Policy) -> Bool {
-  claim result == was_calm_for_wait(wind.readings, at, policy)
+  claim result == was_calm_for_wait(wind, at, policy)
 
   // Whatever the rule says, a wait never passes with a gust in it.
   claim if result {
     every reading in wind.readings {
       if 0s <= at - reading.at <= policy.wait { reading.speed <= policy.calm }
     }
+  }
+
+  // Nor with a blank in it.
+  claim if result {
+    every blank in wind.blanks { not (0s <= at - blank <= policy.wait) }
   }
 
   calm = calm_before(wind, at, policy)
@@ -87,34 +90,58 @@ pub fn has_waited(wind: Wind, at: Moment, policy: Policy) -> Bool {
     at.micros()
   }
 
-  prove not is_known_calm(wind.readings, broken_at, policy)
+  prove not is_known_calm(wind, broken_at, policy)
+  prove every instant in broken_at + 1..=at.micros() { is_known_calm(wind, instant, policy) } by {
+    calm_is_known(calm, wind, at, policy, instant)
+  }
+
+  prove every blank in wind.blanks { not is_known_calm(wind, blank.micros(), policy) }
+  prove every blank in wind.blanks { not (broken_at < blank.micros() <= at.micros()) } by {
+    if broken_at < blank.micros() <= at.micros() {
+      calm_is_known(calm, wind, at, policy, blank.micros())
+    }
+  }
 
   calm.length(wind, at) is some(length) and length >= policy.wait
 }
 
-spec fn is_longest_calm(calm: Calm, readings: [Reading], at: Moment, policy: Policy) -> Bool {
+// At each instant of a calm, the latest reading is one of the calm's own.
+proof fn calm_is_known(calm: Calm, wind: Wind, at: Moment, policy: Policy, instant: Int) {
+  require is_longest_calm(calm, wind, at, policy) and calm.from < calm.until
+  require wind.readings[calm.from].at.micros() <= instant <= at.micros()
+  claim is_known_calm(wind, instant, policy)
+
+  latest = wind.readings.partition_point(reading => reading.at.micros() <= instant) - 1
+  prove is_latest(wind.readings, latest, instant) and calm.from <= latest < calm.until
+  prove extends_calm(wind, latest, calm.until, at, policy)
+}
+
+spec fn is_longest_calm(calm: Calm, wind: Wind, at: Moment, policy: Policy) -> Bool {
+  readings = wind.readings
   calm.from <= calm.until <= readings.size
     and (every i in 0..readings.size { (readings[i].at <= at) == (i < calm.until) })
-    and (every i in calm.from..calm.until { extends_calm(readings, i, calm.until, at, policy) })
-    and (calm.from == 0 or not extends_calm(readings, calm.from - 1, calm.until, at, policy))
+    and (every i in calm.from..calm.until { extends_calm(wind, i, calm.until, at, policy) })
+    and (calm.from == 0 or not extends_calm(wind, calm.from - 1, calm.until, at, policy))
 }
 
 // The rule itself, for the claims: the wind was known to be calm at every instant of the wait.
 // Instants are in microseconds.
-pub spec fn was_calm_for_wait(readings: [Reading], at: Moment, policy: Policy) -> Bool {
+pub spec fn was_calm_for_wait(wind: Wind, at: Moment, policy: Policy) -> Bool {
   every instant: Int {
     if at.micros() - policy.wait.micros() <= instant <= at.micros() {
-      is_known_calm(readings, instant, policy)
+      is_known_calm(wind, instant, policy)
     }
   }
 }
 
-// The latest reading was calm, and the next wasn't yet due.
-spec fn is_known_calm(readings: [Reading], instant: Int, policy: Policy) -> Bool {
+// The latest reading was calm, and the next wasn't yet due or left blank.
+spec fn is_known_calm(wind: Wind, instant: Int, policy: Policy) -> Bool {
+  readings = wind.readings
   any i in 0..readings.size {
     is_latest(readings, i, instant)
       and readings[i].speed <= policy.calm
       and instant - readings[i].at.micros() < policy.interval.micros()
+      and every blank in wind.blanks { blank < readings[i].at or blank.micros() > instant }
   }
 }
 

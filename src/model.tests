@@ -51,14 +51,14 @@ fn lapses(model: Model, needed: Act, limit: F64) -> List<Finding> {
   found
 }
 
-// Runs a stopwatch, which a gust or an overdue reading resets, and a calm reading starts.
+// Runs a stopwatch, which a gust, a blank or an overdue reading resets, and a calm reading starts.
 pub fn calm_since(model: Model, now: Int) -> Int? {
   var since: Int? = none, due = 0
   for t in 0..=now {
     if model.speed(t) is some(speed) {
       since = if speed <= model.limits.speeds.calm { some(since else t) } else { none }
       due = t + model.limits.interval
-    } else if t >= due {
+    } else if t >= due or model.is_blank(t) {
       since = none
     }
   }
@@ -100,9 +100,10 @@ fn early_restarts(model: Model) -> List<Finding> {
 }
 
 fn gaps(model: Model) -> List<Finding> {
-  var marks = List<Int>()
+  var marks = List<Int>(), blanks = List<Int>()
   for t in 0..model.ticks.size {
     if model.speed(t) is not none { marks.push(t) }
+    if model.is_blank(t) { blanks.push(t) }
   }
 
   if marks.is_empty() {
@@ -112,7 +113,8 @@ fn gaps(model: Model) -> List<Finding> {
   marks = [model.opened] + marks + [model.closed]
   var found = List<Finding>()
   for i in 1..marks.size {
-    if marks[i] > marks[i - 1] + model.limits.interval {
+    if marks[i] > marks[i - 1] + model.limits.interval
+        or blanks.any(t => marks[i - 1] <= t <= marks[i]) {
       found.push(:gap(Gap { from: marks[i - 1], until: marks[i] }))
     }
   }

@@ -110,7 +110,8 @@ fn restart_lines(model: Model, restart: Restart, is_whole: Bool) -> List<Text> {
   // The last tick that's known not to be part of the calm, and the last reading by then.
   broken = if since is some(start) { start - 1 } else { restart.at }
   before = readings(model, 0, broken).last() else panic("the stop had a cause")
-  due = before + model.limits.interval
+  var due = before + 1
+  while due < before + model.limits.interval and not model.is_blank(due) { due += 1 }
   lines.push(
     if due <= broken {
       "  The wait last started over with the missing reading due at {when(model, due)}."

@@ -43,8 +43,7 @@ pub spec fn is_about(finding: Finding, day: Day) -> Bool {
 fn Day.gaps(self) -> List<Gap> {
   // The gaps are those of the day's own readings, hours and interval.
   claim every gap: Gap {
-    result.has(gap)
-      == is_gap(gap, @wind.readings, @log.changes[0].at, @log.closed, @policy.interval)
+    result.has(gap) == is_gap(gap, @wind, @log.changes[0].at, @log.closed, @policy.interval)
   }
 
   // The gauge is accounted for from the log's first change to its last, whenever the lift ran.
@@ -60,8 +59,7 @@ fn Day.gaps(self) -> List<Gap> {
 fn Day.early_restarts(self) -> List<EarlyRestart> {
   // The restarts that are judged are the log's own, by the day's own readings and limits.
   claim every k in 0..@log.stops().size {
-    is_early(@wind.readings, @log.stops(), k, @policy)
-      == any restart in result { restart.number == k }
+    is_early(@wind, @log.stops(), k, @policy) == any restart in result { restart.number == k }
   }
 
   claim every restart in result {
@@ -73,7 +71,7 @@ fn Day.early_restarts(self) -> List<EarlyRestart> {
   // Whatever counts as a wind stop, a lift that stood in wind at the stop speed needs the wait.
   claim every i in 1..@log.changes.size {
     if @log.changes[i - 1].mode == :stopped
-        and not was_calm_for_wait(@wind.readings, @log.changes[i].at, @policy)
+        and not was_calm_for_wait(@wind, @log.changes[i].at, @policy)
         and any reading in @wind.readings {
           reading.speed >= @policy.stop
             and @log.changes[i - 1].at < reading.at <= @log.changes[i].at

@@ -13,14 +13,14 @@ pub fn early_restarts(wind: Wind, stops: [Stop], policy: Policy) -> List<EarlyRe
 
   // After a wind stop, a restart passes only if the wind stayed calm for the entire wait.
   claim every k in 0..stops.size {
-    if is_early(wind.readings, stops, k, policy) {
+    if is_early(wind, stops, k, policy) {
       any restart in result { restart.number == k }
     }
   }
 
   // No other restart is flagged.
   claim every restart in result {
-    is_early(wind.readings, stops, restart.number, policy) and restart.stop == stops[restart.number]
+    is_early(wind, stops, restart.number, policy) and restart.stop == stops[restart.number]
   }
 
   // Whatever counts as a wind stop, nobody is blamed unless the wind really reached the stop speed.
@@ -30,7 +30,7 @@ pub fn early_restarts(wind: Wind, stops: [Stop], policy: Policy) -> List<EarlyRe
 
   var found = List<EarlyRestart>()
   for index, stop in stops {
-    invariant if index > 0 and is_early(wind.readings, stops, index - 1, policy) {
+    invariant if index > 0 and is_early(wind, stops, index - 1, policy) {
       found.size > 0 and found[found.size - 1].number == index - 1
     }
 
@@ -73,14 +73,14 @@ fn unserved_cause(found: [EarlyRestart], stops: [Stop], index: Size, policy: Pol
 }
 
 // The rule itself, for the claims: stop k was a wind stop, and its restart didn't wait.
-pub spec fn is_early(readings: [Reading], stops: [Stop], k: Int, policy: Policy) -> Bool {
+pub spec fn is_early(wind: Wind, stops: [Stop], k: Int, policy: Policy) -> Bool {
   if not (0 <= k < stops.size) { return false }
 
   is_wait_still_owed = k > 0
-    and is_early(readings, stops, k - 1, policy)
+    and is_early(wind, stops, k - 1, policy)
     and stops[k].from - stops[k - 1].until <= max(policy.react, policy.wait)
-  (has_stop_wind(readings, stops, k, policy) or is_wait_still_owed)
-    and not was_calm_for_wait(readings, stops[k].until, policy)
+  (has_stop_wind(wind.readings, stops, k, policy) or is_wait_still_owed)
+    and not was_calm_for_wait(wind, stops[k].until, policy)
 }
 
 spec fn has_stop_wind(readings: [Reading], stops: [Stop], k: Int, policy: Policy) -> Bool {

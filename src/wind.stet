@@ -8,8 +8,12 @@ pub type Interval = Duration where it > 0s, "has to be longer than 0s"
 
 pub data Reading { at: Moment, speed: Speed, line: Size }
 
-pub type Wind { pub readonly readings: List<Reading> }
+// `blanks` are the times of the rows with no speed. Each is a reading that's known to be missing.
+pub type Wind { pub readonly readings: List<Reading>, pub readonly blanks: List<Moment> }
   claim is_in_order(@readings)
+  claim every i in 0..@blanks.size {
+    every j in i..@blanks.size { @blanks[i] <= @blanks[j] }
+  }
 
 pub spec fn is_in_order(readings: [Reading]) -> Bool {
   every i in 0..readings.size {
@@ -17,7 +21,7 @@ pub spec fn is_in_order(readings: [Reading]) -> Bool {
   }
 }
 
-// `zone` is the log's. A row with no speed is left out, since it's a reading that wasn't taken.
+// `zone` is the log's.
 pub fn parse(text: Str, zone: Zone) -> Wind { from_entries(rows.parse(text, "speed"), zone) }
 
 fn from_entries(entries: [Row], zone: Zone) -> Wind {
@@ -37,9 +41,21 @@ fn from_entries(entries: [Row], zone: Zone) -> Wind {
     }
   }
 
-  var readings = List<Reading>()
+  // No blank is lost or made up.
+  claim if succeeds {
+    every entry in entries { not is_blank(entry) or result.blanks.has(entry.at) }
+  }
+
+  claim if succeeds {
+    every blank in result.blanks {
+      any entry in entries { is_blank(entry) and entry.at == blank }
+    }
+  }
+
+  var readings = List<Reading>(), blanks = List<Moment>()
   for index, entry in entries {
     invariant every reading in readings { index > 0 and reading.at <= entries[index - 1].at }
+    invariant every blank in blanks { index > 0 and blank <= entries[index - 1].at }
 
     entry.check_zone(zone)
     if index > 0 and entry.at <= entries[index - 1].at {
@@ -48,10 +64,12 @@ fn from_entries(entries: [Row], zone: Zone) -> Wind {
 
     if parse_speed(entry) is some(speed) {
       readings.push(Reading { at: entry.at, speed, line: entry.line })
+    } else {
+      blanks.push(entry.at)
     }
   }
 
-  Wind { readings }
+  Wind { readings, blanks }
 }
 
 fn parse_speed(entry: Row) -> Speed? {
@@ -79,14 +97,23 @@ spec fn is_reading_of(reading: Reading, entry: Row) -> Bool {
     and reading.speed == speed
 }
 
+// Returns the time of the first blank in `from..=until`.
+pub fn Wind.first_blank(self, from: Moment, until: Moment) -> Moment? {
+  claim (result is not none) == any blank in @blanks { from <= blank <= until }
+  claim if result is some(first) { @blanks.has(first) and from <= first <= until }
+
+  next = try @blanks.get(@blanks.partition_point(blank => blank < from))
+  if next <= until { next } else { none }
+}
+
 // A time with no readings. Each end is a reading, or else the opening or the closing.
 pub data Gap { from: Moment, until: Moment }
 
-// Returns each time longer than `interval` with no reading. That's between any two readings, and
-// between the readings and the ends of the day.
+// Returns each time with no reading that's longer than `interval`, or has a blank in it. That's
+// between any two readings, and between the readings and the ends of the day.
 pub fn Wind.gaps(self, opened: Moment, closed: Moment, interval: Interval) -> List<Gap> {
   claim every gap: Gap {
-    result.has(gap) == is_gap(gap, @readings, opened, closed, interval)
+    result.has(gap) == is_gap(gap, self, opened, closed, interval)
   }
 
   // Two readings that are too far apart always make a gap.
@@ -101,9 +128,18 @@ pub fn Wind.gaps(self, opened: Moment, closed: Moment, interval: Interval) -> Li
     if opened <= moment <= closed { is_accounted_for(moment, @readings, result, interval) }
   }
 
+  // No blank in the lift's hours goes unreported.
+  claim every blank in @blanks {
+    if opened <= blank <= closed {
+      any gap in result { gap.from <= blank <= gap.until }
+    }
+  }
+
   // No gap is made up.
   claim every gap in result {
-    (@readings.is_empty() or gap.until - gap.from > interval)
+    (@readings.is_empty()
+        or gap.until - gap.from > interval
+        or any blank in @blanks { gap.from <= blank <= gap.until })
       and every reading in @readings { reading.at <= gap.from or reading.at >= gap.until }
   }
 
@@ -112,32 +148,43 @@ pub fn Wind.gaps(self, opened: Moment, closed: Moment, interval: Interval) -> Li
   var gaps = List<Gap>(), previous = opened
   for index, reading in @readings {
     invariant previous == if index == 0 { opened } else { @readings[index - 1].at }
-    invariant if index > 0 and @readings[0].at - opened > interval {
+    invariant if index > 0 and @misses_a_reading(opened, @readings[0].at, interval) {
       gaps.has(Gap { from: opened, until: @readings[0].at })
     }
 
     invariant every i in 1..index {
-      if @readings[i].at - @readings[i - 1].at > interval {
+      if @misses_a_reading(@readings[i - 1].at, @readings[i].at, interval) {
         gaps.has(Gap { from: @readings[i - 1].at, until: @readings[i].at })
       }
     }
 
-    if reading.at - previous > interval { gaps.push(Gap { from: previous, until: reading.at }) }
+    if @misses_a_reading(previous, reading.at, interval) {
+      gaps.push(Gap { from: previous, until: reading.at })
+    }
+
     previous = reading.at
   }
 
-  if closed - previous > interval { gaps.push(Gap { from: previous, until: closed }) }
+  if @misses_a_reading(previous, closed, interval) {
+    gaps.push(Gap { from: previous, until: closed })
+  }
+
   gaps
+}
+
+fn Wind.misses_a_reading(self, from: Moment, until: Moment, interval: Interval) -> Bool {
+  until - from > interval or @first_blank(from, until) is not none
 }
 
 // The rule itself, for the claims.
 pub spec fn is_gap(
   gap: Gap,
-  readings: [Reading],
+  wind: Wind,
   opened: Moment,
   closed: Moment,
   interval: Duration,
 ) -> Bool {
+  readings = wind.readings
   if readings.size == 0 { return gap.from == opened and gap.until == closed }
 
   is_at_start = gap.from == opened and gap.until == readings[0].at
@@ -146,7 +193,8 @@ pub spec fn is_gap(
     gap.from == readings[i - 1].at and gap.until == readings[i].at
   }
 
-  gap.until - gap.from > interval and (is_at_start or is_between or is_at_end)
+  has_blank = any blank in wind.blanks { gap.from <= blank <= gap.until }
+  (gap.until - gap.from > interval or has_blank) and (is_at_start or is_between or is_at_end)
 }
 
 pub spec fn is_accounted_for(
