@@ -1,9 +1,9 @@
 // In these, 40 means slow and 55 means stop. There are 20 seconds to react, and the wait is 60.
-import ./fixtures { day, seconds_at }
+import ./fixtures { day, seconds_at, usual }
 
 // Describes each lapse by the times of its first and last readings, and of its response.
-fn judge(demand: Demand, readings: Str, entries: Str) -> List<Text> {
-  today = day(readings, "0:open {entries} 900:close")
+fn judge(demand: Demand, readings: Str, entries: Str, policy: Policy = usual) -> List<Text> {
+  today = day(readings, "0:open {entries} 900:close", policy)
   lapses(today.wind, today.log, today.policy, demand).map(lapse => {
     verdict = if lapse.is_missed(today.wind, today.policy) { "missed" } else { "late" }
     first = seconds_at(today.wind.readings[lapse.first].at)
@@ -52,6 +52,11 @@ test "a stop long after the wind dropped isn't a response to it" {
 
 test "separate spells of wind are separate findings" {
   expect judge(:stop, "10:60 70:60 131:60", "160:stop") == ["missed 10-70 160", "late 131-131 160"]
+}
+
+test "wind that never drops is one finding, even if the wait is shorter than the interval" {
+  policy = Policy { ..usual, react: 1s, wait: 5s }
+  expect judge(:stop, "10:60 20:60 30:60 40:60", "36:stop", policy) == ["late 10-30 36"]
 }
 
 test "wind outside the lift's hours calls for nothing" {

@@ -41,6 +41,11 @@ test "a late stop is a wind stop, but an unrelated one afterward isn't" {
   expect judge(gust_then_breeze, "0:open 71:stop 75:restart") == []
 }
 
+test "a stop while the gauge shows the stop speed is a wind stop, even if the wait is short" {
+  policy = Policy { ..usual, react: 1s, wait: 5s }
+  expect judge("5 60 60 60 5", "0:open 26:stop 27:restart", policy) == [27]
+}
+
 test "an early restart doesn't cancel the wait" {
   expect judge(gust_then_breeze, "0:open 15:stop 80:restart 140:stop 145:restart") == [80, 145]
   expect judge(gust_then_breeze, "0:open 15:stop 80:restart 141:stop 145:restart") == [80]
