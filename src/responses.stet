@@ -26,6 +26,10 @@ pub data Lapse { demand: Demand, first: Size, last: Size, response: Moment }
 pub fn Lapse.is_missed(self, wind: Wind, policy: Policy) -> Bool {
   claim result == (@response - wind.readings[@last].at > max(policy.react, policy.wait))
 
+  // A response isn't called missed if it came before the gauge was due to say that the wind had
+  // dropped.
+  claim if result { @response - wind.readings[@last].at > policy.interval }
+
   @response - wind.readings[@last].at > policy.memory()
 }
 

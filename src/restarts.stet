@@ -83,6 +83,28 @@ pub spec fn is_early(wind: Wind, stops: [Stop], k: Int, policy: Policy) -> Bool 
     and not was_calm_for_wait(wind, stops[k].until, policy)
 }
 
+// Whatever counts as a wind stop, no restart passes while the gauge shows the stop speed. That is,
+// its latest reading is at that speed, and the next isn't yet due.
+pub proof fn no_restart_in_stop_wind_passes(
+  wind: Wind,
+  stops: [Stop],
+  k: Size,
+  i: Size,
+  policy: Policy,
+) {
+  require every j in 1..stops.size { stops[j - 1].until <= stops[j].from }
+  require every stop in stops { stop.from <= stop.until }
+  require k < stops.size and i < wind.readings.size
+  require wind.readings[i].speed >= policy.stop
+  require 0s <= stops[k].until - wind.readings[i].at < policy.interval
+  require i + 1 == wind.readings.size or stops[k].until < wind.readings[i + 1].at
+  claim is_early(wind, stops, k, policy)
+
+  if k > 0 and wind.readings[i].at <= stops[k - 1].until {
+    no_restart_in_stop_wind_passes(wind, stops, k - 1, i, policy)
+  }
+}
+
 spec fn has_stop_wind(readings: [Reading], stops: [Stop], k: Int, policy: Policy) -> Bool {
   0 <= k < stops.size and any reading in readings {
     reading.speed >= policy.stop
