@@ -28,7 +28,7 @@
 5. A file that can't be understood is refused. It never gets a clean report.
 
 ## Other rules
-"Shortly" and "soon" mean within `--wait`, or within `--react` if that's longer.
+"Shortly" and "soon" mean within the longest of `--wait`, `--react` and `--interval`.
 - A stop is a wind stop if a reading reached the stop speed during it, or shortly before it and
   after the previous restart. So is a stop soon after an early restart, since the wait is still owed.
 - A response after the deadline is late if it came soon after the last windy reading, and otherwise

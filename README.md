@@ -47,7 +47,8 @@ For any readings, log and limits, once the files have been split into rows:
   cautious at every moment.
 - **Restarts.** A restart in the log is flagged exactly when it follows a wind stop, and the wind
   wasn't known to be calm at every instant of the wait. No wait passes with a gust or a blank in it.
-  The finding has the last reading at the stop speed.
+  No restart passes while the latest reading is at the stop speed and the next isn't yet due. The
+  finding has the last reading at the stop speed.
 - **Gaps.** The gaps are exactly the times between two readings, from the opening to the first, and
   from the last to the closing, that are longer than an interval or have a blank. With no readings, the
   day is one gap. Each moment that the lift ran is in a gap, or within an interval of a reading.

@@ -134,6 +134,14 @@ pub spec fn was_calm_for_wait(wind: Wind, at: Moment, policy: Policy) -> Bool {
   }
 }
 
+// No wait passes while reading i, a gust, is the latest.
+pub proof fn a_gust_is_not_calm(wind: Wind, i: Size, at: Moment, policy: Policy) {
+  require is_latest(wind.readings, i, at.micros()) and wind.readings[i].speed > policy.calm
+  claim not was_calm_for_wait(wind, at, policy)
+
+  prove not is_known_calm(wind, at.micros(), policy)
+}
+
 // The latest reading was calm, and the next wasn't yet due or left blank.
 spec fn is_known_calm(wind: Wind, instant: Int, policy: Policy) -> Bool {
   readings = wind.readings

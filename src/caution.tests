@@ -1,7 +1,7 @@
 // An operator who responded in time, or was more cautious than required, is never flagged.
 import random
 import ./fixtures { day, seconds_at }
-import ./model { has_waited, program_findings }
+import ./model { has_waited, memory, program_findings }
 import ./random_days { Act, Limits, Model, random_model }
 
 // Keeps a day's wind, and hands the lift to an operator who does no more than is required: each
@@ -43,9 +43,8 @@ fn with_minimal_operator(take model: Model, edit rng: random.Rng) -> Model {
 }
 
 fn is_too_windy_to_open(model: Model) -> Bool {
-  Limits { speeds, react, wait, .. } = model.limits
-  for t in model.opened - max(react, wait)..=model.opened {
-    if model.reaches(t, speeds.stop) { return not has_waited(model, model.opened) }
+  for t in model.opened - memory(model)..=model.opened {
+    if model.reaches(t, model.limits.speeds.stop) { return not has_waited(model, model.opened) }
   }
 
   false

@@ -22,7 +22,10 @@ fn caution(model: Model, t: Int) -> Int {
   most
 }
 
-fn memory(model: Model) -> Int { max(model.limits.react, model.limits.wait) }
+pub fn memory(model: Model) -> Int {
+  Limits { react, wait, interval, .. } = model.limits
+  max(react, max(wait, interval))
+}
 
 fn lapses(model: Model, needed: Act, limit: F64) -> List<Finding> {
   stop_speed = model.limits.speeds.stop

@@ -13,5 +13,11 @@ pub data Policy {
 } where slow <= stop, calm < stop
 
 // How long a windy reading still explains what the operator does. A stop within this time is a
-// response to that wind, however late, and a stop after it is for something else.
-pub fn Policy.memory(self) -> Duration { max(@react, @wait) }
+// response to that wind, however late, and a stop after it is for something else. It's at least an
+// interval, since a reading stands until the next one is due.
+pub fn Policy.memory(self) -> Duration { max(max(@react, @wait), @interval) }
+
+// The rule itself, for the claims.
+pub spec fn is_soon(delay: Duration, policy: Policy) -> Bool {
+  delay <= policy.react or delay <= policy.wait or delay <= policy.interval
+}

@@ -1,6 +1,6 @@
 // Finds where the wind called for a slowdown or a stop, and the operator didn't respond in time.
 import ./lift { Change, Log, Mode }
-import ./policy { Policy }
+import ./policy { Policy, is_soon }
 import ./wind { Reading, Speed, Wind }
 
 pub type Demand = slow | stop
@@ -24,7 +24,7 @@ pub data Lapse { demand: Demand, first: Size, last: Size, response: Moment }
 
 // A response that came long after the wind had dropped, such as the day's closing, wasn't one.
 pub fn Lapse.is_missed(self, wind: Wind, policy: Policy) -> Bool {
-  claim result == (@response - wind.readings[@last].at > max(policy.react, policy.wait))
+  claim result == (not is_soon(@response - wind.readings[@last].at, policy))
 
   // A response isn't called missed if it came before the gauge was due to say that the wind had
   // dropped.
@@ -118,7 +118,7 @@ spec fn is_spell(lapse: Lapse, readings: [Reading], log: Log, policy: Policy) ->
     and every i in lapse.first + 1..=lapse.last {
       any earlier in lapse.first..i {
         is_windy(readings[earlier], policy, lapse.demand)
-          and readings[i].at - readings[earlier].at <= max(policy.react, policy.wait)
+          and is_soon(readings[i].at - readings[earlier].at, policy)
       }
     }
 }
@@ -128,7 +128,7 @@ spec fn is_complete(lapse: Lapse, readings: [Reading], count: Int, policy: Polic
   count <= readings.size and every i in lapse.last + 1..count {
     if is_windy(readings[i], policy, lapse.demand) {
       readings[i].at > lapse.response
-        or readings[i].at - readings[lapse.last].at > max(policy.react, policy.wait)
+        or not is_soon(readings[i].at - readings[lapse.last].at, policy)
     }
   }
 }

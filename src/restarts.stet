@@ -1,7 +1,7 @@
 // Finds the restarts after a wind stop that didn't wait for enough calm.
 import ./calm { was_calm_for_wait }
 import ./lift { Stop }
-import ./policy { Policy }
+import ./policy { Policy, is_soon }
 import ./wind { Reading, Wind }
 
 // `number` is the stop's position among the day's stops, and `cause` is the position of the last
@@ -78,7 +78,7 @@ pub spec fn is_early(wind: Wind, stops: [Stop], k: Int, policy: Policy) -> Bool 
 
   is_wait_still_owed = k > 0
     and is_early(wind, stops, k - 1, policy)
-    and stops[k].from - stops[k - 1].until <= max(policy.react, policy.wait)
+    and is_soon(stops[k].from - stops[k - 1].until, policy)
   (has_stop_wind(wind.readings, stops, k, policy) or is_wait_still_owed)
     and not was_calm_for_wait(wind, stops[k].until, policy)
 }
@@ -100,6 +100,10 @@ pub proof fn no_restart_in_stop_wind_passes(
   require i + 1 == wind.readings.size or stops[k].until < wind.readings[i + 1].at
   claim is_early(wind, stops, k, policy)
 
+  prove not was_calm_for_wait(wind, stops[k].until, policy) by {
+    calm.a_gust_is_not_calm(wind, i, stops[k].until, policy)
+  }
+
   if k > 0 and wind.readings[i].at <= stops[k - 1].until {
     no_restart_in_stop_wind_passes(wind, stops, k - 1, i, policy)
   }
@@ -109,7 +113,7 @@ spec fn has_stop_wind(readings: [Reading], stops: [Stop], k: Int, policy: Policy
   0 <= k < stops.size and any reading in readings {
     reading.speed >= policy.stop
       and reading.at <= stops[k].until
-      and stops[k].from - reading.at <= max(policy.react, policy.wait)
+      and is_soon(stops[k].from - reading.at, policy)
       and (k == 0 or reading.at > stops[k - 1].until)
   }
 }
