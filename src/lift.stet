@@ -84,7 +84,20 @@ pub fn Log.restarts_between(self, from: Moment, until: Moment) -> List<Moment> {
 
 // The log has to run from `open` to `close`. Without them, nothing would say how long the lift ran,
 // and a gauge that died at noon would look like a short day.
-pub fn parse(text: Str) -> Log { from_entries(rows.parse(text, "action")) }
+pub fn parse(text: Str) -> Log {
+  // All of the file's rows are used, and nothing else refuses it.
+  claim fails == (rows.parse failed _ or from_entries failed _)
+  claim before rows.parse(parsed, column) { parsed == text and column == "action" }
+  claim before from_entries(entries) {
+    any rows.parse(_, _) returned all { entries == all }
+  }
+
+  claim if succeeds {
+    any from_entries(_) returned log { identical(log, result) }
+  }
+
+  from_entries(rows.parse(text, "action"))
+}
 
 fn from_entries(entries: [Row]) -> Log {
   // A log is refused exactly when one of its entries makes no sense.

@@ -54,6 +54,11 @@ fn load_day(options: Options) -> Day {
       and result.policy.wait == options.wait
   }
 
+  // Files that can be read and parsed are never refused.
+  claim if fails {
+    io.read_text failed _ or lift.parse failed _ or wind.parse failed _
+  }
+
   // The day is what the parsers made of the two files, so neither one's refusal is passed over.
   claim if succeeds {
     any io.read_text(path, _) returned text {

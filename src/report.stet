@@ -18,6 +18,9 @@ table Kind        | heading: Str      | total: Str {
   gap             | "GAP"             | "Gaps in readings:"
 }
 
+// Each total is labeled with the heading of the findings that it counts.
+claim every kind: Kind { kind.total.upper_ascii().starts_with(kind.heading) }
+
 fn kind_of(finding: Finding, day: Day) -> Kind {
   match finding {
     :lapse(lapse) => match (lapse.demand, lapse.is_missed(day.wind, day.policy)) {

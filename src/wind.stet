@@ -22,7 +22,20 @@ pub spec fn is_in_order(readings: [Reading]) -> Bool {
 }
 
 // `zone` is the log's.
-pub fn parse(text: Str, zone: Zone) -> Wind { from_entries(rows.parse(text, "speed"), zone) }
+pub fn parse(text: Str, zone: Zone) -> Wind {
+  // All of the file's rows are used, and nothing else refuses it.
+  claim fails == (rows.parse failed _ or from_entries failed _)
+  claim before rows.parse(parsed, column) { parsed == text and column == "speed" }
+  claim before from_entries(entries, given) {
+    given == zone and any rows.parse(_, _) returned all { entries == all }
+  }
+
+  claim if succeeds {
+    any from_entries(_, _) returned wind { identical(wind, result) }
+  }
+
+  from_entries(rows.parse(text, "speed"), zone)
+}
 
 fn from_entries(entries: [Row], zone: Zone) -> Wind {
   // A file is refused exactly when one of its rows makes no sense.
