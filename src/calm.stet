@@ -11,11 +11,7 @@ pub fn calm_before(wind: Wind, at: Moment, policy: Policy) -> Calm {
 
   until = wind.readings.partition_point(reading => reading.at <= at)
   var from = until
-  while from > 0 and extends_calm(wind, from - 1, until, at, policy) {
-    invariant every i in from..until { extends_calm(wind, i, until, at, policy) }
-
-    from -= 1
-  }
+  while from > 0 and extends_calm(wind, from - 1, until, at, policy) { from -= 1 }
 
   Calm { from, until }
 }
@@ -96,11 +92,6 @@ pub fn has_waited(wind: Wind, at: Moment, policy: Policy) -> Bool {
   }
 
   prove every blank in wind.blanks { not is_known_calm(wind, blank.micros(), policy) }
-  prove every blank in wind.blanks { not (broken_at < blank.micros() <= at.micros()) } by {
-    if broken_at < blank.micros() <= at.micros() {
-      calm_is_known(calm, wind, at, policy, blank.micros())
-    }
-  }
 
   calm.length(wind, at) is some(length) and length >= policy.wait
 }
@@ -113,7 +104,6 @@ proof fn calm_is_known(calm: Calm, wind: Wind, at: Moment, policy: Policy, insta
 
   latest = wind.readings.partition_point(reading => reading.at.micros() <= instant) - 1
   prove is_latest(wind.readings, latest, instant) and calm.from <= latest < calm.until
-  prove extends_calm(wind, latest, calm.until, at, policy)
 }
 
 spec fn is_longest_calm(calm: Calm, wind: Wind, at: Moment, policy: Policy) -> Bool {
@@ -138,8 +128,6 @@ pub spec fn was_calm_for_wait(wind: Wind, at: Moment, policy: Policy) -> Bool {
 pub proof fn a_gust_is_not_calm(wind: Wind, i: Size, at: Moment, policy: Policy) {
   require is_latest(wind.readings, i, at.micros()) and wind.readings[i].speed > policy.calm
   claim not was_calm_for_wait(wind, at, policy)
-
-  prove not is_known_calm(wind, at.micros(), policy)
 }
 
 // The latest reading was calm, and the next wasn't yet due or left blank.
