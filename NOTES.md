@@ -8,6 +8,16 @@
   stop speed makes one. A precaution in lighter wind, or a stop for a fallen skier, needs no wait,
   since a cautious operator is never flagged. A stop for any reason becomes a wind stop if the wind
   reaches the stop speed during it.
+- **Does a stop with a dead gauge need the wait?** No, unless a reading reached the stop speed. The gap
+  is reported, and names any restart made during it. The other reading would flag that restart.
+- **Is the closing a response?** Yes, since a lift may close for wind. So if the wind lasts until the
+  closing, a stop that was never made is called late. The other reading would call it missed.
+- **How long does a slowdown have to last?** No time at all. Going back to full speed needs no wait,
+  and the next windy reading gets a new time to react. So an operator who keeps slowing for an instant
+  is never flagged. The other reading would flag full speed while the gauge still says slow.
+- **How long is a skipped wait owed?** For as long as each stop comes soon after the last early restart,
+  so in a steady breeze one early restart can get the rest of the day's routine stops flagged. The
+  other reading would flag only the first.
 - **Does a wait that was served stay served?** No. If the lift stays stopped after enough calm, and a
   gust or a gap comes before the restart, the wait starts over. That flags an operator who could
   have restarted sooner, but the other reading would pass a restart straight into a gust.
@@ -36,10 +46,7 @@
 - Windy readings that follow each other soon, with no response between them, are one finding.
 - A stop, or the closing, also counts as a slowdown. If all the readings behind a late or missed
   slowdown called for a stop, only the stop is reported.
-- Going from slow back to full speed needs no wait, but the next windy reading calls for a new response.
 - A gust, or a reading that's due and missing, at the very instant of a restart counts against it.
-- A stop with no reading at the stop speed isn't a wind stop, even if the gauge was dead. The gap is
-  reported, and names any restart that was made during it.
 - Wind outside the lift's hours calls for no response, but gaps between those readings are reported.
 - Log entries with the same time apply in the order written, and one that changes nothing is ignored.
   Two readings with the same time are refused, and so is a negative speed.

@@ -9,7 +9,7 @@ and stops, restarts made before enough unbroken calm, and every gap in the readi
 
 That prints [example/report.txt](example/report.txt). The exit code is 0 if there's nothing to report,
 1 if there is (a gap is enough), 2 if a file or an option is refused, and 3 if the report couldn't be
-written.
+written. If a pipe's reader leaves early, as `head` does, the command ends quietly with the usual 141.
 
 | Option | Meaning |
 |-|-|
@@ -55,11 +55,13 @@ For any readings, log and limits, once the files have been split into rows:
 - **The report.** It has the title of every finding, with its kind and its time, and the total of each
   kind. Judging the day and wording the report never panic, short of running out of memory.
 - **The exit code.** The day is judged by the files and the limits in the options. The whole report is
-  printed, and the code is 0 with no findings and 1 with any, unless printing fails, when it's 3. A
-  file that's refused gets 2 and no report.
+  printed, and the code is 0 with no findings and 1 with any, unless printing fails, when it's 3, or a
+  closed pipe ends the command. A file is refused only if it can't be read or parsed, and that gets 2
+  and no report.
 
 ## What's only tested
 - Reading the command line, and turning a file's text into rows with their times and line numbers.
+  That includes losing no row to a stray quote.
 - The rest of the report: its heading, the order of the findings, that none is printed twice, how times
   and amounts are written, and all that's under a title, such as the readings and how late a response
   was. On random days, all that the command prints is compared with a report from a separate model.
