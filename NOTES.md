@@ -1,53 +1,65 @@
 # Notes
 
 ## Open questions about the spec
-- **Can extra caution excuse a restart?** No. Rules 2 and 3 below disagree when an operator stops, or
-  stays stopped, without having to, and then restarts without the wait that the wind calls for. Rule 3
-  wins, so that restart is flagged, even if a less cautious operator would have had a clean day.
-- **Which stops are wind stops?** The log gives no reasons, so the readings decide: only wind at the
-  stop speed makes one. A precaution in lighter wind, or a stop for a fallen skier, needs no wait,
-  since a cautious operator is never flagged. A stop for any reason becomes a wind stop if the wind
-  reaches the stop speed during it.
-- **Does a stop with a dead gauge need the wait?** No, unless a reading reached the stop speed. The gap
-  is reported, and names any restart made during it. The other reading would flag that restart.
-- **Is the closing a response?** Yes, since a lift may close for wind. So if the wind lasts until the
-  closing, a stop that was never made is called late. The other reading would call it missed.
-- **How long does a slowdown have to last?** No time at all. Going back to full speed needs no wait,
-  and the next windy reading gets a new time to react. So an operator who keeps slowing for an instant
-  is never flagged. The other reading would flag full speed while the gauge still says slow.
-- **How long is a skipped wait owed?** For as long as each stop comes soon after the last early restart,
-  so in a steady breeze one early restart can get the rest of the day's routine stops flagged. The
-  other reading would flag only the first.
-- **Does a wait that was served stay served?** No. If the lift stays stopped after enough calm, and a
-  gust or a gap comes before the restart, the wait starts over. That flags an operator who could
-  have restarted sooner, but the other reading would pass a restart straight into a gust.
-- **Is a blank always a missing reading?** Yes. If a logger leaves the speed blank in rows that are
-  for its other sensors, those rows have to be taken out first, or each one is a gap.
-- **Does one reading call for a response?** Yes, even if the wind drops before the time to react is up.
-- **Is the morning's opening a restart?** It's treated as the end of a stop of no length, so it needs
-  the wait only if the wind reached the stop speed shortly before.
+None.
 
 ## Rules that must always hold
 1. If the wind called for a slowdown or a stop, and the operator didn't respond in time, the report
    says so, with the readings behind it.
-2. An operator who responded in time, or was more cautious than required, is never flagged.
+2. An operator who responded in time, or was more cautious than required, is never flagged. A
+   slowdown that's given up in the same wind doesn't count as responding in time, and extra caution
+   never excuses an early restart: where this rule and rule 3 disagree, rule 3 wins.
 3. After a wind stop, a restart passes only if the wind stayed calm for the entire wait. A gust or a
    missing reading starts the wait over.
 4. Every gap in the readings is in the report, even at the start or the end of the day, so a dead
    gauge can't pass for a quiet day.
 5. A file that can't be understood is refused. It never gets a clean report.
+6. Once a spell has lasted the time to react, any time at full speed in it gets the day a finding.
+7. A day with no late or missed response and no early speed-up has none with any log that's at least
+   as cautious at every moment. A log that opens earlier isn't one, even if it stops at once.
+8. No restart passes while the gauge shows the stop speed.
 
 ## Other rules
-"Shortly" and "soon" mean within the longest of `--wait`, `--react` and `--interval`.
-- A stop is a wind stop if a reading reached the stop speed during it, or shortly before it and
-  after the previous restart. So is a stop soon after an early restart, since the wait is still owed.
+"Shortly" and "soon" mean within the longest of `--wait`, `--react` and `--interval`, edge included.
+
+### Responses
+- One reading calls for a response, even if the wind drops before the time to react is up.
 - A response after the deadline is late if it came soon after the last windy reading, and otherwise
   it's missed.
+- The closing is a response. But one at the closing time, even if a stop is logged then too, is late
+  only if it also came soon after the deadline.
 - Windy readings that follow each other soon, with no response between them, are one finding.
 - A stop, or the closing, also counts as a slowdown. If all the readings behind a late or missed
   slowdown called for a stop, only the stop is reported.
-- A gust, or a reading that's due and missing, at the very instant of a restart counts against it.
 - Wind outside the lift's hours calls for no response, but gaps between those readings are reported.
+
+### Speed-ups
+- A spell is an unbroken run of readings at or above `--slow`, all taken after the opening. It starts
+  at its first reading, and ends at the next lower reading, at a blank, or when a reading is due and
+  doesn't come. Its deadline is its start plus `--react`.
+- A speed-up is a change from slowed or stopped to full speed. One made during a spell, from its start
+  up to but not at its end, is early if the lift then runs at full speed for some time both within
+  that spell and after its deadline. Slowing again on the deadline, or at the same instant, passes.
+- The finding's length runs from the later of the speed-up and the deadline, until the lift is next
+  slowed, stopped or closed, or the spell ends. Its readings run from the latest at or before the
+  speed-up to the last before that end.
+- An early speed-up replaces no other finding, and comes last among those of the same time.
+
+### Restarts
+- A stop, for whatever reason, is a wind stop if a reading reached the stop speed during it, or shortly
+  before it and after the previous restart.
+- A stop with no such reading owes the wait only if the restart before it was early, and the stop began
+  soon after the latest early restart whose stop did have one. So restarts that merely owed the wait
+  don't extend that time.
+- Any other stop needs no wait, even if the gauge is dead. Its restart is then only named under the gap.
+- The morning's opening is the end of a stop of no length, so it needs the wait only if the wind
+  reached the stop speed shortly before.
+- A wait that was served doesn't stay served. A gust or a gap before the restart starts it over.
+- A gust, or a reading that's due and missing, at the very instant of a restart counts against it.
+
+### Files and options
+- A blank is always a missing reading. If a logger leaves the speed blank in rows that are for its
+  other sensors, those rows have to be taken out first.
 - Log entries with the same time apply in the order written, and one that changes nothing is ignored.
   Two readings with the same time are refused, and so is a negative speed.
 - A quoted cell can have line breaks, but not in the header, or together with a whole row's commas.

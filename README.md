@@ -68,6 +68,6 @@ For any readings, log and limits, once the files have been split into rows:
   Those days have the three speeds in each allowed order, fractions of a second and mixed offsets.
 - That earlier or stronger responses don't get a restart flagged. That's tried on random days whose
   operator did the least that was required. A restart that skips a wait is flagged however cautious the
-  stop before it was, which is the first open question in NOTES.md.
+  stop before it was, as rule 2 in NOTES.md says.
 
 A gauge that's stuck, but keeps sending a believable speed, can't be told from one that works.

@@ -114,7 +114,7 @@ fn flagged_at(readings: Str, entries: Str) -> List<Int> {
   today.findings().map(finding => seconds_at(today.time_of(finding)))
 }
 
-// These two are where the rule for restarts outranks this one. NOTES.md asks the owner about them.
+// These two are where the rule for restarts outranks this one, as rule 2 in NOTES.md says.
 test "staying stopped for longer doesn't excuse a restart into a gust" {
   readings = "0:5 10:60 20:5 30:5 40:5 50:5 60:5 70:5 80:5 90:35 100:5"
   expect flagged_at(readings, "0:open 15:stop 80:restart 100:close") == []
