@@ -47,7 +47,9 @@ fn lapses(model: Model, needed: Act, limit: F64) -> List<Finding> {
 
     reported_through = last
     if needed == :slow and is_all_stop_wind { continue }
+    deadline = first + model.limits.react
     is_missed = response > last + memory(model)
+      or (response == model.closed and response > deadline + memory(model))
     found.push(:lapse(Lapse { needed, first, last, response, is_missed }))
   }
 
@@ -147,7 +149,7 @@ pub fn program_findings(model: Model) -> List<Finding> {
       first: timing.tick_at(readings[lapse.first].at),
       last: timing.tick_at(readings[lapse.last].at),
       response: timing.tick_at(lapse.response),
-      is_missed: lapse.is_missed(today.wind, today.policy),
+      is_missed: lapse.is_missed(today.wind, today.log, today.policy),
     })
     :early_restart(restart) => Finding.restart(Restart {
       since: timing.tick_at(restart.stop.from),

@@ -23,7 +23,7 @@ claim every kind: Kind { kind.total.upper_ascii().starts_with(kind.heading) }
 
 fn kind_of(finding: Finding, day: Day) -> Kind {
   match finding {
-    :lapse(lapse) => match (lapse.demand, lapse.is_missed(day.wind, day.policy)) {
+    :lapse(lapse) => match (lapse.demand, lapse.is_missed(day.wind, day.log, day.policy)) {
       (:slow, false) => :late_slowdown
       (:slow, true) => :missed_slowdown
       (:stop, false) => :late_stop
@@ -40,7 +40,7 @@ fn title(finding: Finding, day: Day) -> Text {
     :gap(gap) => result == "GAP  {day.log.zone.format(gap.from)}"
     :early_restart(restart) => result == "EARLY RESTART  {day.log.zone.format(restart.stop.until)}"
     :lapse(lapse) => result
-      == (if lapse.is_missed(day.wind, day.policy) { "MISSED " } else { "LATE " })
+      == (if lapse.is_missed(day.wind, day.log, day.policy) { "MISSED " } else { "LATE " })
         + (if lapse.demand == :stop { "STOP  " } else { "SLOWDOWN  " })
         + day.log.zone.format(day.wind.readings[lapse.first].at)
   }
@@ -131,7 +131,7 @@ fn Report.add_lapse(edit self, lapse: Lapse) {
   @add_line(
     "  The wind read {spell[0].speed}, so the lift had to be {needed} by {@when(deadline)}."
   )
-  if lapse.is_missed(@day.wind, @day.policy) {
+  if lapse.is_missed(@day.wind, @day.log, @day.policy) {
     @add_line("  There was no response. It wasn't {needed} until {@when(lapse.response)}.")
   } else {
     @add_line(

@@ -22,15 +22,24 @@ table satisfies(mode: Mode, demand: Demand) -> Bool {
 // and last windy readings, and `response` is when the lift next did as it should have.
 pub data Lapse { demand: Demand, first: Size, last: Size, response: Moment }
 
-// A response that came long after the wind had dropped, such as the day's closing, wasn't one.
-pub fn Lapse.is_missed(self, wind: Wind, policy: Policy) -> Bool {
-  claim result == (not is_soon(@response - wind.readings[@last].at, policy))
+// A response that came long after the wind had dropped wasn't one. Nor was a closing long after the
+// deadline, since the lift would have closed anyway.
+pub fn Lapse.is_missed(self, wind: Wind, log: Log, policy: Policy) -> Bool {
+  spec since_wind = @response - wind.readings[@last].at
+  spec since_deadline = @response - wind.readings[@first].at - policy.react
+  claim result
+    == not (is_soon(since_wind, policy)
+      and (@response != log.closed or is_soon(since_deadline, policy)))
 
   // A response isn't called missed if it came before the gauge was due to say that the wind had
-  // dropped.
-  claim if result { @response - wind.readings[@last].at > policy.interval }
+  // dropped, unless it's a closing that's more than an interval late.
+  claim if result {
+    since_wind > policy.interval or (@response == log.closed and since_deadline > policy.interval)
+  }
 
+  lateness = @response - wind.readings[@first].at - policy.react
   @response - wind.readings[@last].at > policy.memory()
+    or (@response == log.closed and lateness > policy.memory())
 }
 
 pub fn lapses(wind: Wind, log: Log, policy: Policy, demand: Demand) -> List<Lapse> {

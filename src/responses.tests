@@ -5,7 +5,7 @@ import ./fixtures { day, seconds_at, usual }
 fn judge(demand: Demand, readings: Str, entries: Str, policy: Policy = usual) -> List<Text> {
   today = day(readings, "0:open {entries} 900:close", policy)
   lapses(today.wind, today.log, today.policy, demand).map(lapse => {
-    verdict = if lapse.is_missed(today.wind, today.policy) { "missed" } else { "late" }
+    verdict = if lapse.is_missed(today.wind, today.log, today.policy) { "missed" } else { "late" }
     first = seconds_at(today.wind.readings[lapse.first].at)
     last = seconds_at(today.wind.readings[lapse.last].at)
     "{verdict} {first}-{last} {seconds_at(lapse.response)}"
@@ -48,6 +48,29 @@ test "more wind doesn't put the deadline back" {
 test "a stop long after the wind dropped isn't a response to it" {
   expect judge(:stop, "10:60", "70:stop") == ["late 10-10 70"]
   expect judge(:stop, "10:60", "71:stop") == ["missed 10-10 71"]
+}
+
+// Wind at the stop speed, from `from` until the closing.
+fn gale(from: Int) -> Text {
+  var readings = ""
+  for at in from..900 by 10 { readings.add("{at}:60 ") }
+  readings
+}
+
+test "a closing is late if it's soon after the deadline, and otherwise it's missed" {
+  demand = each(Demand.all)
+  entries = each("", "900:stop", "900:slow")
+  expect judge(demand, gale(880), entries) == []
+  expect judge(demand, gale(820), entries) == ["late 820-890 900"]
+  expect judge(demand, gale(819), entries) == ["missed 819-899 900"]
+}
+
+test "a closing soon after the deadline is still missed if the wind had long dropped" {
+  expect judge(each(Demand.all), "830:60", "") == ["missed 830-830 900"]
+}
+
+test "a stop just before the closing is late, however long the wind had lasted" {
+  expect judge(each(Demand.all), gale(10), "899:stop") == ["late 10-890 899"]
 }
 
 test "separate spells of wind are separate findings" {
