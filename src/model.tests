@@ -78,8 +78,9 @@ pub fn has_waited(model: Model, now: Int) -> Bool {
 fn early_restarts(model: Model) -> List<Finding> {
   var found = List<Finding>(), stopped_at: Int? = model.opened, started_at = -1
 
-  // The reading whose wait the last restart didn't serve.
-  var owed: Int? = none
+  // The reading whose wait the last restart didn't serve, and the latest early restart whose stop
+  // had a reading of its own.
+  var owed: Int? = none, skipped_at = -1
   for now in model.opened..=model.closed {
     acts = if now == model.opened { [Act.restart] + model.acts(now) } else { model.acts(now) }
     for act in acts {
@@ -89,13 +90,18 @@ fn early_restarts(model: Model) -> List<Finding> {
       }
 
       since = stopped_at else continue
-      if since > started_at + memory(model) { owed = none }
+      var own: Int? = none
       for t in since - memory(model)..=now {
-        if t > started_at and model.reaches(t, model.limits.speeds.stop) { owed = t }
+        if t > started_at and model.reaches(t, model.limits.speeds.stop) { own = t }
       }
 
-      if has_waited(model, now) { owed = none }
-      if owed is some(cause) { found.push(:restart(Restart { since, at: now, cause })) }
+      if since > skipped_at + memory(model) { owed = none }
+      owed = if has_waited(model, now) { none } else { own else owed }
+      if owed is some(cause) {
+        found.push(:restart(Restart { since, at: now, cause }))
+        if own is not none { skipped_at = now }
+      }
+
       stopped_at = none
       started_at = now
     }

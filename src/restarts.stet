@@ -5,8 +5,9 @@ import ./policy { Policy, is_soon }
 import ./wind { Reading, Wind }
 
 // `number` is the stop's position among the day's stops, and `cause` is the position of the last
-// reading that called for it.
-pub data EarlyRestart { number: Size, stop: Stop, cause: Size }
+// reading that called for it. `skipped_at` is when that reading's wait was first skipped, which is
+// an earlier restart if this one merely owed the wait.
+pub data EarlyRestart { number: Size, stop: Stop, cause: Size, skipped_at: Moment }
 
 pub fn early_restarts(wind: Wind, stops: [Stop], policy: Policy) -> List<EarlyRestart> {
   proved require every k in 1..stops.size { stops[k - 1].until <= stops[k].until }
@@ -34,9 +35,16 @@ pub fn early_restarts(wind: Wind, stops: [Stop], policy: Policy) -> List<EarlyRe
       found.size > 0 and found[found.size - 1].number == index - 1
     }
 
-    cause = find_cause(wind, stops, index, policy) else unserved_cause(found, stops, index, policy)
-    if cause is some(position) and not calm.has_waited(wind, stop.until, policy) {
-      found.push(EarlyRestart { number: index, stop, cause: position })
+    (cause, skipped_at) = if find_cause(wind, stops, index, policy) is some(position) {
+      (position, stop.until)
+    } else if found.last() is some(previous) and previous.leaves_wait_for(stop, index, policy) {
+      (previous.cause, previous.skipped_at)
+    } else {
+      continue
+    }
+
+    if not calm.has_waited(wind, stop.until, policy) {
+      found.push(EarlyRestart { number: index, stop, cause, skipped_at })
     }
   }
 
@@ -64,22 +72,28 @@ fn find_cause(wind: Wind, stops: [Stop], index: Size, policy: Policy) -> Size? {
   none
 }
 
-// An early restart doesn't cancel the wait. If the lift stops again soon, it's still owed.
-fn unserved_cause(found: [EarlyRestart], stops: [Stop], index: Size, policy: Policy) -> Size? {
-  previous = try found.last()
-  is_soon_after = previous.number == index - 1
-    and stops[index].from - stops[previous.number].until <= policy.memory()
-  if is_soon_after { previous.cause } else { none }
+// An early restart doesn't cancel the wait. The next stop still owes it, if that begins soon after
+// the wait was first skipped.
+fn EarlyRestart.leaves_wait_for(self, stop: Stop, number: Size, policy: Policy) -> Bool {
+  @number == number - 1 and stop.from - @skipped_at <= policy.memory()
 }
 
-// The rule itself, for the claims: stop k was a wind stop, and its restart didn't wait.
+// The rule itself, for the claims: stop k needed the wait, and its restart didn't wait.
 pub spec fn is_early(wind: Wind, stops: [Stop], k: Int, policy: Policy) -> Bool {
   if not (0 <= k < stops.size) { return false }
 
-  is_wait_still_owed = k > 0
-    and is_early(wind, stops, k - 1, policy)
-    and is_soon(stops[k].from - stops[k - 1].until, policy)
+  // The stops are in order, so if it's soon after any such restart, it's soon after the latest.
+  is_wait_still_owed = k > 0 and is_early(wind, stops, k - 1, policy) and any j in 0..k {
+    skips_own_wait(wind, stops, j, policy) and is_soon(stops[k].from - stops[j].until, policy)
+  }
+
   (has_stop_wind(wind.readings, stops, k, policy) or is_wait_still_owed)
+    and not was_calm_for_wait(wind, stops[k].until, policy)
+}
+
+// Stop k had a stop-speed reading of its own, and its restart didn't wait.
+spec fn skips_own_wait(wind: Wind, stops: [Stop], k: Int, policy: Policy) -> Bool {
+  has_stop_wind(wind.readings, stops, k, policy)
     and not was_calm_for_wait(wind, stops[k].until, policy)
 }
 

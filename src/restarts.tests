@@ -51,6 +51,31 @@ test "an early restart doesn't cancel the wait" {
   expect judge(gust_then_breeze, "0:open 15:stop 80:restart 141:stop 145:restart") == [80]
 }
 
+test "restarts that merely owed the wait don't extend the time that it's owed" {
+  entries = "0:open 15:stop 40:restart 60:stop 65:restart"
+  expect judge(gust_then_breeze, "{entries} 100:stop 105:restart 110:stop 115:restart")
+    == [40, 65, 105]
+  expect judge(gust_then_breeze, "{entries} 101:stop 105:restart") == [40, 65]
+}
+
+test "an early restart from a stop with its own reading does extend it" {
+  speeds = "5 60 35 35 35 35 60 35 35 35 35 35 35 35 35 35"
+  entries = "0:open 15:stop 40:restart 62:stop 75:restart 90:stop 95:restart"
+  expect judge(speeds, "{entries} 135:stop 140:restart") == [40, 75, 95, 140]
+  expect judge(speeds, "{entries} 136:stop 140:restart") == [40, 75, 95]
+}
+
+test "a wait that's owed isn't owed again once a restart has passed" {
+  entries = "0:open 15:stop 30:restart 35:stop 80:restart 85:stop 92:restart"
+  expect judge("5 60 5 5 5 5 5 5 5 35", entries) == [30]
+}
+
+test "a restart while the gauge shows the stop speed is early, however many came before it" {
+  policy = Policy { ..usual, react: 0s, wait: 0s }
+  entries = "0:open 10:stop 10:restart 13:stop 14:restart 16:stop 17:restart 19:stop 19:restart"
+  expect judge("5 60 5", entries, policy) == [10, 14, 17, 19]
+}
+
 test "a restart that passed ends the wind stop, even if the wait is short" {
   entries = "0:open 11:stop 25:restart 28:stop 35:restart"
   expect judge("5 60 5 35", entries, Policy { ..usual, wait: 5s }) == []
