@@ -141,7 +141,7 @@ spec fn is_known_calm(wind: Wind, instant: Int, policy: Policy) -> Bool {
   }
 }
 
-spec fn is_latest(readings: [Reading], i: Int, instant: Int) -> Bool {
+pub spec fn is_latest(readings: [Reading], i: Int, instant: Int) -> Bool {
   0 <= i < readings.size
     and readings[i].at.micros() <= instant
     and (i + 1 == readings.size or instant < readings[i + 1].at.micros())
