@@ -1,0 +1,60 @@
+// Finds where the operator gave up a slowdown or a stop, and ran at full speed in the same wind.
+import ./lift { Log }
+import ./policy { Policy }
+import ./spells { Spell, is_spell }
+import ./wind { Wind }
+
+// The lift went to full speed at `at`, and `until` is when that ended, or else when the spell did.
+pub data EarlySpeedUp { at: Moment, until: Moment, spell: Spell }
+
+pub fn early_speed_ups(wind: Wind, log: Log, policy: Policy) -> List<EarlySpeedUp> {
+  // Every early speed-up is found, and nothing else is.
+  claim every speed_up: EarlySpeedUp {
+    result.has(speed_up) == is_early_speed_up(speed_up, wind, log, policy)
+  }
+
+  windy = spells.spells(wind, log, policy)
+  var found = List<EarlySpeedUp>()
+
+  // The last change is a stop.
+  for i in 1..log.changes.size - 1 {
+    if log.changes[i].mode != :full_speed { continue }
+
+    at = log.changes[i].at
+    spell = spell_at(windy, at) else continue
+    speed_up = EarlySpeedUp { at, until: min(log.changes[i + 1].at, spell.until), spell }
+    if speed_up.overrun(policy) > 0s { found.push(speed_up) }
+  }
+
+  found
+}
+
+fn spell_at(windy: [Spell], at: Moment) -> Spell? {
+  spell = try windy.get(windy.partition_point(spell => spell.until <= at))
+  if spell.from <= at { spell } else { none }
+}
+
+// How long the lift ran at full speed in the spell, after its deadline.
+pub fn EarlySpeedUp.overrun(self, policy: Policy) -> Duration {
+  @until - max(@at, @spell.from + policy.react)
+}
+
+// The rule itself, for the claims: the lift went to full speed during a spell, and stayed there for
+// some time that's both within the spell and after its deadline.
+pub spec fn is_early_speed_up(
+  speed_up: EarlySpeedUp,
+  wind: Wind,
+  log: Log,
+  policy: Policy,
+) -> Bool {
+  EarlySpeedUp { at, until, spell } = speed_up
+  is_spell(spell, wind, log, policy)
+    and spell.from <= at < until
+    and until - spell.from > policy.react
+    and any i in 1..log.changes.size - 1 {
+      log.changes[i - 1].mode != :full_speed
+        and log.changes[i].mode == :full_speed
+        and log.changes[i].at == at
+        and until == min(log.changes[i + 1].at, spell.until)
+    }
+}
