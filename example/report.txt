@@ -31,4 +31,5 @@ Missed slowdowns:  0
 Late stops:        0
 Missed stops:      0
 Early restarts:    1
+Early speed-ups:   0
 Gaps in readings:  1

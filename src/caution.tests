@@ -1,7 +1,7 @@
 // An operator who responded in time, or was more cautious than required, is never flagged.
 import random
 import ./fixtures { day, seconds_at }
-import ./model { has_waited, memory, program_findings }
+import ./model { has_waited, memory, program_findings, spell_since }
 import ./random_days { Act, Limits, Model, random_model }
 
 // Keeps a day's wind, and hands the lift to an operator who does no more than is required: each
@@ -22,13 +22,18 @@ fn with_minimal_operator(take model: Model, edit rng: random.Rng) -> Model {
       if doing != :stop { stop_by = stop_by else (t + react) }
     }
 
-    may_restart = doing != :restart and stop_by is none and (not owes_wait or has_waited(model, t))
+    // Full speed is only allowed in a spell until its deadline.
+    deadline = spell_since(model, t).map(since => since + react)
+    may_restart = doing != :restart
+      and stop_by is none
+      and (not owes_wait or has_waited(model, t))
+      and not (deadline is some(last) and last <= t)
     if stop_by == t {
       (doing, slow_by, stop_by) = (:stop, none, none)
     } else if slow_by == t {
       (doing, slow_by) = (:slow, none)
     } else if may_restart and rng.below(3) > 0 {
-      (doing, owes_wait) = (:restart, false)
+      (doing, slow_by, owes_wait) = (:restart, deadline, false)
     } else {
       continue
     }

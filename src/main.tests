@@ -29,6 +29,7 @@ test "a quiet day exits with 0" with scenarios {
         Late stops:        0
         Missed stops:      0
         Early restarts:    0
+        Early speed-ups:   0
         Gaps in readings:  0
 
         """,

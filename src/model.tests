@@ -6,8 +6,9 @@ import ./random_days { Act, Limits, Model, Speeds, random_model }
 // The model's findings. All their numbers are ticks.
 pub data Lapse { needed: Act, first: Int, last: Int, response: Int, is_missed: Bool }
 pub data Restart { since: Int, at: Int, cause: Int }
+pub data SpeedUp { since: Int, at: Int, until: Int, overrun: Int }
 pub data Gap { from: Int, until: Int }
-pub type Finding = lapse(Lapse) | restart(Restart) | gap(Gap)
+pub type Finding = lapse(Lapse) | restart(Restart) | speed_up(SpeedUp) | gap(Gap)
 
 // The most cautious that the lift was at any point in tick t.
 fn caution(model: Model, t: Int) -> Int {
@@ -110,6 +111,47 @@ fn early_restarts(model: Model) -> List<Finding> {
   found
 }
 
+// Runs a stopwatch for the spell that tick `now` is in, if there is one.
+pub fn spell_since(model: Model, now: Int) -> Int? {
+  var since: Int? = none, due = 0
+  for t in model.opened + 1..=now {
+    if model.reaches(t, model.limits.speeds.slow) {
+      since = since else t
+      due = t + model.limits.interval
+    } else if model.speed(t) is not none or model.is_blank(t) or t >= due {
+      since = none
+    }
+  }
+
+  since
+}
+
+fn early_speed_ups(model: Model) -> List<Finding> {
+  var entries: List<(Int, Act)> = [(model.opened, Act.restart)]
+  for t in model.opened..=model.closed {
+    for act in model.acts(t) { entries.push((t, act)) }
+  }
+
+  var found = List<Finding>()
+  for i in 1..entries.size {
+    (at, act) = entries[i]
+    if act != :restart or entries[i - 1].1 == :restart { continue }
+
+    since = spell_since(model, at) else continue
+    (slowed, _) =
+      entries[i..].first_where(entry => entry.1 != :restart) else (model.closed, Act.stop)
+    var until = at, overrun = 0
+    while until < slowed and spell_since(model, until) == since {
+      if until >= since + model.limits.react { overrun += 1 }
+      until += 1
+    }
+
+    if overrun > 0 { found.push(:speed_up(SpeedUp { since, at, until, overrun })) }
+  }
+
+  found
+}
+
 fn gaps(model: Model) -> List<Finding> {
   var marks = List<Int>(), blanks = List<Int>()
   for t in 0..model.ticks.size {
@@ -138,9 +180,11 @@ pub fn expected_findings(model: Model) -> List<Finding> {
     + lapses(model, :stop, model.limits.speeds.stop)
     + gaps(model)
     + early_restarts(model)
+    + early_speed_ups(model)
   findings.sorted_by(finding => match finding {
     :lapse(lapse) => lapse.first
     :restart(restart) => restart.at
+    :speed_up(speed_up) => speed_up.at
     :gap(gap) => gap.from
   })
 }
@@ -161,6 +205,12 @@ pub fn program_findings(model: Model) -> List<Finding> {
       since: timing.tick_at(restart.stop.from),
       at: timing.tick_at(restart.stop.until),
       cause: timing.tick_at(readings[restart.cause].at),
+    })
+    :early_speed_up(speed_up) => Finding.speed_up(SpeedUp {
+      since: timing.tick_at(speed_up.spell.from),
+      at: timing.tick_at(speed_up.at),
+      until: timing.tick_at(speed_up.until),
+      overrun: speed_up.overrun(today.policy) / timing.tick,
     })
     :gap(gap) =>
       Finding.gap(Gap { from: timing.tick_at(gap.from), until: timing.tick_at(gap.until) })
@@ -194,7 +244,7 @@ test "a blank is in a gap if the lift was open, and no wait passes over it" (
 }
 
 // Otherwise the tests above could pass on days when nothing happens.
-test "with any speeds, the random days have late and missed stops, early restarts and gaps" {
+test "with any speeds, the random days have every kind of finding" {
   limits = Limits { speeds: each(Speeds.all), react: 1, wait: 3, interval: 2 }
   var findings = List<Finding>()
   for seed in 0..20 {
@@ -204,6 +254,7 @@ test "with any speeds, the random days have late and missed stops, early restart
   expect findings.any(finding => finding is :lapse(Lapse { needed: :stop, is_missed: true, .. }))
   expect findings.any(finding => finding is :lapse(Lapse { needed: :stop, is_missed: false, .. }))
   expect findings.any(finding => finding is :restart(_))
+  expect findings.any(finding => finding is :speed_up(_))
   expect findings.any(finding => finding is :gap(_))
   expect findings.any(finding => finding is :lapse(Lapse { needed: :slow, .. }))
     == (limits.speeds.slow < limits.speeds.stop)

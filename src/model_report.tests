@@ -2,7 +2,7 @@
 // from the model's findings. Nothing here calls the program's own rules or wording.
 import server/scenarios { CommandResult, run_command }
 import ./main
-import ./model { Finding, Gap, Lapse, Restart, calm_since, expected_findings }
+import ./model { Finding, Gap, Lapse, Restart, SpeedUp, calm_since, expected_findings }
 import ./random_days { Limits, Model, random_model }
 
 // The report uses the offset of the log's first row.
@@ -123,6 +123,19 @@ fn restart_lines(model: Model, restart: Restart, is_whole: Bool) -> List<Text> {
   lines + listing(model, readings(model, before, restart.at), is_whole)
 }
 
+fn speed_up_lines(model: Model, speed_up: SpeedUp, is_whole: Bool) -> List<Text> {
+  slow = model.limits.speeds.slow
+  lines: List<Text> = [
+    "EARLY SPEED-UP  {when(model, speed_up.at)}",
+    "  The wind had read {slow} or more since {when(model, speed_up.since)}.",
+    "  The lift ran at full speed in it for {length(model, speed_up.overrun)} "
+      + "after the time to react.",
+    "  Readings of {slow} or more:",
+  ]
+  latest = readings(model, 0, speed_up.at).last() else panic("a spell starts with a reading")
+  lines + listing(model, readings(model, latest, speed_up.until - 1), is_whole)
+}
+
 fn gap_lines(model: Model, gap: Gap) -> List<Text> {
   var lines: List<Text> = [
     "GAP  {when(model, gap.from)}",
@@ -149,6 +162,7 @@ const totals = [
   ("LATE STOP", "Late stops:        "),
   ("MISSED STOP", "Missed stops:      "),
   ("EARLY RESTART", "Early restarts:    "),
+  ("EARLY SPEED-UP", "Early speed-ups:   "),
   ("GAP", "Gaps in readings:  "),
 ]
 
@@ -159,6 +173,7 @@ fn expected_report(model: Model, findings: [Finding], is_whole: Bool) -> Text {
     lines += match finding {
       :lapse(lapse) => lapse_lines(model, lapse, is_whole)
       :restart(restart) => restart_lines(model, restart, is_whole)
+      :speed_up(speed_up) => speed_up_lines(model, speed_up, is_whole)
       :gap(gap) => gap_lines(model, gap)
     }
   }

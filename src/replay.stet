@@ -4,11 +4,16 @@ import ./lift { Log }
 import ./policy { Policy }
 import ./responses { Demand, Lapse, is_ignored, is_lapse, was_cautious_at }
 import ./restarts { EarlyRestart, is_early, is_last_stop_wind }
+import ./speed_ups { EarlySpeedUp, is_early_speed_up }
 import ./wind { Gap, Wind, is_accounted_for, is_gap }
 
 pub data Day { wind: Wind, log: Log, policy: Policy }
 
-pub type Finding = lapse(Lapse) | early_restart(EarlyRestart) | gap(Gap)
+pub type Finding =
+  | lapse(Lapse)
+  | early_restart(EarlyRestart)
+  | early_speed_up(EarlySpeedUp)
+  | gap(Gap)
 
 // Returns all that the report has to tell, in order of time.
 pub fn Day.findings(self) -> List<Finding> {
@@ -18,15 +23,21 @@ pub fn Day.findings(self) -> List<Finding> {
     result.has(:early_restart(restart)) == @early_restarts().has(restart)
   }
 
+  claim every speed_up: EarlySpeedUp {
+    result.has(:early_speed_up(speed_up)) == is_early_speed_up(speed_up, @wind, @log, @policy)
+  }
+
   claim every gap: Gap { result.has(:gap(gap)) == @gaps().has(gap) }
 
   // The report can find the readings behind each one.
   claim every finding in result { is_about(finding, self) }
   claim never panics
 
+  // The sort is stable, so this is the order of findings with the same time.
   findings = @lapses().map(lapse => Finding.lapse(lapse))
     + @gaps().map(gap => Finding.gap(gap))
     + @early_restarts().map(restart => Finding.early_restart(restart))
+    + @early_speed_ups().map(speed_up => Finding.early_speed_up(speed_up))
   findings.sorted_by(finding => @time_of(finding))
 }
 
@@ -36,6 +47,8 @@ pub spec fn is_about(finding: Finding, day: Day) -> Bool {
     :lapse(lapse) => lapse.first <= lapse.last < day.wind.readings.size
     :early_restart(restart) =>
       is_last_stop_wind(day.wind.readings, restart.cause, restart.stop.until, day.policy)
+    :early_speed_up(speed_up) => speed_up.at < speed_up.until
+      and any reading in day.wind.readings { reading.at <= speed_up.at }
     :gap(_) => true
   }
 }
@@ -81,6 +94,10 @@ fn Day.early_restarts(self) -> List<EarlyRestart> {
   }
 
   restarts.early_restarts(@wind, @log.stops(), @policy)
+}
+
+fn Day.early_speed_ups(self) -> List<EarlySpeedUp> {
+  speed_ups.early_speed_ups(@wind, @log, @policy)
 }
 
 fn Day.lapses(self) -> List<Lapse> {
@@ -136,6 +153,7 @@ pub fn Day.time_of(self, finding: Finding) -> Moment {
   match finding {
     :lapse(lapse) => @wind.readings[lapse.first].at
     :early_restart(restart) => restart.stop.until
+    :early_speed_up(speed_up) => speed_up.at
     :gap(gap) => gap.from
   }
 }

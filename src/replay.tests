@@ -6,6 +6,7 @@ fn outline(readings: Str, entries: Str) -> List<Text> {
     kind = match finding {
       :lapse(lapse) => "{lapse.demand.name}"
       :early_restart(_) => "restart"
+      :early_speed_up(_) => "speed-up"
       :gap(_) => "gap"
     }
 
@@ -24,4 +25,9 @@ test "wind that jumps straight to the stop speed is one finding" {
 
 test "a missed stop doesn't hide a slowdown that was called for after it" {
   expect outline("0:5 10:60 20:45 30:45 40:5 50:5", "0:open 50:close") == ["slow 10", "stop 10"]
+}
+
+test "an early speed-up replaces no other finding, and comes last among those of its time" {
+  expect outline("0:5 10:60 20:45 30:45 40:45", "0:open 15:stop 40:restart 60:close")
+    == ["gap 40", "restart 40", "speed-up 40"]
 }

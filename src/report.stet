@@ -4,6 +4,7 @@ import ./calm
 import ./replay { Day, Finding, is_about }
 import ./responses { Lapse }
 import ./restarts { EarlyRestart, is_last_stop_wind }
+import ./speed_ups { EarlySpeedUp }
 import ./wind { Gap, Reading }
 
 // A long list of readings is cut down to this many at each end, and its peak.
@@ -15,6 +16,7 @@ table Kind        | heading: Str      | total: Str {
   late_stop       | "LATE STOP"       | "Late stops:"
   missed_stop     | "MISSED STOP"     | "Missed stops:"
   early_restart   | "EARLY RESTART"   | "Early restarts:"
+  early_speed_up  | "EARLY SPEED-UP"  | "Early speed-ups:"
   gap             | "GAP"             | "Gaps in readings:"
 }
 
@@ -30,6 +32,7 @@ fn kind_of(finding: Finding, day: Day) -> Kind {
       (:stop, true) => :missed_stop
     }
     :early_restart(_) => :early_restart
+    :early_speed_up(_) => :early_speed_up
     :gap(_) => :gap
   }
 }
@@ -39,6 +42,7 @@ fn title(finding: Finding, day: Day) -> Text {
   claim match finding {
     :gap(gap) => result == "GAP  {day.log.zone.format(gap.from)}"
     :early_restart(restart) => result == "EARLY RESTART  {day.log.zone.format(restart.stop.until)}"
+    :early_speed_up(speed_up) => result == "EARLY SPEED-UP  {day.log.zone.format(speed_up.at)}"
     :lapse(lapse) => result
       == (if lapse.is_missed(day.wind, day.log, day.policy) { "MISSED " } else { "LATE " })
         + (if lapse.demand == :stop { "STOP  " } else { "SLOWDOWN  " })
@@ -80,6 +84,7 @@ pub fn render(day: Day, findings: [Finding], lists_all_readings: Bool) -> Text {
     match finding {
       :lapse(lapse) => report.add_lapse(lapse)
       :early_restart(restart) => report.add_early_restart(restart)
+      :early_speed_up(speed_up) => report.add_early_speed_up(speed_up)
       :gap(gap) => report.add_gap(gap)
     }
   }
@@ -178,6 +183,20 @@ fn Report.add_early_restart(edit self, restart: EarlyRestart) {
 
   @add_line("  Readings up to the restart:")
   @add_readings(wind.readings[lull.from - 1..lull.until])
+}
+
+fn Report.add_early_speed_up(edit self, speed_up: EarlySpeedUp) {
+  policy = @day.policy
+  @add_line("  The wind had read {policy.slow} or more since {@when(speed_up.spell.from)}.")
+  @add_line(
+    "  The lift ran at full speed in it for {length(speed_up.overrun(policy))} after the time to react."
+  )
+
+  readings = @day.wind.readings
+  latest = readings.partition_point(reading => reading.at <= speed_up.at) - 1
+  end = readings.partition_point(reading => reading.at < speed_up.until)
+  @add_line("  Readings of {policy.slow} or more:")
+  @add_readings(readings[latest..end])
 }
 
 fn Report.add_gap(edit self, gap: Gap) {

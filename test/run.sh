@@ -53,12 +53,13 @@ awk 'BEGIN {
 }'
 expect_exit 1 "$PROGRAM" wind.csv log.csv \
   --slow 40 --stop 55 --calm 30 --react 60s --interval 1s --wait 5m
-tail -n 6 out > totals
+tail -n 7 out > totals
 diff - totals <<END
 Late slowdowns:    0
 Missed slowdowns:  0
 Late stops:        672
 Missed stops:      0
 Early restarts:    672
+Early speed-ups:   0
 Gaps in readings:  672
 END
