@@ -63,3 +63,29 @@ Early restarts:    672
 Early speed-ups:   0
 Gaps in readings:  672
 END
+
+# The same four weeks as one spell, with a slowdown of one second in each minute.
+awk 'BEGIN {
+  print "time,speed" > "wind.csv"
+  print "time,action\n2027-02-01 00:00:00,open" > "log.csv"
+  for (day = 1; day <= 28; day++) for (hour = 0; hour < 24; hour++) {
+    for (minute = 0; minute < 60; minute++) {
+      start = sprintf("2027-02-%02d %02d:%02d", day, hour, minute)
+      for (second = 0; second < 60; second++) printf "%s:%02d,50\n", start, second > "wind.csv"
+      print start ":30,slow\n" start ":31,restart" > "log.csv"
+    }
+  }
+  print "2027-03-01 00:00:00,close" > "log.csv"
+}'
+expect_exit 1 "$PROGRAM" wind.csv log.csv \
+  --slow 40 --stop 55 --calm 30 --react 60s --interval 1s --wait 5m
+tail -n 7 out > totals
+diff - totals <<END
+Late slowdowns:    0
+Missed slowdowns:  0
+Late stops:        0
+Missed stops:      0
+Early restarts:    0
+Early speed-ups:   40,320
+Gaps in readings:  0
+END
