@@ -35,6 +35,26 @@ pub fn early_restarts(wind: Wind, stops: [Stop], policy: Policy) -> List<EarlyRe
       found.size > 0 and found[found.size - 1].number == index - 1
     }
 
+    invariant every restart in found {
+      restart.number < index
+        and is_early(wind, stops, restart.number, policy)
+        and restart.stop == stops[restart.number]
+        and is_last_stop_wind(wind.readings, restart.cause, restart.stop.until, policy)
+    }
+
+    // The last finding has the time of the latest restart that skipped a wait of its own.
+    invariant if found.last() is some(last) {
+      any j in 0..index {
+        skips_own_wait(wind, stops, j, policy) and stops[j].until == last.skipped_at
+      }
+    }
+
+    invariant every j in 0..index {
+      if skips_own_wait(wind, stops, j, policy) {
+        found.last() is some(last) and stops[j].until <= last.skipped_at
+      }
+    }
+
     (cause, skipped_at) = if find_cause(wind, stops, index, policy) is some(position) {
       (position, stop.until)
     } else if found.last() is some(previous) and previous.leaves_wait_for(stop, index, policy) {
@@ -113,6 +133,11 @@ pub proof fn no_restart_in_stop_wind_passes(
   require 0s <= stops[k].until - wind.readings[i].at < policy.interval
   require i + 1 == wind.readings.size or stops[k].until < wind.readings[i + 1].at
   claim is_early(wind, stops, k, policy)
+
+  // The wait can't have run out, since it was first skipped after that reading.
+  claim any j in 0..=k {
+    skips_own_wait(wind, stops, j, policy) and stops[j].until >= wind.readings[i].at
+  }
 
   prove not was_calm_for_wait(wind, stops[k].until, policy) by {
     calm.a_gust_is_not_calm(wind, i, stops[k].until, policy)

@@ -23,6 +23,29 @@ pub fn spells(wind: Wind, log: Log, policy: Policy) -> List<Spell> {
 
   var found = List<Spell>()
   for index, reading in wind.readings {
+    invariant every spell in found {
+      spell.from < spell.until
+        and is_windy_throughout(spell.from, spell.until, wind, log, policy)
+        and not is_windy_at(spell.from - 1us, wind, log, policy)
+    }
+
+    // Only a spell that reaches the next reading can still grow.
+    invariant every spell in found {
+      (index < wind.readings.size and spell.until == wind.readings[index].at)
+        or (is_before(spell.until, wind, index) and not is_windy_at(spell.until, wind, log, policy))
+    }
+
+    invariant every moment: Moment {
+      if is_before(moment, wind, index) and is_windy_at(moment, wind, log, policy) {
+        any spell in found { spell.from <= moment < spell.until }
+      }
+    }
+
+    invariant every j in 0..found.size {
+      every k in j + 1..found.size { found[j].until < found[k].from }
+    }
+
+    proof one_reading_decides(wind, index, log, policy)
     if reading.speed < policy.slow or not (log.opened() < reading.at < log.closed) { continue }
 
     until = min(stands_until(wind, index, policy), log.closed)
@@ -42,6 +65,24 @@ fn stands_until(wind: Wind, index: Size, policy: Policy) -> Moment {
   due = taken + policy.interval
   until = if wind.readings.get(index + 1) is some(next) { min(next.at, due) } else { due }
   wind.first_blank(taken, until) else until
+}
+
+// From one reading up to the next, it's windy for as long as that reading stands, if at all.
+proof fn one_reading_decides(wind: Wind, index: Size, log: Log, policy: Policy) {
+  require index < wind.readings.size
+  claim every moment: Moment {
+    if wind.readings[index].at <= moment and is_before(moment, wind, index + 1) {
+      is_windy_at(moment, wind, log, policy)
+        == (wind.readings[index].speed >= policy.slow
+          and wind.readings[index].at > log.changes[0].at
+          and moment < min(stands_until(wind, index, policy), log.closed))
+    }
+  }
+}
+
+// The moment comes before the reading at `index`, if there is one.
+spec fn is_before(moment: Moment, wind: Wind, index: Int) -> Bool {
+  not (0 <= index < wind.readings.size) or moment < wind.readings[index].at
 }
 
 // The rule itself, for the claims: it's windy throughout, but not just before, or at its end.

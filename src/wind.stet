@@ -15,6 +15,8 @@ pub type Wind { pub readonly readings: List<Reading>, pub readonly blanks: List<
     every j in i..@blanks.size { @blanks[i] <= @blanks[j] }
   }
 
+  claim every reading in @readings { not @blanks.has(reading.at) }
+
 pub spec fn is_in_order(readings: [Reading]) -> Bool {
   every i in 0..readings.size {
     every j in i + 1..readings.size { readings[i].at < readings[j].at }
