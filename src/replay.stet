@@ -5,6 +5,7 @@ import ./policy { Policy }
 import ./responses { Demand, Lapse, is_ignored, is_lapse, was_cautious_at }
 import ./restarts { EarlyRestart, is_early, is_last_stop_wind }
 import ./speed_ups { EarlySpeedUp, is_early_speed_up }
+import ./spells { is_windy_at, is_windy_throughout }
 import ./wind { Gap, Wind, is_accounted_for, is_gap }
 
 pub data Day { wind: Wind, log: Log, policy: Policy }
@@ -173,5 +174,71 @@ pub proof fn more_caution_is_never_blamed(day: Day, careful: Log) {
   if Day { ..day, log: careful }.lapses().first() is some(lapse) {
     reading = day.wind.readings[lapse.first]
     responses.ignored_means_never_cautious(reading, day.log, day.policy, lapse.demand)
+  }
+}
+
+// Once a spell has lasted the time to react, any time at full speed in it gets the day a finding.
+pub proof fn full_speed_in_a_spell_is_blamed(day: Day, since: Moment, moment: Moment) {
+  require moment - since >= day.policy.react
+  require is_windy_throughout(since, moment, day.wind, day.log, day.policy)
+  require is_windy_at(moment, day.wind, day.log, day.policy)
+  require runs_at_full_speed(day.log, moment)
+  claim not (day.lapses().is_empty() and day.early_speed_ups().is_empty())
+  claim not day.findings().is_empty()
+
+  Day { wind, log, policy } = day
+  spell = spells.spells(wind, log, policy).first_where(spell => spell.from <= moment < spell.until)
+    else return
+  prove spell.from <= since
+
+  i = log.changes.partition_point(change => change.at <= moment) - 1
+  prove 0 < i < log.changes.size - 1 and log.changes[i].mode == :full_speed
+  if log.changes[i].at >= spell.from {
+    until = min(log.changes[i + 1].at, spell.until)
+    speed_up = EarlySpeedUp { at: log.changes[i].at, until, spell }
+    prove is_early_speed_up(speed_up, wind, log, policy)
+    prove day.early_speed_ups().has(speed_up)
+    prove day.findings().has(:early_speed_up(speed_up))
+  } else {
+    // The lift never slowed for the spell's first reading.
+    first = wind.readings.partition_point(reading => reading.at <= spell.from) - 1
+    prove is_windy_at(spell.from, wind, log, policy)
+    prove first >= 0 and wind.readings[first].at == spell.from
+    prove is_ignored(wind.readings[first], log, policy, :slow)
+    prove if wind.readings[first].speed >= policy.stop {
+      is_ignored(wind.readings[first], log, policy, :stop)
+    }
+
+    prove not day.lapses().is_empty()
+    prove day.findings().has(:lapse(day.lapses()[0]))
+  }
+}
+
+// If a day has no late or missed response and no early speed-up, then it has no early speed-up with
+// any log that opens no earlier, and only runs at full speed when the day's own does.
+pub proof fn more_caution_is_never_an_early_speed_up(day: Day, careful: Log) {
+  require careful.changes[0].at >= day.log.changes[0].at
+  require every moment: Moment {
+    if runs_at_full_speed(careful, moment) { runs_at_full_speed(day.log, moment) }
+  }
+
+  claim if day.lapses().is_empty() and day.early_speed_ups().is_empty() {
+    Day { ..day, log: careful }.early_speed_ups().is_empty()
+  }
+
+  if Day { ..day, log: careful }.early_speed_ups().first() is some(speed_up) {
+    moment = speed_up.until - 1us
+    prove is_early_speed_up(speed_up, day.wind, careful, day.policy)
+    prove runs_at_full_speed(careful, moment)
+    prove moment < day.log.closed
+    prove is_windy_at(moment, day.wind, careful, day.policy)
+    full_speed_in_a_spell_is_blamed(day, speed_up.spell.from, moment)
+  }
+}
+
+// The lift ran at full speed from that moment on, for however short a time.
+spec fn runs_at_full_speed(log: Log, moment: Moment) -> Bool {
+  any i in 0..log.changes.size - 1 {
+    log.changes[i].mode == :full_speed and log.changes[i].at <= moment < log.changes[i + 1].at
   }
 }

@@ -31,3 +31,9 @@ test "an early speed-up replaces no other finding, and comes last among those of
   expect outline("0:5 10:60 20:45 30:45 40:45", "0:open 15:stop 40:restart 60:close")
     == ["gap 40", "restart 40", "speed-up 40"]
 }
+
+test "a log that opens earlier has an earlier spell, even if it stops at once" {
+  readings = "-30:45 -20:45 -10:45 0:45 10:45 20:45 30:45"
+  expect outline(readings, "0:open 25:slow 30:close") == []
+  expect outline(readings, "-30:open -30:stop 0:restart 25:slow 30:close") == ["speed-up 0"]
+}

@@ -36,6 +36,10 @@ fn spell_at(windy: [Spell], at: Moment) -> Spell? {
 
 // How long the lift ran at full speed in the spell, after its deadline.
 pub fn EarlySpeedUp.overrun(self, policy: Policy) -> Duration {
+  claim if @spell.from <= @at < @until and @until - @spell.from > policy.react {
+    result == min(@until - @at, @until - @spell.from - policy.react)
+  }
+
   @until - max(@at, @spell.from + policy.react)
 }
 
