@@ -230,7 +230,6 @@ pub proof fn more_caution_is_never_an_early_speed_up(day: Day, careful: Log) {
     moment = speed_up.until - 1us
     prove is_early_speed_up(speed_up, day.wind, careful, day.policy)
     prove runs_at_full_speed(careful, moment)
-    prove moment < day.log.closed
     prove is_windy_at(moment, day.wind, careful, day.policy)
     full_speed_in_a_spell_is_blamed(day, speed_up.spell.from, moment)
   }

@@ -45,7 +45,6 @@ pub fn spells(wind: Wind, log: Log, policy: Policy) -> List<Spell> {
       every k in j + 1..found.size { found[j].until < found[k].from }
     }
 
-    proof one_reading_decides(wind, index, log, policy)
     if reading.speed < policy.slow or not (log.opened() < reading.at < log.closed) { continue }
 
     until = min(stands_until(wind, index, policy), log.closed)
@@ -65,19 +64,6 @@ fn stands_until(wind: Wind, index: Size, policy: Policy) -> Moment {
   due = taken + policy.interval
   until = if wind.readings.get(index + 1) is some(next) { min(next.at, due) } else { due }
   wind.first_blank(taken, until) else until
-}
-
-// From one reading up to the next, it's windy for as long as that reading stands, if at all.
-proof fn one_reading_decides(wind: Wind, index: Size, log: Log, policy: Policy) {
-  require index < wind.readings.size
-  claim every moment: Moment {
-    if wind.readings[index].at <= moment and is_before(moment, wind, index + 1) {
-      is_windy_at(moment, wind, log, policy)
-        == (wind.readings[index].speed >= policy.slow
-          and wind.readings[index].at > log.changes[0].at
-          and moment < min(stands_until(wind, index, policy), log.closed))
-    }
-  }
 }
 
 // The moment comes before the reading at `index`, if there is one.
