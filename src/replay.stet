@@ -39,6 +39,12 @@ pub fn Day.findings(self) -> List<Finding> {
     + @gaps().map(gap => Finding.gap(gap))
     + @early_restarts().map(restart => Finding.early_restart(restart))
     + @early_speed_ups().map(speed_up => Finding.early_speed_up(speed_up))
+
+  // Saying this before the sort spares the prover a long search.
+  prove every restart: EarlyRestart {
+    findings.has(:early_restart(restart)) == @early_restarts().has(restart)
+  }
+
   findings.sorted_by(finding => @time_of(finding))
 }
 
