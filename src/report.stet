@@ -126,15 +126,15 @@ fn Report.add_heading(edit self) {
 
 fn Report.add_lapse(edit self, lapse: Lapse) {
   threshold = lapse.demand.threshold(@day.policy)
-  spell = @day.wind.readings[lapse.first..=lapse.last]
-  deadline = spell[0].at + @day.policy.react
+  stretch = @day.wind.readings[lapse.first..=lapse.last]
+  deadline = stretch[0].at + @day.policy.react
   needed = match lapse.demand {
     :slow => "slowed or stopped"
     :stop => "stopped"
   }
 
   @add_line(
-    "  The wind read {spell[0].speed}, so the lift had to be {needed} by {@when(deadline)}."
+    "  The wind read {stretch[0].speed}, so the lift had to be {needed} by {@when(deadline)}."
   )
   if lapse.is_missed(@day.wind, @day.log, @day.policy) {
     @add_line("  There was no response. It wasn't {needed} until {@when(lapse.response)}.")
@@ -145,7 +145,7 @@ fn Report.add_lapse(edit self, lapse: Lapse) {
   }
 
   @add_line("  Readings of {threshold} or more:")
-  @add_readings(spell.filter(reading => reading.speed >= threshold))
+  @add_readings(stretch.filter(reading => reading.speed >= threshold))
 }
 
 fn Report.add_early_restart(edit self, restart: EarlyRestart) {

@@ -18,7 +18,7 @@ table satisfies(mode: Mode, demand: Demand) -> Bool {
   _        | _     => false
 }
 
-// A spell of wind that got no response in time. `first` and `last` are the positions of its first
+// A stretch of wind that got no response in time. `first` and `last` are the positions of its first
 // and last windy readings, and `response` is when the lift next did as it should have.
 pub data Lapse { demand: Demand, first: Size, last: Size, response: Moment }
 
@@ -50,7 +50,7 @@ pub fn lapses(wind: Wind, log: Log, policy: Policy, demand: Demand) -> List<Laps
     }
   }
 
-  // Every lapse is one whole spell of ignored wind, with the response that it really got.
+  // Every lapse is one whole stretch of ignored wind, with the response that it really got.
   claim every lapse in result {
     lapse.demand == demand and is_lapse(lapse, wind.readings, log, policy)
   }
@@ -63,7 +63,7 @@ pub fn lapses(wind: Wind, log: Log, policy: Policy, demand: Demand) -> List<Laps
     invariant every lapse in found {
       lapse.demand == demand
         and lapse.last < index
-        and is_spell(lapse, wind.readings, log, policy)
+        and is_stretch(lapse, wind.readings, log, policy)
         and is_complete(lapse, wind.readings, index, policy)
     }
 
@@ -112,13 +112,13 @@ pub spec fn is_ignored(reading: Reading, log: Log, policy: Policy, demand: Deman
     }
 }
 
-// One whole spell of ignored wind, for the claims.
+// One whole stretch of ignored wind, for the claims.
 pub spec fn is_lapse(lapse: Lapse, readings: [Reading], log: Log, policy: Policy) -> Bool {
-  is_spell(lapse, readings, log, policy) and is_complete(lapse, readings, readings.size, policy)
+  is_stretch(lapse, readings, log, policy) and is_complete(lapse, readings, readings.size, policy)
 }
 
 // It runs from an ignored reading to a windy one, with no response and no long lull in between.
-spec fn is_spell(lapse: Lapse, readings: [Reading], log: Log, policy: Policy) -> Bool {
+spec fn is_stretch(lapse: Lapse, readings: [Reading], log: Log, policy: Policy) -> Bool {
   lapse.first <= lapse.last < readings.size
     and is_ignored(readings[lapse.first], log, policy, lapse.demand)
     and is_next_response(lapse.response, readings[lapse.first].at, log, lapse.demand)

@@ -73,7 +73,7 @@ test "a stop just before the closing is late, however long the wind had lasted" 
   expect judge(each(Demand.all), gale(10), "899:stop") == ["late 10-890 899"]
 }
 
-test "separate spells of wind are separate findings" {
+test "separate stretches of wind are separate findings" {
   expect judge(:stop, "10:60 70:60 131:60", "160:stop") == ["missed 10-70 160", "late 131-131 160"]
 }
 
