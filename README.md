@@ -1,7 +1,8 @@
 # Wind Hold Replay
 
 Replays a chairlift's wind readings against its operator log. It reports late and missed slowdowns
-and stops, restarts made before enough unbroken calm, and every gap in the readings.
+and stops, speed-ups that give up a slowdown in the same wind, restarts made before enough unbroken
+calm, and every gap in the readings.
 
     stet release -o out/wind-hold
     out/wind-hold example/wind.csv example/log.csv \
@@ -15,7 +16,7 @@ written. If a pipe's reader leaves early, as `head` does, the command ends quiet
 |-|-|
 | `--slow`, `--stop` | A reading at or above this speed calls for a slowdown, or a stop. Use the gauge's own unit. |
 | `--calm` | A reading at or below this speed is calm. Anything more is a gust. |
-| `--react` | The time allowed to respond, counted from the reading. A response on the deadline is in time. |
+| `--react` | The time allowed to respond, counted from the reading. A response on the deadline is in time. Once the wind has been at `--slow` or more for this long without a break, the lift can't run at full speed in it. |
 | `--interval` | Any longer than this without a reading is a gap. If the gauge's timing wanders, allow for that here. |
 | `--wait` | The unbroken calm that a restart needs after a wind stop, counted from the first calm reading. |
 | `--all-readings` | Lists every reading behind a finding. Otherwise a long list keeps its ends and its peak. |
@@ -31,7 +32,7 @@ Use offsets if the clocks changed during the readings.
   it's known how long the gauge had to work. Between them come `slow`, `stop` and `restart`, which
   means full speed. A `slow` after a `stop` is a restart at slow speed.
 
-[NOTES.md](NOTES.md) has the finer rules, such as what counts as a wind stop.
+[NOTES.md](NOTES.md) has the finer rules, such as what counts as a wind stop, or as a spell of wind.
 
 ## What's proved
 For any readings, log and limits, once the files have been split into rows:
@@ -41,12 +42,17 @@ For any readings, log and limits, once the files have been split into rows:
   log doesn't run from `open` to `close`.
 - **Responses.** Each reading that called for a stop or a slowdown, and didn't get it in time, is part
   of a finding. Each such finding begins with a reading that didn't get its response in time, and
-  covers one whole spell of wind. Its response is the first time that the lift did as it should, and
-  it's called late or missed by the rule in NOTES.md.
+  covers all the windy readings that follow each other soon, up to its response. That's the first time
+  that the lift did as it should, and it's called late or missed by the rules in NOTES.md.
+- **Speed-ups.** A speed-up is flagged exactly when it's made during a spell, and the lift then runs at
+  full speed in that spell after its deadline. The finding has the spell's start, and how long that
+  lasted. Once a spell has lasted the time to react, any time at full speed in it gets the day a finding.
 - **Caution.** If a day has no late or missed response, it has none with any log that's at least as
-  cautious at every moment.
-- **Restarts.** A restart in the log is flagged exactly when it follows a wind stop, and the wind
-  wasn't known to be calm at every instant of the wait. No wait passes with a gust or a blank in it.
+  cautious at every moment. If it has no early speed-up either, then nor does such a log, provided that
+  it opens no earlier.
+- **Restarts.** A restart in the log is flagged exactly when it follows a wind stop, or a stop that
+  still owed the wait, and the wind wasn't known to be calm at every instant of the wait. No wait
+  passes with a gust or a blank in it.
   No restart passes while the latest reading is at the stop speed and the next isn't yet due. The
   finding has the last reading at the stop speed.
 - **Gaps.** The gaps are exactly the times between two readings, from the opening to the first, and
