@@ -40,12 +40,12 @@ pub fn Day.findings(self) -> List<Finding> {
     + @early_restarts().map(restart => Finding.early_restart(restart))
     + @early_speed_ups().map(speed_up => Finding.early_speed_up(speed_up))
 
-  // Saying this before the sort spares the prover a long search.
-  prove every restart: EarlyRestart {
-    findings.has(:early_restart(restart)) == @early_restarts().has(restart)
-  }
+  spec unsorted = findings
+  sorted = findings.sorted_by(finding => @time_of(finding))
 
-  findings.sorted_by(finding => @time_of(finding))
+  // Saying that the sort loses nothing spares the prover a long search.
+  prove every finding: Finding { sorted.has(finding) == unsorted.has(finding) }
+  sorted
 }
 
 // The finding's positions are those of readings that the day has.
