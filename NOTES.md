@@ -4,25 +4,32 @@
 None.
 
 ## Rules that must always hold
+They hold for any number of gauges.
+
 1. If the wind called for a slowdown or a stop, and the operator didn't respond in time, the report
    says so, with the readings behind it.
 2. An operator who responded in time, or was more cautious than required, is never flagged. A
    slowdown that's given up in the same wind doesn't count as responding in time, and extra caution
    never excuses an early restart: where this rule and rule 3 disagree, rule 3 wins.
-3. After a wind stop, a restart passes only if the wind stayed calm for the entire wait. A gust or a
-   missing reading starts the wait over.
-4. Every gap in the readings is in the report, even at the start or the end of the day, so a dead
-   gauge can't pass for a quiet day.
+3. After a wind stop, a restart passes only if every gauge was calm for the entire wait. A gust or a
+   missing reading on any one starts the wait over, and another gauge's readings never fill in.
+4. Every gap in a gauge's readings is in the report, even at the start or the end of the day, or while
+   the other gauges work, so a dead gauge can't pass for a quiet day.
 5. A file that can't be understood is refused. It never gets a clean report.
 6. Once a spell has lasted the time to react, any time at full speed in it gets the day a finding.
 7. A day with no late or missed response and no early speed-up has none with any log that's at least
    as cautious at every moment. A log that opens earlier isn't one, even if it stops at once.
-8. No restart passes while the gauge shows the stop speed.
+8. No restart passes while a gauge shows the stop speed.
+9. Adding a gauge never hides a fault. Each early restart, early speed-up, gap, and reading that got no
+   response in time is still part of a finding.
+10. The order of the gauges never changes the totals or the exit code.
 
 ## Other rules
 "Shortly" and "soon" mean within the longest of `--wait`, `--react` and `--interval`, edge included.
 
 ### Responses
+- The gauges' readings are taken together, in order of time, and at the same time in the gauges' order.
+  So one gust that crosses three towers is treated as it would be on one gauge.
 - One reading calls for a response, even if the wind drops before the time to react is up.
 - A response after the deadline is late if it came soon after the last windy reading, and otherwise
   it's missed.
@@ -34,30 +41,43 @@ None.
 - Wind outside the lift's hours calls for no response, but gaps between those readings are reported.
 
 ### Speed-ups
-- A spell is an unbroken run of readings at or above `--slow`, all taken after the opening. It starts
-  at its first reading, and ends at the next lower reading, at a blank, or when a reading is due and
-  doesn't come. Its deadline is its start plus `--react`.
+- A gauge's spell is an unbroken run of its readings at or above `--slow`, all taken after the opening.
+  It starts at its first reading, and ends at that gauge's next lower reading, at a blank, or when a
+  reading is due and doesn't come.
+- Spells that overlap or touch are one, with the earliest start and the latest end. A spell's deadline
+  is its start plus `--react`.
 - A speed-up is a change from slowed or stopped to full speed. One made during a spell, from its start
   up to but not at its end, is early if the lift then runs at full speed for some time both within
   that spell and after its deadline. Slowing again on the deadline, or at the same instant, passes.
 - The finding's length runs from the later of the speed-up and the deadline, until the lift is next
-  slowed, stopped or closed, or the spell ends. Its readings run from the latest at or before the
-  speed-up to the last before that end.
+  slowed, stopped or closed, or the spell ends. It lists only the spell's readings, from all those of
+  the latest time at or before the speed-up, to the last before that end.
 - An early speed-up replaces no other finding, and comes last among those of the same time.
 
 ### Restarts
-- A stop, for whatever reason, is a wind stop if a reading reached the stop speed during it, or shortly
-  before it and after the previous restart.
+- A stop, for whatever reason, is a wind stop if any gauge reached the stop speed during it, or shortly
+  before it and after the previous restart. The finding shows the last such reading, which among those
+  of one time is the last in the gauges' order.
 - A stop with no such reading owes the wait only if the restart before it was early, and the stop began
   soon after the latest early restart whose stop did have one. So restarts that merely owed the wait
   don't extend that time.
-- Any other stop needs no wait, even if the gauge is dead. Its restart is then only named under the gap.
+- Any other stop needs no wait, even if a gauge is dead. Its restart is then only named under the gap.
 - The morning's opening is the end of a stop of no length, so it needs the wait only if the wind
   reached the stop speed shortly before.
 - A wait that was served doesn't stay served. A gust or a gap before the restart starts it over.
 - A gust, or a reading that's due and missing, at the very instant of a restart counts against it.
+- An early restart is one finding, however many gauges fell short. Its lines about the wait, and its
+  readings up to the restart, are for the gauge with the shortest calm alone. No calm at all is shorter
+  than 0s, and a tie goes to the first in the gauges' order.
+- If that gauge had no reading yet, or unbroken calm from its first, the finding says that the wait
+  couldn't start before its first reading, even if blanks came before that.
+
+### Gaps
+- Each gauge has its own gaps, and the total counts them all. Those with the same time come in the
+  gauges' order.
 
 ### Files and options
+- Gauges' names are compared as typed, so `top.csv` and `./top.csv` are two gauges.
 - A blank is always a missing reading. If a logger leaves the speed blank in rows that are for its
   other sensors, those rows have to be taken out first.
 - Log entries with the same time apply in the order written, and one that changes nothing is ignored.
