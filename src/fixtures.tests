@@ -1,5 +1,6 @@
 // Short ways to write a day. Times are in seconds from 09:00:00.
 import time
+import ./gauges { Gauge, Gauges }
 import ./lift
 import ./policy { Policy }
 import ./replay { Day }
@@ -23,6 +24,18 @@ pub fn log_text(entries: Str) -> Text { csv_text("action", entries) }
 
 // Takes readings such as "0:12 10:14.5".
 pub fn wind_text(readings: Str) -> Text { csv_text("speed", readings) }
+
+pub const gauge_names: List<Text> = ["top.csv", "mid.csv", "base.csv"]
+
+// Takes each gauge's readings, with bars between them, as in "0:12 10:14.5 | 5:20".
+pub fn gauges_with(readings: Str) -> Gauges {
+  var all = List<Gauge>()
+  for index, own in readings.split('|').list() {
+    all.push(Gauge { name: gauge_names[index], wind: wind.parse(wind_text(own), :local) })
+  }
+
+  Gauges(all)
+}
 
 pub fn seconds_at(moment: Moment) -> Int { (moment - at(0)).seconds() }
 
