@@ -3,7 +3,7 @@ import ./fixtures { at, day }
 
 fn is_over_at(seconds: Int, readings: Str) -> Bool {
   today = day(readings, "0:open 900:close")
-  has_waited(today.wind, at(seconds), today.policy)
+  has_waited(today.gauges.all[0].wind, at(seconds), today.policy)
 }
 
 const minute_of_calm = "10:30 20:30 30:30 40:30 50:30 60:30 70:30"

@@ -49,5 +49,5 @@ pub const usual = Policy {
 }
 
 pub fn day(readings: Str, entries: Str, policy: Policy = usual) -> Day {
-  Day { wind: wind.parse(wind_text(readings), :local), log: lift.parse(log_text(entries)), policy }
+  Day { gauges: gauges_with(readings), log: lift.parse(log_text(entries)), policy }
 }

@@ -48,3 +48,6 @@ pub fn Gauges.new(take all: List<Gauge>) -> Gauges {
   readings.sort_by(reading => reading.at)
   Gauges { all, readings }
 }
+
+// A report only names the gauges if there's more than one.
+pub fn Gauges.are_several(self) -> Bool { @all.size > 1 }

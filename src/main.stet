@@ -2,6 +2,7 @@
 import cli
 import io
 import system
+import ./gauges { Gauge, Gauges }
 import ./lift
 import ./policy { Length, Policy }
 import ./replay { Day }
@@ -70,14 +71,21 @@ fn load_day(options: Options) -> Day {
   claim if succeeds {
     any io.read_text(path, _) returned text {
       path == options.wind.path() and any wind.parse(parsed, zone) returned readings {
-        parsed == text and zone == result.log.zone and identical(readings, result.wind)
+        parsed == text
+          and zone == result.log.zone
+          and identical(readings, result.gauges.all[0].wind)
       }
     }
   }
 
   log = load(options.log, text => lift.parse(text))
-  Day {
+  gauge = Gauge {
+    name: options.wind.text(),
     wind: load(options.wind, text => wind.parse(text, log.zone)),
+  }
+
+  Day {
+    gauges: Gauges([gauge]),
     log,
     policy: Policy {
       slow: options.slow,

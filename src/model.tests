@@ -192,14 +192,14 @@ pub fn expected_findings(model: Model) -> List<Finding> {
 pub fn program_findings(model: Model) -> List<Finding> {
   today = model.day()
   timing = model.timing
-  readings = today.wind.readings
+  readings = today.gauges.readings
   today.findings().map(finding => match finding {
     :lapse(lapse) => Finding.lapse(Lapse {
       needed: if lapse.demand == :stop { :stop } else { :slow },
       first: timing.tick_at(readings[lapse.first].at),
       last: timing.tick_at(readings[lapse.last].at),
       response: timing.tick_at(lapse.response),
-      is_missed: lapse.is_missed(today.wind, today.log, today.policy),
+      is_missed: lapse.is_missed(today.gauges, today.log, today.policy),
     })
     :early_restart(restart) => Finding.restart(Restart {
       since: timing.tick_at(restart.stop.from),
@@ -238,7 +238,7 @@ test "a blank is in a gap if the lift was open, and no wait passes over it" (
 
     for now in t..=t + limits.wait {
       at = model.timing.start + model.timing.tick * now
-      expect not calm.has_waited(today.wind, at, today.policy)
+      expect not calm.has_waited(today.gauges.all[0].wind, at, today.policy)
     }
   }
 }

@@ -2,6 +2,7 @@
 // which are as short as a microsecond on some days and as long as 20 minutes on others.
 import random
 import time
+import ./gauges { Gauge, Gauges }
 import ./lift
 import ./policy { Policy }
 import ./replay { Day }
@@ -155,7 +156,7 @@ pub fn Model.log_text(self) -> Text {
 pub fn Model.day(self) -> Day {
   log = lift.parse(@log_text())
   Day {
-    wind: wind.parse(@wind_text(), log.zone),
+    gauges: Gauges([Gauge { name: "wind.csv", wind: wind.parse(@wind_text(), log.zone) }]),
     log,
     policy: Policy {
       slow: @limits.speeds.slow,

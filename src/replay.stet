@@ -1,5 +1,6 @@
 // Puts a day's findings together.
 import ./calm { was_calm_for_wait }
+import ./gauges { Gauges }
 import ./lift { Log }
 import ./policy { Policy }
 import ./responses { Demand, Lapse, is_ignored, is_lapse, was_cautious_at }
@@ -8,7 +9,10 @@ import ./speed_ups { EarlySpeedUp, is_early_speed_up }
 import ./spells { is_windy_at, is_windy_throughout }
 import ./wind { Gap, Wind, is_accounted_for, is_gap }
 
-pub data Day { wind: Wind, log: Log, policy: Policy }
+pub data Day { gauges: Gauges, log: Log, policy: Policy }
+
+// Gaps, spells and restarts still go by the first gauge alone.
+pub fn Day.wind(self) -> read Wind { @gauges.all[0].wind }
 
 pub type Finding =
   | lapse(Lapse)
@@ -25,7 +29,7 @@ pub fn Day.findings(self) -> List<Finding> {
   }
 
   claim every speed_up: EarlySpeedUp {
-    result.has(:early_speed_up(speed_up)) == is_early_speed_up(speed_up, @wind, @log, @policy)
+    result.has(:early_speed_up(speed_up)) == is_early_speed_up(speed_up, @wind(), @log, @policy)
   }
 
   claim every gap: Gap { result.has(:gap(gap)) == @gaps().has(gap) }
@@ -51,11 +55,11 @@ pub fn Day.findings(self) -> List<Finding> {
 // The finding's positions are those of readings that the day has.
 pub spec fn is_about(finding: Finding, day: Day) -> Bool {
   match finding {
-    :lapse(lapse) => lapse.first <= lapse.last < day.wind.readings.size
+    :lapse(lapse) => lapse.first <= lapse.last < day.gauges.readings.size
     :early_restart(restart) =>
-      is_last_stop_wind(day.wind.readings, restart.cause, restart.stop.until, day.policy)
+      is_last_stop_wind(day.wind().readings, restart.cause, restart.stop.until, day.policy)
     :early_speed_up(speed_up) => speed_up.at < speed_up.until
-      and any reading in day.wind.readings { reading.at <= speed_up.at }
+      and any reading in day.wind().readings { reading.at <= speed_up.at }
     :gap(_) => true
   }
 }
@@ -63,36 +67,36 @@ pub spec fn is_about(finding: Finding, day: Day) -> Bool {
 fn Day.gaps(self) -> List<Gap> {
   // The gaps are those of the day's own readings, hours and interval.
   claim every gap: Gap {
-    result.has(gap) == is_gap(gap, @wind, @log.changes[0].at, @log.closed, @policy.interval)
+    result.has(gap) == is_gap(gap, @wind(), @log.changes[0].at, @log.closed, @policy.interval)
   }
 
   // The gauge is accounted for from the log's first change to its last, whenever the lift ran.
   claim every moment: Moment {
     if @log.changes[0].at <= moment <= @log.changes[@log.changes.size - 1].at {
-      is_accounted_for(moment, @wind.readings, result, @policy.interval)
+      is_accounted_for(moment, @wind().readings, result, @policy.interval)
     }
   }
 
-  @wind.gaps(@log.opened(), @log.closed, @policy.interval)
+  @wind().gaps(@log.opened(), @log.closed, @policy.interval)
 }
 
 fn Day.early_restarts(self) -> List<EarlyRestart> {
   // The restarts that are judged are the log's own, by the day's own readings and limits.
   claim every k in 0..@log.stops().size {
-    is_early(@wind, @log.stops(), k, @policy) == any restart in result { restart.number == k }
+    is_early(@wind(), @log.stops(), k, @policy) == any restart in result { restart.number == k }
   }
 
   claim every restart in result {
     restart.number < @log.stops().size
       and restart.stop == @log.stops()[restart.number]
-      and is_last_stop_wind(@wind.readings, restart.cause, restart.stop.until, @policy)
+      and is_last_stop_wind(@wind().readings, restart.cause, restart.stop.until, @policy)
   }
 
   // Whatever counts as a wind stop, a lift that stood in wind at the stop speed needs the wait.
   claim every i in 1..@log.changes.size {
     if @log.changes[i - 1].mode == :stopped
-        and not was_calm_for_wait(@wind, @log.changes[i].at, @policy)
-        and any reading in @wind.readings {
+        and not was_calm_for_wait(@wind(), @log.changes[i].at, @policy)
+        and any reading in @wind().readings {
           reading.speed >= @policy.stop
             and @log.changes[i - 1].at < reading.at <= @log.changes[i].at
         } {
@@ -100,42 +104,42 @@ fn Day.early_restarts(self) -> List<EarlyRestart> {
     }
   }
 
-  restarts.early_restarts(@wind, @log.stops(), @policy)
+  restarts.early_restarts(@wind(), @log.stops(), @policy)
 }
 
 fn Day.early_speed_ups(self) -> List<EarlySpeedUp> {
-  speed_ups.early_speed_ups(@wind, @log, @policy)
+  speed_ups.early_speed_ups(@wind(), @log, @policy)
 }
 
 fn Day.lapses(self) -> List<Lapse> {
   // Wind that was ignored is always reported, even though some slowdowns are left out.
-  claim every i in 0..@wind.readings.size {
-    if is_ignored(@wind.readings[i], @log, @policy, :stop) { is_reported(i, :stop, result) }
+  claim every i in 0..@gauges.readings.size {
+    if is_ignored(@gauges.readings[i], @log, @policy, :stop) { is_reported(i, :stop, result) }
   }
 
-  claim every i in 0..@wind.readings.size {
-    if is_ignored(@wind.readings[i], @log, @policy, :slow)
-        and @wind.readings[i].speed < @policy.stop {
+  claim every i in 0..@gauges.readings.size {
+    if is_ignored(@gauges.readings[i], @log, @policy, :slow)
+        and @gauges.readings[i].speed < @policy.stop {
       is_reported(i, :slow, result)
     }
   }
 
   // An operator who responded in time isn't blamed for any response.
   claim every lapse in result {
-    lapse.first < @wind.readings.size
-      and is_ignored(@wind.readings[lapse.first], @log, @policy, lapse.demand)
-      and is_lapse(lapse, @wind.readings, @log, @policy)
+    lapse.first < @gauges.readings.size
+      and is_ignored(@gauges.readings[lapse.first], @log, @policy, lapse.demand)
+      and is_lapse(lapse, @gauges.readings, @log, @policy)
   }
 
   // A slowdown is only reported if it says something that the finding about the stop doesn't.
   claim every lapse in result {
     lapse.demand == :stop or any i in lapse.first..=lapse.last {
-      @policy.slow <= @wind.readings[i].speed < @policy.stop
+      @policy.slow <= @gauges.readings[i].speed < @policy.stop
     }
   }
 
-  slowdowns = responses.lapses(@wind, @log, @policy, :slow)
-  stops = responses.lapses(@wind, @log, @policy, :stop)
+  slowdowns = responses.lapses(@gauges, @log, @policy, :slow)
+  stops = responses.lapses(@gauges, @log, @policy, :stop)
   slowdowns.filter(lapse => not @is_all_stop_wind(lapse)) + stops
 }
 
@@ -148,17 +152,17 @@ spec fn is_reported(reading: Int, demand: Demand, lapses: [Lapse]) -> Bool {
 // If a slowdown's readings all called for a stop, the finding about that stop says it all.
 fn Day.is_all_stop_wind(self, lapse: Lapse) -> Bool {
   claim result == every i in lapse.first..=lapse.last {
-    not (@policy.slow <= @wind.readings[i].speed < @policy.stop)
+    not (@policy.slow <= @gauges.readings[i].speed < @policy.stop)
   }
 
-  @wind.readings[lapse.first..=lapse.last].all(
+  @gauges.readings[lapse.first..=lapse.last].all(
     reading => not (@policy.slow <= reading.speed < @policy.stop)
   )
 }
 
 pub fn Day.time_of(self, finding: Finding) -> Moment {
   match finding {
-    :lapse(lapse) => @wind.readings[lapse.first].at
+    :lapse(lapse) => @gauges.readings[lapse.first].at
     :early_restart(restart) => restart.stop.until
     :early_speed_up(speed_up) => speed_up.at
     :gap(gap) => gap.from
@@ -178,7 +182,7 @@ pub proof fn more_caution_is_never_blamed(day: Day, careful: Log) {
   claim if day.lapses().is_empty() { Day { ..day, log: careful }.lapses().is_empty() }
 
   if Day { ..day, log: careful }.lapses().first() is some(lapse) {
-    reading = day.wind.readings[lapse.first]
+    reading = day.gauges.readings[lapse.first]
     responses.ignored_means_never_cautious(reading, day.log, day.policy, lapse.demand)
   }
 }
@@ -186,13 +190,14 @@ pub proof fn more_caution_is_never_blamed(day: Day, careful: Log) {
 // Once a spell has lasted the time to react, any time at full speed in it gets the day a finding.
 pub proof fn full_speed_in_a_spell_is_blamed(day: Day, since: Moment, moment: Moment) {
   require moment - since >= day.policy.react
-  require is_windy_throughout(since, moment, day.wind, day.log, day.policy)
-  require is_windy_at(moment, day.wind, day.log, day.policy)
+  require is_windy_throughout(since, moment, day.wind(), day.log, day.policy)
+  require is_windy_at(moment, day.wind(), day.log, day.policy)
   require runs_at_full_speed(day.log, moment)
   claim not (day.lapses().is_empty() and day.early_speed_ups().is_empty())
   claim not day.findings().is_empty()
 
-  Day { wind, log, policy } = day
+  Day { gauges, log, policy } = day
+  wind = day.wind()
   spell = spells.spells(wind, log, policy).first_where(spell => spell.from <= moment < spell.until)
     else return
   prove spell.from <= since
@@ -207,12 +212,12 @@ pub proof fn full_speed_in_a_spell_is_blamed(day: Day, since: Moment, moment: Mo
     prove day.findings().has(:early_speed_up(speed_up))
   } else {
     // The lift never slowed for the spell's first reading.
-    first = wind.readings.partition_point(reading => reading.at <= spell.from) - 1
+    first = gauges.readings.partition_point(reading => reading.at <= spell.from) - 1
     prove is_windy_at(spell.from, wind, log, policy)
-    prove first >= 0 and wind.readings[first].at == spell.from
-    prove is_ignored(wind.readings[first], log, policy, :slow)
-    prove if wind.readings[first].speed >= policy.stop {
-      is_ignored(wind.readings[first], log, policy, :stop)
+    prove first >= 0 and gauges.readings[first].at == spell.from
+    prove is_ignored(gauges.readings[first], log, policy, :slow)
+    prove if gauges.readings[first].speed >= policy.stop {
+      is_ignored(gauges.readings[first], log, policy, :stop)
     }
 
     prove not day.lapses().is_empty()
@@ -234,9 +239,9 @@ pub proof fn more_caution_is_never_an_early_speed_up(day: Day, careful: Log) {
 
   if Day { ..day, log: careful }.early_speed_ups().first() is some(speed_up) {
     moment = speed_up.until - 1us
-    prove is_early_speed_up(speed_up, day.wind, careful, day.policy)
+    prove is_early_speed_up(speed_up, day.wind(), careful, day.policy)
     prove runs_at_full_speed(careful, moment)
-    prove is_windy_at(moment, day.wind, careful, day.policy)
+    prove is_windy_at(moment, day.wind(), careful, day.policy)
     full_speed_in_a_spell_is_blamed(day, speed_up.spell.from, moment)
   }
 }

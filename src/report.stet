@@ -1,11 +1,12 @@
 // Words a day's findings for the safety manager.
 import time
 import ./calm
+import ./gauges { GaugeReading, taken_by }
 import ./replay { Day, Finding, is_about }
 import ./responses { Lapse }
 import ./restarts { EarlyRestart, is_last_stop_wind }
 import ./speed_ups { EarlySpeedUp }
-import ./wind { Gap, Reading }
+import ./wind { Gap }
 
 // A long list of readings is cut down to this many at each end, and its peak.
 const readings_at_each_end = 4
@@ -25,7 +26,7 @@ claim every kind: Kind { kind.total.upper_ascii().starts_with(kind.heading) }
 
 fn kind_of(finding: Finding, day: Day) -> Kind {
   match finding {
-    :lapse(lapse) => match (lapse.demand, lapse.is_missed(day.wind, day.log, day.policy)) {
+    :lapse(lapse) => match (lapse.demand, lapse.is_missed(day.gauges, day.log, day.policy)) {
       (:slow, false) => :late_slowdown
       (:slow, true) => :missed_slowdown
       (:stop, false) => :late_stop
@@ -44,9 +45,9 @@ fn title(finding: Finding, day: Day) -> Text {
     :early_restart(restart) => result == "EARLY RESTART  {day.log.zone.format(restart.stop.until)}"
     :early_speed_up(speed_up) => result == "EARLY SPEED-UP  {day.log.zone.format(speed_up.at)}"
     :lapse(lapse) => result
-      == (if lapse.is_missed(day.wind, day.log, day.policy) { "MISSED " } else { "LATE " })
+      == (if lapse.is_missed(day.gauges, day.log, day.policy) { "MISSED " } else { "LATE " })
         + (if lapse.demand == :stop { "STOP  " } else { "SLOWDOWN  " })
-        + day.log.zone.format(day.wind.readings[lapse.first].at)
+        + day.log.zone.format(day.gauges.readings[lapse.first].at)
   }
 
   "{kind_of(finding, day).heading}  {day.log.zone.format(day.time_of(finding))}"
@@ -107,14 +108,17 @@ fn length(duration: Duration) -> Text {
 }
 
 fn Report.add_heading(edit self) {
-  readings = @day.wind.readings
   @add_line("Lift open:  {@when(@day.log.opened())} to {@when(@day.log.closed)}")
-  if readings.max_by(reading => reading.speed) is some(peak) {
-    @add_line(
-      "Readings:   {readings.size.with_commas()}, with a peak of {peak.speed} at {@when(peak.at)}"
-    )
-  } else {
-    @add_line("Readings:   none")
+  for gauge in @day.gauges.all {
+    readings = gauge.wind.readings
+    place = if @day.gauges.are_several() { " in {gauge.name}" } else { "" }
+    if readings.max_by(reading => reading.speed) is some(peak) {
+      @add_line(
+        "Readings:   {readings.size.with_commas()}{place}, with a peak of {peak.speed} at {@when(peak.at)}"
+      )
+    } else {
+      @add_line("Readings:   none{place}")
+    }
   }
 
   policy = @day.policy
@@ -126,7 +130,7 @@ fn Report.add_heading(edit self) {
 
 fn Report.add_lapse(edit self, lapse: Lapse) {
   threshold = lapse.demand.threshold(@day.policy)
-  stretch = @day.wind.readings[lapse.first..=lapse.last]
+  stretch = @day.gauges.readings[lapse.first..=lapse.last]
   deadline = stretch[0].at + @day.policy.react
   needed = match lapse.demand {
     :slow => "slowed or stopped"
@@ -136,7 +140,7 @@ fn Report.add_lapse(edit self, lapse: Lapse) {
   @add_line(
     "  The wind read {stretch[0].speed}, so the lift had to be {needed} by {@when(deadline)}."
   )
-  if lapse.is_missed(@day.wind, @day.log, @day.policy) {
+  if lapse.is_missed(@day.gauges, @day.log, @day.policy) {
     @add_line("  There was no response. It wasn't {needed} until {@when(lapse.response)}.")
   } else {
     @add_line(
@@ -150,11 +154,14 @@ fn Report.add_lapse(edit self, lapse: Lapse) {
 
 fn Report.add_early_restart(edit self, restart: EarlyRestart) {
   proved require is_last_stop_wind(
-    @day.wind.readings, restart.cause, restart.stop.until, @day.policy,
+    @day.wind().readings,
+    restart.cause,
+    restart.stop.until,
+    @day.policy,
   )
 
   stop = restart.stop
-  wind = @day.wind
+  wind = @day.wind()
   policy = @day.policy
   stopped = if stop.until == @day.log.opened() {
     "was opening for the day"
@@ -163,7 +170,7 @@ fn Report.add_early_restart(edit self, restart: EarlyRestart) {
   }
 
   @add_line("  The lift {stopped}, and this reading called for a stop:")
-  @add_readings([wind.readings[restart.cause]])
+  @add_readings([taken_by(0, wind.readings[restart.cause])])
 
   lull = calm.calm_before(wind, stop.until, policy)
   if lull.length(wind, stop.until) is some(waited) {
@@ -182,7 +189,7 @@ fn Report.add_early_restart(edit self, restart: EarlyRestart) {
   }
 
   @add_line("  Readings up to the restart:")
-  @add_readings(wind.readings[lull.from - 1..lull.until])
+  @add_readings(wind.readings[lull.from - 1..lull.until].map(reading => taken_by(0, reading)))
 }
 
 fn Report.add_early_speed_up(edit self, speed_up: EarlySpeedUp) {
@@ -192,11 +199,11 @@ fn Report.add_early_speed_up(edit self, speed_up: EarlySpeedUp) {
     "  The lift ran at full speed in it for {length(speed_up.overrun(policy))} after the time to react."
   )
 
-  readings = @day.wind.readings
+  readings = @day.wind().readings
   latest = readings.partition_point(reading => reading.at <= speed_up.at) - 1
   end = readings.partition_point(reading => reading.at < speed_up.until)
   @add_line("  Readings of {policy.slow} or more:")
-  @add_readings(readings[latest..end])
+  @add_readings(readings[latest..end].map(reading => taken_by(0, reading)))
 }
 
 fn Report.add_gap(edit self, gap: Gap) {
@@ -210,7 +217,7 @@ fn Report.add_gap(edit self, gap: Gap) {
   }
 }
 
-fn Report.add_readings(edit self, readings: [Reading]) {
+fn Report.add_readings(edit self, readings: [GaugeReading]) {
   peak = readings.find_max_by(reading => reading.speed)
   var left_out = 0
   for index, reading in readings {
@@ -225,7 +232,15 @@ fn Report.add_readings(edit self, readings: [Reading]) {
     }
 
     left_out = 0
-    @add_line("    {@when(reading.at)}  {"{reading.speed}".pad_start(5)}  (line {reading.line})")
+    @add_line("    {@when(reading.at)}  {"{reading.speed}".pad_start(5)}  ({@source(reading)})")
+  }
+}
+
+fn Report.source(self, reading: GaugeReading) -> Text {
+  if @day.gauges.are_several() {
+    "{@day.gauges.all[reading.gauge].name} line {reading.line}"
+  } else {
+    "line {reading.line}"
   }
 }
 

@@ -87,3 +87,18 @@ test "a gap points out a restart that no reading backs up" {
     Late slowdowns
     """)
 }
+
+test "with several gauges, the heading has a line for each, and a reading names its gauge" {
+  report = report_on("10:5 20:42 | | 10:44 20:41", "0:open 35:slow 40:close")
+  expect report.contains("""
+    Readings:   2 in top.csv, with a peak of 42 at 2027-01-05 09:00:20
+    Readings:   none in mid.csv
+    Readings:   2 in base.csv, with a peak of 44 at 2027-01-05 09:00:10
+    """)
+  expect report.contains("""
+      Readings of 40 or more:
+        2027-01-05 09:00:10     44  (base.csv line 2)
+        2027-01-05 09:00:20     42  (top.csv line 3)
+        2027-01-05 09:00:20     41  (base.csv line 3)
+    """)
+}

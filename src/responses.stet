@@ -1,7 +1,8 @@
 // Finds where the wind called for a slowdown or a stop, and the operator didn't respond in time.
+import ./gauges { GaugeReading, Gauges }
 import ./lift { Change, Log, Mode }
 import ./policy { Policy, is_soon }
-import ./wind { Reading, Speed, Wind }
+import ./wind { Speed }
 
 pub type Demand = slow | stop
 
@@ -19,14 +20,15 @@ table satisfies(mode: Mode, demand: Demand) -> Bool {
 }
 
 // A stretch of wind that got no response in time. `first` and `last` are the positions of its first
-// and last windy readings, and `response` is when the lift next did as it should have.
+// and last windy readings among all the gauges', and `response` is when the lift next did as it
+// should have.
 pub data Lapse { demand: Demand, first: Size, last: Size, response: Moment }
 
 // A response that came long after the wind had dropped wasn't one. Nor was a closing long after the
 // deadline, since the lift would have closed anyway.
-pub fn Lapse.is_missed(self, wind: Wind, log: Log, policy: Policy) -> Bool {
-  spec since_wind = @response - wind.readings[@last].at
-  spec since_deadline = @response - wind.readings[@first].at - policy.react
+pub fn Lapse.is_missed(self, gauges: Gauges, log: Log, policy: Policy) -> Bool {
+  spec since_wind = @response - gauges.readings[@last].at
+  spec since_deadline = @response - gauges.readings[@first].at - policy.react
   claim result
     == not (is_soon(since_wind, policy)
       and (@response != log.closed or is_soon(since_deadline, policy)))
@@ -37,45 +39,45 @@ pub fn Lapse.is_missed(self, wind: Wind, log: Log, policy: Policy) -> Bool {
     since_wind > policy.interval or (@response == log.closed and since_deadline > policy.interval)
   }
 
-  lateness = @response - wind.readings[@first].at - policy.react
-  @response - wind.readings[@last].at > policy.memory()
+  lateness = @response - gauges.readings[@first].at - policy.react
+  @response - gauges.readings[@last].at > policy.memory()
     or (@response == log.closed and lateness > policy.memory())
 }
 
-pub fn lapses(wind: Wind, log: Log, policy: Policy, demand: Demand) -> List<Lapse> {
+pub fn lapses(gauges: Gauges, log: Log, policy: Policy, demand: Demand) -> List<Lapse> {
   // Every reading that was ignored is part of a lapse.
-  claim every i in 0..wind.readings.size {
-    if is_ignored(wind.readings[i], log, policy, demand) {
+  claim every i in 0..gauges.readings.size {
+    if is_ignored(gauges.readings[i], log, policy, demand) {
       any lapse in result { lapse.first <= i <= lapse.last }
     }
   }
 
   // Every lapse is one whole stretch of ignored wind, with the response that it really got.
   claim every lapse in result {
-    lapse.demand == demand and is_lapse(lapse, wind.readings, log, policy)
+    lapse.demand == demand and is_lapse(lapse, gauges.readings, log, policy)
   }
 
   // No reading is part of two.
   claim every k in 1..result.size { result[k - 1].last < result[k].first }
 
   var found = List<Lapse>()
-  for index, reading in wind.readings {
+  for index, reading in gauges.readings {
     invariant every lapse in found {
       lapse.demand == demand
         and lapse.last < index
-        and is_stretch(lapse, wind.readings, log, policy)
-        and is_complete(lapse, wind.readings, index, policy)
+        and is_stretch(lapse, gauges.readings, log, policy)
+        and is_complete(lapse, gauges.readings, index, policy)
     }
 
     invariant every k in 0..found.size - 1 {
-      is_complete(found[k], wind.readings, wind.readings.size, policy)
+      is_complete(found[k], gauges.readings, gauges.readings.size, policy)
     }
 
     if reading.speed < demand.threshold(policy) { continue }
 
     if edit found.last() is some(lapse)
         and reading.at <= lapse.response
-        and reading.at - wind.readings[lapse.last].at <= policy.memory() {
+        and reading.at - gauges.readings[lapse.last].at <= policy.memory() {
       lapse.last = index
       continue
     }
@@ -102,7 +104,7 @@ fn response_time(log: Log, demand: Demand, at: Moment) -> Moment {
 
 // The rule itself, for the claims: the wind was at the limit or above it, and the lift was going
 // too fast then and for the whole of the time to react.
-pub spec fn is_ignored(reading: Reading, log: Log, policy: Policy, demand: Demand) -> Bool {
+pub spec fn is_ignored(reading: GaugeReading, log: Log, policy: Policy, demand: Demand) -> Bool {
   is_windy(reading, policy, demand)
     and reading.at > log.changes[0].at
     and every i in 0..log.changes.size {
@@ -113,12 +115,12 @@ pub spec fn is_ignored(reading: Reading, log: Log, policy: Policy, demand: Deman
 }
 
 // One whole stretch of ignored wind, for the claims.
-pub spec fn is_lapse(lapse: Lapse, readings: [Reading], log: Log, policy: Policy) -> Bool {
+pub spec fn is_lapse(lapse: Lapse, readings: [GaugeReading], log: Log, policy: Policy) -> Bool {
   is_stretch(lapse, readings, log, policy) and is_complete(lapse, readings, readings.size, policy)
 }
 
 // It runs from an ignored reading to a windy one, with no response and no long lull in between.
-spec fn is_stretch(lapse: Lapse, readings: [Reading], log: Log, policy: Policy) -> Bool {
+spec fn is_stretch(lapse: Lapse, readings: [GaugeReading], log: Log, policy: Policy) -> Bool {
   lapse.first <= lapse.last < readings.size
     and is_ignored(readings[lapse.first], log, policy, lapse.demand)
     and is_next_response(lapse.response, readings[lapse.first].at, log, lapse.demand)
@@ -133,7 +135,7 @@ spec fn is_stretch(lapse: Lapse, readings: [Reading], log: Log, policy: Policy) 
 }
 
 // None of the first `count` readings could make it longer.
-spec fn is_complete(lapse: Lapse, readings: [Reading], count: Int, policy: Policy) -> Bool {
+spec fn is_complete(lapse: Lapse, readings: [GaugeReading], count: Int, policy: Policy) -> Bool {
   count <= readings.size and every i in lapse.last + 1..count {
     if is_windy(readings[i], policy, lapse.demand) {
       readings[i].at > lapse.response
@@ -155,7 +157,7 @@ spec fn is_next_response(response: Moment, at: Moment, log: Log, demand: Demand)
     }
 }
 
-spec fn is_windy(reading: Reading, policy: Policy, demand: Demand) -> Bool {
+spec fn is_windy(reading: GaugeReading, policy: Policy, demand: Demand) -> Bool {
   reading.speed >= if demand == :stop { policy.stop } else { policy.slow }
 }
 
@@ -171,7 +173,7 @@ pub spec fn was_cautious_at(log: Log, demand: Demand, moment: Moment) -> Bool {
 // A reading is ignored exactly when the lift wasn't cautious enough at any moment up to the
 // deadline.
 pub proof fn ignored_means_never_cautious(
-  reading: Reading,
+  reading: GaugeReading,
   log: Log,
   policy: Policy,
   demand: Demand,

@@ -4,10 +4,10 @@ import ./fixtures { day, seconds_at, usual }
 // Describes each lapse by the times of its first and last readings, and of its response.
 fn judge(demand: Demand, readings: Str, entries: Str, policy: Policy = usual) -> List<Text> {
   today = day(readings, "0:open {entries} 900:close", policy)
-  lapses(today.wind, today.log, today.policy, demand).map(lapse => {
-    verdict = if lapse.is_missed(today.wind, today.log, today.policy) { "missed" } else { "late" }
-    first = seconds_at(today.wind.readings[lapse.first].at)
-    last = seconds_at(today.wind.readings[lapse.last].at)
+  lapses(today.gauges, today.log, today.policy, demand).map(lapse => {
+    verdict = if lapse.is_missed(today.gauges, today.log, today.policy) { "missed" } else { "late" }
+    first = seconds_at(today.gauges.readings[lapse.first].at)
+    last = seconds_at(today.gauges.readings[lapse.last].at)
     "{verdict} {first}-{last} {seconds_at(lapse.response)}"
   })
 }
@@ -84,4 +84,13 @@ test "wind that never drops is one finding, even if the wait is shorter than the
 
 test "wind outside the lift's hours calls for nothing" {
   expect judge(:stop, "-100:60 880:60 1000:60", "") == []
+}
+
+test "any gauge's reading calls for a response" {
+  expect judge(:stop, "10:5 | 12:5 | 14:60", "34:stop") == []
+  expect judge(:stop, "10:5 | 12:5 | 14:60", "35:stop") == ["late 14-14 35"]
+}
+
+test "a gust that crosses three towers is one finding, with the deadline of the first" {
+  expect judge(:stop, "30:60 | 10:60 20:5 | 30:60 35:60", "45:stop") == ["late 10-35 45"]
 }

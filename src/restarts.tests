@@ -6,7 +6,7 @@ fn judge(speeds: Str, entries: Str, policy: Policy = usual) -> List<Int> {
   var readings = ""
   for index, speed in speeds.words().list() { readings.add("{index * 10}:{speed} ") }
   today = day(readings, "{entries} 900:close", policy)
-  early_restarts(today.wind, today.log.stops(), policy)
+  early_restarts(today.wind(), today.log.stops(), policy)
     .map(restart => seconds_at(restart.stop.until))
 }
 

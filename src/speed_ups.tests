@@ -4,7 +4,7 @@ import ./fixtures { day, seconds_at }
 // Describes each early speed-up by its time, and how long the lift ran on after the deadline.
 fn judge(readings: Str, entries: Str) -> List<Text> {
   today = day(readings, "0:open {entries} 100:close")
-  early_speed_ups(today.wind, today.log, today.policy)
+  early_speed_ups(today.wind(), today.log, today.policy)
     .map(speed_up => "{seconds_at(speed_up.at)} for {speed_up.overrun(today.policy).seconds()}")
 }
 

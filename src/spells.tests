@@ -3,7 +3,7 @@ import ./fixtures { day, seconds_at, usual }
 
 fn spans(readings: Str, entries: Str = "0:open 900:close", policy: Policy = usual) -> List<Text> {
   today = day(readings, entries, policy)
-  spells(today.wind, today.log, policy)
+  spells(today.wind(), today.log, policy)
     .map(spell => "{seconds_at(spell.from)}-{seconds_at(spell.until)}")
 }
 
