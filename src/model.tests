@@ -212,8 +212,10 @@ pub fn program_findings(model: Model) -> List<Finding> {
       until: timing.tick_at(speed_up.until),
       overrun: speed_up.overrun(today.policy) / timing.tick,
     })
-    :gap(gap) =>
-      Finding.gap(Gap { from: timing.tick_at(gap.from), until: timing.tick_at(gap.until) })
+    :gap(gap) => Finding.gap(Gap {
+      from: timing.tick_at(gap.span.from),
+      until: timing.tick_at(gap.span.until),
+    })
   })
 }
 

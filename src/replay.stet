@@ -7,18 +7,21 @@ import ./responses { Demand, Lapse, is_ignored, is_lapse, was_cautious_at }
 import ./restarts { EarlyRestart, is_early, is_last_stop_wind }
 import ./speed_ups { EarlySpeedUp, is_early_speed_up }
 import ./spells { is_windy_at, is_windy_throughout }
-import ./wind { Gap, Wind, is_accounted_for, is_gap }
+import ./wind { Gap, Wind, is_gap, is_near_a_reading }
 
 pub data Day { gauges: Gauges, log: Log, policy: Policy }
 
-// Gaps, spells and restarts still go by the first gauge alone.
+// Spells and restarts still go by the first gauge alone.
 pub fn Day.wind(self) -> read Wind { @gauges.all[0].wind }
 
 pub type Finding =
   | lapse(Lapse)
   | early_restart(EarlyRestart)
   | early_speed_up(EarlySpeedUp)
-  | gap(Gap)
+  | gap(GaugeGap)
+
+// A gap, with the position of the gauge that had it.
+pub data GaugeGap { gauge: Size, span: Gap }
 
 // Returns all that the report has to tell, in order of time.
 pub fn Day.findings(self) -> List<Finding> {
@@ -32,7 +35,7 @@ pub fn Day.findings(self) -> List<Finding> {
     result.has(:early_speed_up(speed_up)) == is_early_speed_up(speed_up, @wind(), @log, @policy)
   }
 
-  claim every gap: Gap { result.has(:gap(gap)) == @gaps().has(gap) }
+  claim every gap: GaugeGap { result.has(:gap(gap)) == @gaps().has(gap) }
 
   // The report can find the readings behind each one.
   claim every finding in result { is_about(finding, self) }
@@ -52,7 +55,7 @@ pub fn Day.findings(self) -> List<Finding> {
   sorted
 }
 
-// The finding's positions are those of readings that the day has.
+// The finding's positions are those of readings and gauges that the day has.
 pub spec fn is_about(finding: Finding, day: Day) -> Bool {
   match finding {
     :lapse(lapse) => lapse.first <= lapse.last < day.gauges.readings.size
@@ -60,24 +63,41 @@ pub spec fn is_about(finding: Finding, day: Day) -> Bool {
       is_last_stop_wind(day.wind().readings, restart.cause, restart.stop.until, day.policy)
     :early_speed_up(speed_up) => speed_up.at < speed_up.until
       and any reading in day.wind().readings { reading.at <= speed_up.at }
-    :gap(_) => true
+    :gap(gap) => gap.gauge < day.gauges.all.size
   }
 }
 
-fn Day.gaps(self) -> List<Gap> {
-  // The gaps are those of the day's own readings, hours and interval.
-  claim every gap: Gap {
-    result.has(gap) == is_gap(gap, @wind(), @log.changes[0].at, @log.closed, @policy.interval)
+fn Day.gaps(self) -> List<GaugeGap> {
+  // A gauge's gaps are those of its own readings, by the day's hours and interval.
+  claim every gap: GaugeGap {
+    result.has(gap)
+      == (gap.gauge < @gauges.all.size
+        and is_gap(
+          gap.span,
+          @gauges.all[gap.gauge].wind,
+          @log.changes[0].at,
+          @log.closed,
+          @policy.interval,
+        ))
   }
 
-  // The gauge is accounted for from the log's first change to its last, whenever the lift ran.
-  claim every moment: Moment {
-    if @log.changes[0].at <= moment <= @log.changes[@log.changes.size - 1].at {
-      is_accounted_for(moment, @wind().readings, result, @policy.interval)
+  // Each gauge is accounted for from the log's first change to its last, whenever the lift ran.
+  claim every g in 0..@gauges.all.size {
+    every moment: Moment {
+      if @log.changes[0].at <= moment <= @log.changes[@log.changes.size - 1].at {
+        is_near_a_reading(moment, @gauges.all[g].wind.readings, @policy.interval)
+          or any gap in result { gap.gauge == g and gap.span.from <= moment <= gap.span.until }
+      }
     }
   }
 
-  @wind().gaps(@log.opened(), @log.closed, @policy.interval)
+  var gaps = List<GaugeGap>()
+  for position, gauge in @gauges.all {
+    gaps += gauge.wind.gaps(@log.opened(), @log.closed, @policy.interval)
+      .map(span => GaugeGap { gauge: position, span })
+  }
+
+  gaps
 }
 
 fn Day.early_restarts(self) -> List<EarlyRestart> {
@@ -165,7 +185,7 @@ pub fn Day.time_of(self, finding: Finding) -> Moment {
     :lapse(lapse) => @gauges.readings[lapse.first].at
     :early_restart(restart) => restart.stop.until
     :early_speed_up(speed_up) => speed_up.at
-    :gap(gap) => gap.from
+    :gap(gap) => gap.span.from
   }
 }
 

@@ -1,4 +1,4 @@
-import ./fixtures { day, seconds_at }
+import ./fixtures { at, day, seconds_at }
 
 fn outline(readings: Str, entries: Str) -> List<Text> {
   today = day(readings, entries)
@@ -36,4 +36,13 @@ test "a log that opens earlier has an earlier spell, even if it stops at once" {
   readings = "-30:45 -20:45 -10:45 0:45 10:45 20:45 30:45"
   expect outline(readings, "0:open 25:slow 30:close") == []
   expect outline(readings, "-30:open -30:stop 0:restart 25:slow 30:close") == ["speed-up 0"]
+}
+
+test "each gauge has its own gaps, and those with the same time come in the gauges' order" {
+  today = day("0:5 10:5 20:5 40:5 | 0:5 10:5 20:5 30:5 40:5 | 20:5", "0:open 40:close")
+  expect today.findings() == [
+    :gap(GaugeGap { gauge: 2, span: Gap { from: at(0), until: at(20) } }),
+    :gap(GaugeGap { gauge: 0, span: Gap { from: at(20), until: at(40) } }),
+    :gap(GaugeGap { gauge: 2, span: Gap { from: at(20), until: at(40) } }),
+  ]
 }

@@ -39,9 +39,11 @@ fn kind_of(finding: Finding, day: Day) -> Kind {
 }
 
 fn title(finding: Finding, day: Day) -> Text {
-  // The title says what happened, and when.
+  // The title says what happened, and when. With several gauges, a gap's also says whose it is.
   claim match finding {
-    :gap(gap) => result == "GAP  {day.log.zone.format(gap.from)}"
+    :gap(gap) => result
+      == "GAP  {day.log.zone.format(gap.span.from)}"
+        + (if day.gauges.all.size > 1 { "  {day.gauges.all[gap.gauge].name}" } else { "" })
     :early_restart(restart) => result == "EARLY RESTART  {day.log.zone.format(restart.stop.until)}"
     :early_speed_up(speed_up) => result == "EARLY SPEED-UP  {day.log.zone.format(speed_up.at)}"
     :lapse(lapse) => result
@@ -50,7 +52,12 @@ fn title(finding: Finding, day: Day) -> Text {
         + day.log.zone.format(day.gauges.readings[lapse.first].at)
   }
 
-  "{kind_of(finding, day).heading}  {day.log.zone.format(day.time_of(finding))}"
+  what_and_when = "{kind_of(finding, day).heading}  {day.log.zone.format(day.time_of(finding))}"
+  if finding is :gap(gap) and day.gauges.are_several() {
+    "{what_and_when}  {day.gauges.all[gap.gauge].name}"
+  } else {
+    what_and_when
+  }
 }
 
 fn total(kind: Kind, findings: [Finding], day: Day) -> Text {
@@ -86,7 +93,7 @@ pub fn render(day: Day, findings: [Finding], lists_all_readings: Bool) -> Text {
       :lapse(lapse) => report.add_lapse(lapse)
       :early_restart(restart) => report.add_early_restart(restart)
       :early_speed_up(speed_up) => report.add_early_speed_up(speed_up)
-      :gap(gap) => report.add_gap(gap)
+      :gap(gap) => report.add_gap(gap.span)
     }
   }
 

@@ -102,3 +102,8 @@ test "with several gauges, the heading has a line for each, and a reading names 
         2027-01-05 09:00:20     41  (base.csv line 3)
     """)
 }
+
+test "with several gauges, a gap's title names its gauge" {
+  expect report_on("0:5 10:5 20:5 | 0:5 20:5", "0:open 20:close")
+    .contains("\nGAP  2027-01-05 09:00:00  mid.csv\n  No readings for 20s, until")
+}

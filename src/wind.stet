@@ -212,12 +212,16 @@ pub spec fn is_gap(
   (gap.until - gap.from > interval or has_blank) and (is_at_start or is_between or is_at_end)
 }
 
-pub spec fn is_accounted_for(
+spec fn is_accounted_for(
   moment: Moment,
   readings: [Reading],
   gaps: [Gap],
   interval: Duration,
 ) -> Bool {
-  (any reading in readings { -interval <= moment - reading.at <= interval })
+  is_near_a_reading(moment, readings, interval)
     or any gap in gaps { gap.from <= moment <= gap.until }
+}
+
+pub spec fn is_near_a_reading(moment: Moment, readings: [Reading], interval: Duration) -> Bool {
+  any reading in readings { -interval <= moment - reading.at <= interval }
 }
