@@ -11,7 +11,7 @@ import ./wind { Gap, Wind, is_gap, is_near_a_reading }
 
 pub data Day { gauges: Gauges, log: Log, policy: Policy }
 
-// Spells and restarts still go by the first gauge alone.
+// Restarts still go by the first gauge alone.
 pub fn Day.wind(self) -> read Wind { @gauges.all[0].wind }
 
 pub type Finding =
@@ -32,7 +32,7 @@ pub fn Day.findings(self) -> List<Finding> {
   }
 
   claim every speed_up: EarlySpeedUp {
-    result.has(:early_speed_up(speed_up)) == is_early_speed_up(speed_up, @wind(), @log, @policy)
+    result.has(:early_speed_up(speed_up)) == is_early_speed_up(speed_up, @gauges, @log, @policy)
   }
 
   claim every gap: GaugeGap { result.has(:gap(gap)) == @gaps().has(gap) }
@@ -62,7 +62,9 @@ pub spec fn is_about(finding: Finding, day: Day) -> Bool {
     :early_restart(restart) =>
       is_last_stop_wind(day.wind().readings, restart.cause, restart.stop.until, day.policy)
     :early_speed_up(speed_up) => speed_up.at < speed_up.until
-      and any reading in day.wind().readings { reading.at <= speed_up.at }
+      and any reading in day.gauges.readings {
+        reading.at <= speed_up.at and reading.speed >= day.policy.slow
+      }
     :gap(gap) => gap.gauge < day.gauges.all.size
   }
 }
@@ -128,7 +130,7 @@ fn Day.early_restarts(self) -> List<EarlyRestart> {
 }
 
 fn Day.early_speed_ups(self) -> List<EarlySpeedUp> {
-  speed_ups.early_speed_ups(@wind(), @log, @policy)
+  speed_ups.early_speed_ups(@gauges, @log, @policy)
 }
 
 fn Day.lapses(self) -> List<Lapse> {
@@ -210,15 +212,15 @@ pub proof fn more_caution_is_never_blamed(day: Day, careful: Log) {
 // Once a spell has lasted the time to react, any time at full speed in it gets the day a finding.
 pub proof fn full_speed_in_a_spell_is_blamed(day: Day, since: Moment, moment: Moment) {
   require moment - since >= day.policy.react
-  require is_windy_throughout(since, moment, day.wind(), day.log, day.policy)
-  require is_windy_at(moment, day.wind(), day.log, day.policy)
+  require is_windy_throughout(since, moment, day.gauges, day.log, day.policy)
+  require is_windy_at(moment, day.gauges, day.log, day.policy)
   require runs_at_full_speed(day.log, moment)
   claim not (day.lapses().is_empty() and day.early_speed_ups().is_empty())
   claim not day.findings().is_empty()
 
   Day { gauges, log, policy } = day
-  wind = day.wind()
-  spell = spells.spells(wind, log, policy).first_where(spell => spell.from <= moment < spell.until)
+  spell = spells.spells(gauges, log, policy)
+      .first_where(spell => spell.from <= moment < spell.until)
     else return
   prove spell.from <= since
 
@@ -227,13 +229,13 @@ pub proof fn full_speed_in_a_spell_is_blamed(day: Day, since: Moment, moment: Mo
   if log.changes[i].at >= spell.from {
     until = min(log.changes[i + 1].at, spell.until)
     speed_up = EarlySpeedUp { at: log.changes[i].at, until, spell }
-    prove is_early_speed_up(speed_up, wind, log, policy)
+    prove is_early_speed_up(speed_up, gauges, log, policy)
     prove day.early_speed_ups().has(speed_up)
     prove day.findings().has(:early_speed_up(speed_up))
   } else {
     // The lift never slowed for the spell's first reading.
     first = gauges.readings.partition_point(reading => reading.at <= spell.from) - 1
-    prove is_windy_at(spell.from, wind, log, policy)
+    prove is_windy_at(spell.from, gauges, log, policy)
     prove first >= 0 and gauges.readings[first].at == spell.from
     prove is_ignored(gauges.readings[first], log, policy, :slow)
     prove if gauges.readings[first].speed >= policy.stop {
@@ -259,9 +261,9 @@ pub proof fn more_caution_is_never_an_early_speed_up(day: Day, careful: Log) {
 
   if Day { ..day, log: careful }.early_speed_ups().first() is some(speed_up) {
     moment = speed_up.until - 1us
-    prove is_early_speed_up(speed_up, day.wind(), careful, day.policy)
+    prove is_early_speed_up(speed_up, day.gauges, careful, day.policy)
     prove runs_at_full_speed(careful, moment)
-    prove is_windy_at(moment, day.wind(), careful, day.policy)
+    prove is_windy_at(moment, day.gauges, careful, day.policy)
     full_speed_in_a_spell_is_blamed(day, speed_up.spell.from, moment)
   }
 }

@@ -206,11 +206,15 @@ fn Report.add_early_speed_up(edit self, speed_up: EarlySpeedUp) {
     "  The lift ran at full speed in it for {length(speed_up.overrun(policy))} after the time to react."
   )
 
-  readings = @day.wind().readings
-  latest = readings.partition_point(reading => reading.at <= speed_up.at) - 1
+  // While the spell lasts, its readings are the windy ones. Another gauge may have lower ones.
+  readings = @day.gauges.readings
+  taken = readings.partition_point(reading => reading.at <= speed_up.at)
+  latest = readings[..taken].last_where(reading => reading.speed >= policy.slow)
+    else panic("a spell starts with a windy reading")
+  start = readings.partition_point(reading => reading.at < latest.at)
   end = readings.partition_point(reading => reading.at < speed_up.until)
   @add_line("  Readings of {policy.slow} or more:")
-  @add_readings(readings[latest..end].map(reading => taken_by(0, reading)))
+  @add_readings(readings[start..end].filter(reading => reading.speed >= policy.slow))
 }
 
 fn Report.add_gap(edit self, gap: Gap) {

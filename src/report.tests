@@ -107,3 +107,15 @@ test "with several gauges, a gap's title names its gauge" {
   expect report_on("0:5 10:5 20:5 | 0:5 20:5", "0:open 20:close")
     .contains("\nGAP  2027-01-05 09:00:00  mid.csv\n  No readings for 20s, until")
 }
+
+test "a speed-up lists only the spell's readings, from all those of the latest time before it" {
+  readings = "10:45 20:46 30:5 | 15:41 20:42 30:43 40:44 | 20:5 24:5 35:47"
+  expect report_on(readings, "0:open 12:slow 25:restart 40:close").contains("""
+      Readings of 40 or more:
+        2027-01-05 09:00:20     46  (top.csv line 3)
+        2027-01-05 09:00:20     42  (mid.csv line 3)
+        2027-01-05 09:00:30     43  (mid.csv line 4)
+        2027-01-05 09:00:35     47  (base.csv line 4)
+
+    """)
+}

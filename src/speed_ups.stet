@@ -1,19 +1,19 @@
 // Finds where the operator gave up a slowdown or a stop, and ran at full speed in the same wind.
+import ./gauges { Gauges }
 import ./lift { Log }
 import ./policy { Policy }
 import ./spells { Spell, is_spell }
-import ./wind { Wind }
 
 // The lift went to full speed at `at`, and `until` is when that ended, or else when the spell did.
 pub data EarlySpeedUp { at: Moment, until: Moment, spell: Spell }
 
-pub fn early_speed_ups(wind: Wind, log: Log, policy: Policy) -> List<EarlySpeedUp> {
+pub fn early_speed_ups(gauges: Gauges, log: Log, policy: Policy) -> List<EarlySpeedUp> {
   // Every early speed-up is found, and nothing else is.
   claim every speed_up: EarlySpeedUp {
-    result.has(speed_up) == is_early_speed_up(speed_up, wind, log, policy)
+    result.has(speed_up) == is_early_speed_up(speed_up, gauges, log, policy)
   }
 
-  windy = spells.spells(wind, log, policy)
+  windy = spells.spells(gauges, log, policy)
   var found = List<EarlySpeedUp>()
 
   // The last change is a stop.
@@ -47,12 +47,12 @@ pub fn EarlySpeedUp.overrun(self, policy: Policy) -> Duration {
 // some time that's both within the spell and after its deadline.
 pub spec fn is_early_speed_up(
   speed_up: EarlySpeedUp,
-  wind: Wind,
+  gauges: Gauges,
   log: Log,
   policy: Policy,
 ) -> Bool {
   EarlySpeedUp { at, until, spell } = speed_up
-  is_spell(spell, wind, log, policy)
+  is_spell(spell, gauges, log, policy)
     and spell.from <= at < until
     and until - spell.from > policy.react
     and any i in 1..log.changes.size - 1 {

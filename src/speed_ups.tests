@@ -4,7 +4,7 @@ import ./fixtures { day, seconds_at }
 // Describes each early speed-up by its time, and how long the lift ran on after the deadline.
 fn judge(readings: Str, entries: Str) -> List<Text> {
   today = day(readings, "0:open {entries} 100:close")
-  early_speed_ups(today.wind(), today.log, today.policy)
+  early_speed_ups(today.gauges, today.log, today.policy)
     .map(speed_up => "{seconds_at(speed_up.at)} for {speed_up.overrun(today.policy).seconds()}")
 }
 
@@ -54,4 +54,8 @@ test "a new spell gets a new time to react" {
 test "the closing ends the time at full speed" {
   expect judge("70:45 80:45 90:45 100:45 110:45", "75:slow 95:restart") == ["95 for 5"]
   expect judge("70:45 80:45 90:45 100:45 110:45", "75:slow 100:restart") == []
+}
+
+test "wind that moves to another gauge doesn't get a new time to react" {
+  expect judge("10:45 20:45 30:5 | 30:45 40:45 50:5", "15:slow 30:restart 45:slow") == ["30 for 15"]
 }

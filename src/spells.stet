@@ -1,5 +1,6 @@
-// Finds the spells, when the gauge showed the slow speed or more without a break.
+// Finds the spells, when one gauge or another showed the slow speed or more without a break.
 import ./calm { is_latest }
+import ./gauges { Gauges }
 import ./lift { Log }
 import ./policy { Policy }
 import ./wind { Wind }
@@ -8,41 +9,55 @@ import ./wind { Wind }
 // lift's hours is cut off at the closing, since nothing after that is judged.
 pub data Spell { from: Moment, until: Moment }
 
-pub fn spells(wind: Wind, log: Log, policy: Policy) -> List<Spell> {
+pub fn spells(gauges: Gauges, log: Log, policy: Policy) -> List<Spell> {
   // Each is a whole spell, and every windy moment is in one.
-  claim every spell in result { is_spell(spell, wind, log, policy) }
+  claim every spell in result { is_spell(spell, gauges, log, policy) }
   claim every moment: Moment {
-    if is_windy_at(moment, wind, log, policy) {
-      any spell in result { spell.from <= moment < spell.until }
+    if is_windy_at(moment, gauges, log, policy) { covers(result, moment) }
+  }
+
+  claim are_apart(result)
+
+  joined(gauges.all.flat_map(gauge => own_spells(gauge.wind, log, policy)))
+}
+
+// Makes one spell of those that overlap or touch.
+fn joined(spells: [Spell]) -> List<Spell> {
+  proved require every spell in spells { spell.from < spell.until }
+  claim every moment: Moment { covers(result, moment) == covers(spells, moment) }
+  claim every spell in result { spell.from < spell.until }
+  claim are_apart(result)
+
+  var found = List<Spell>()
+  for spell in spells.sorted_by(spell => spell.from) {
+    if edit found.last() is some(last) and spell.from <= last.until {
+      last.until = max(last.until, spell.until)
+    } else {
+      found.push(spell)
     }
   }
 
-  claim every j in 0..result.size {
-    every k in j + 1..result.size { result[j].until < result[k].from }
+  found
+}
+
+// Returns one gauge's spells.
+fn own_spells(wind: Wind, log: Log, policy: Policy) -> List<Spell> {
+  claim every moment: Moment {
+    covers(result, moment) == shows_wind_at(moment, wind, log, policy)
   }
+
+  claim every spell in result { spell.from < spell.until }
 
   var found = List<Spell>()
   for index, reading in wind.readings {
     invariant every spell in found {
       spell.from < spell.until
-        and is_windy_throughout(spell.from, spell.until, wind, log, policy)
-        and not is_windy_at(spell.from - 1us, wind, log, policy)
-    }
-
-    // Only a spell that reaches the next reading can still grow.
-    invariant every spell in found {
-      (index < wind.readings.size and spell.until == wind.readings[index].at)
-        or (is_before(spell.until, wind, index) and not is_windy_at(spell.until, wind, log, policy))
+        and (index == wind.readings.size or spell.until <= wind.readings[index].at)
     }
 
     invariant every moment: Moment {
-      if is_before(moment, wind, index) and is_windy_at(moment, wind, log, policy) {
-        any spell in found { spell.from <= moment < spell.until }
-      }
-    }
-
-    invariant every j in 0..found.size {
-      every k in j + 1..found.size { found[j].until < found[k].from }
+      covers(found, moment)
+        == (is_before(moment, wind, index) and shows_wind_at(moment, wind, log, policy))
     }
 
     if reading.speed < policy.slow or not (log.opened() < reading.at < log.closed) { continue }
@@ -71,29 +86,44 @@ spec fn is_before(moment: Moment, wind: Wind, index: Int) -> Bool {
   not (0 <= index < wind.readings.size) or moment < wind.readings[index].at
 }
 
+spec fn covers(spells: [Spell], moment: Moment) -> Bool {
+  any spell in spells { spell.from <= moment < spell.until }
+}
+
+// They're in order, and no two of them touch.
+spec fn are_apart(spells: [Spell]) -> Bool {
+  every j in 0..spells.size {
+    every k in j + 1..spells.size { spells[j].until < spells[k].from }
+  }
+}
+
 // The rule itself, for the claims: it's windy throughout, but not just before, or at its end.
-pub spec fn is_spell(spell: Spell, wind: Wind, log: Log, policy: Policy) -> Bool {
+pub spec fn is_spell(spell: Spell, gauges: Gauges, log: Log, policy: Policy) -> Bool {
   spell.from < spell.until
-    and is_windy_throughout(spell.from, spell.until, wind, log, policy)
-    and not is_windy_at(spell.from - 1us, wind, log, policy)
-    and not is_windy_at(spell.until, wind, log, policy)
+    and is_windy_throughout(spell.from, spell.until, gauges, log, policy)
+    and not is_windy_at(spell.from - 1us, gauges, log, policy)
+    and not is_windy_at(spell.until, gauges, log, policy)
 }
 
 pub spec fn is_windy_throughout(
   from: Moment,
   until: Moment,
-  wind: Wind,
+  gauges: Gauges,
   log: Log,
   policy: Policy,
 ) -> Bool {
   every moment: Moment {
-    if from <= moment < until { is_windy_at(moment, wind, log, policy) }
+    if from <= moment < until { is_windy_at(moment, gauges, log, policy) }
   }
+}
+
+pub spec fn is_windy_at(moment: Moment, gauges: Gauges, log: Log, policy: Policy) -> Bool {
+  any gauge in gauges.all { shows_wind_at(moment, gauge.wind, log, policy) }
 }
 
 // The latest reading was taken after the opening and called for a slowdown, the next wasn't yet due
 // or left blank, and the lift hadn't closed.
-pub spec fn is_windy_at(moment: Moment, wind: Wind, log: Log, policy: Policy) -> Bool {
+spec fn shows_wind_at(moment: Moment, wind: Wind, log: Log, policy: Policy) -> Bool {
   readings = wind.readings
   moment < log.closed and any i in 0..readings.size {
     is_latest(readings, i, moment.micros())

@@ -3,7 +3,7 @@ import ./fixtures { day, seconds_at, usual }
 
 fn spans(readings: Str, entries: Str = "0:open 900:close", policy: Policy = usual) -> List<Text> {
   today = day(readings, entries, policy)
-  spells(today.wind(), today.log, policy)
+  spells(today.gauges, today.log, policy)
     .map(spell => "{seconds_at(spell.from)}-{seconds_at(spell.until)}")
 }
 
@@ -27,4 +27,19 @@ test "a spell has only readings from after the opening, and stops at the closing
 
 test "a reading that's never due again stands until the closing" {
   expect spans("10:45", policy: Policy { ..usual, interval: 300_000_000h }) == ["10-900"]
+}
+
+test "spells that overlap or touch are one, and those with a break between them aren't" {
+  expect spans("10:45 20:45 30:5 | 25:45 35:5") == ["10-35"]
+  expect spans("30:45 40:5 | 10:45 20:45 30:5") == ["10-40"]
+  expect spans("31:45 40:5 | 10:45 20:45 30:5") == ["10-30", "31-40"]
+}
+
+test "a low or missing reading on one gauge doesn't end wind that another still shows" {
+  expect spans("10:45 20:45 30:45 40:45 | 15:45 {each("20:5", "20:", "")} | 35:45 37:5")
+    == ["10-50"]
+}
+
+test "one gauge's spell can join two of another's" {
+  expect spans("10:45 20:5 30:45 40:5 | 20:45 30:5") == ["10-40"]
 }
