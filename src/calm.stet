@@ -1,4 +1,5 @@
 // Works out how long the wind had been calm at some moment.
+import ./gauges { Gauges }
 import ./policy { Policy }
 import ./wind { Reading, Wind }
 
@@ -62,6 +63,30 @@ pub fn Calm.length(self, wind: Wind, at: Moment) -> Duration? {
   if @from < @until { at - wind.readings[@from].at } else { none }
 }
 
+// Returns the position of the gauge with the shortest calm, or of the first if there's a tie.
+pub fn shortest_calm(gauges: Gauges, at: Moment, policy: Policy) -> Size {
+  require not gauges.all.is_empty()
+
+  // Having no calm at all is shorter than 0s.
+  gauges.all.find_min_by(
+    gauge => calm_before(gauge.wind, at, policy).length(gauge.wind, at) else -1us
+  ) else panic("there's a gauge")
+}
+
+// Each gauge has to serve the wait by its own readings.
+pub fn all_have_waited(gauges: Gauges, at: Moment, policy: Policy) -> Bool {
+  claim result == all_were_calm_for_wait(gauges, at, policy)
+
+  // Whatever the rule says, a wait never passes with a gust in it, on any gauge.
+  claim if result {
+    every reading in gauges.readings {
+      if 0s <= at - reading.at <= policy.wait { reading.speed <= policy.calm }
+    }
+  }
+
+  gauges.all.all(gauge => has_waited(gauge.wind, at, policy))
+}
+
 pub fn has_waited(wind: Wind, at: Moment, policy: Policy) -> Bool {
   claim result == was_calm_for_wait(wind, at, policy)
 
@@ -114,7 +139,11 @@ spec fn is_longest_calm(calm: Calm, wind: Wind, at: Moment, policy: Policy) -> B
     and (calm.from == 0 or not extends_calm(wind, calm.from - 1, calm.until, at, policy))
 }
 
-// The rule itself, for the claims: the wind was known to be calm at every instant of the wait.
+// The rule itself, for the claims: each gauge was known to be calm at every instant of the wait.
+pub spec fn all_were_calm_for_wait(gauges: Gauges, at: Moment, policy: Policy) -> Bool {
+  every gauge in gauges.all { was_calm_for_wait(gauge.wind, at, policy) }
+}
+
 // Instants are in microseconds.
 pub spec fn was_calm_for_wait(wind: Wind, at: Moment, policy: Policy) -> Bool {
   every instant: Int {

@@ -3,7 +3,7 @@ import ./fixtures { at, day }
 
 fn is_over_at(seconds: Int, readings: Str) -> Bool {
   today = day(readings, "0:open 900:close")
-  has_waited(today.gauges.all[0].wind, at(seconds), today.policy)
+  all_have_waited(today.gauges, at(seconds), today.policy)
 }
 
 const minute_of_calm = "10:30 20:30 30:30 40:30 50:30 60:30 70:30"
@@ -42,4 +42,27 @@ test "a gauge that has died isn't calm" {
 
 test "what the wind does afterward doesn't count" {
   expect is_over_at(75, "{minute_of_calm} {each(76, 500)}:99")
+}
+
+test "the wait has to be served on every gauge" {
+  expect is_over_at(70, "{minute_of_calm} | {minute_of_calm}")
+  other = minute_of_calm.replace("40:30", each("40:31", "40:", ""))
+  expect not is_over_at(70, each("{minute_of_calm} | {other}", "{other} | {minute_of_calm}"))
+}
+
+test "one gauge's readings never fill in for another's" {
+  expect not is_over_at(70, "10:5 30:5 50:5 70:5 | 0:5 20:5 40:5 60:5")
+  expect not is_over_at(70, "{minute_of_calm} |")
+}
+
+fn shortest_at(seconds: Int, readings: Str) -> Size {
+  today = day(readings, "0:open 900:close")
+  shortest_calm(today.gauges, at(seconds), today.policy)
+}
+
+test "no calm at all is shorter than 0s, and a tie goes to the first gauge" {
+  expect shortest_at(20, "10:5 20:5 | 20:5 | 15:5") == 1
+  expect shortest_at(20, "20:5 | {each("20:31", "10:5", "21:5", "")}") == 1
+  expect shortest_at(20, "10:5 20:5 | 5:31 15:5 | 15:5") == 1
+  expect shortest_at(20, "20:31 |") == 0
 }

@@ -1,5 +1,5 @@
 // Puts a day's findings together.
-import ./calm { was_calm_for_wait }
+import ./calm { all_were_calm_for_wait }
 import ./gauges { Gauges }
 import ./lift { Log }
 import ./policy { Policy }
@@ -7,12 +7,9 @@ import ./responses { Demand, Lapse, is_ignored, is_lapse, was_cautious_at }
 import ./restarts { EarlyRestart, is_early, is_last_stop_wind }
 import ./speed_ups { EarlySpeedUp, is_early_speed_up }
 import ./spells { is_windy_at, is_windy_throughout }
-import ./wind { Gap, Wind, is_gap, is_near_a_reading }
+import ./wind { Gap, is_gap, is_near_a_reading }
 
 pub data Day { gauges: Gauges, log: Log, policy: Policy }
-
-// Restarts still go by the first gauge alone.
-pub fn Day.wind(self) -> read Wind { @gauges.all[0].wind }
 
 pub type Finding =
   | lapse(Lapse)
@@ -60,7 +57,7 @@ pub spec fn is_about(finding: Finding, day: Day) -> Bool {
   match finding {
     :lapse(lapse) => lapse.first <= lapse.last < day.gauges.readings.size
     :early_restart(restart) =>
-      is_last_stop_wind(day.wind().readings, restart.cause, restart.stop.until, day.policy)
+      is_last_stop_wind(day.gauges.readings, restart.cause, restart.stop.until, day.policy)
     :early_speed_up(speed_up) => speed_up.at < speed_up.until
       and any reading in day.gauges.readings {
         reading.at <= speed_up.at and reading.speed >= day.policy.slow
@@ -105,20 +102,20 @@ fn Day.gaps(self) -> List<GaugeGap> {
 fn Day.early_restarts(self) -> List<EarlyRestart> {
   // The restarts that are judged are the log's own, by the day's own readings and limits.
   claim every k in 0..@log.stops().size {
-    is_early(@wind(), @log.stops(), k, @policy) == any restart in result { restart.number == k }
+    is_early(@gauges, @log.stops(), k, @policy) == any restart in result { restart.number == k }
   }
 
   claim every restart in result {
     restart.number < @log.stops().size
       and restart.stop == @log.stops()[restart.number]
-      and is_last_stop_wind(@wind().readings, restart.cause, restart.stop.until, @policy)
+      and is_last_stop_wind(@gauges.readings, restart.cause, restart.stop.until, @policy)
   }
 
   // Whatever counts as a wind stop, a lift that stood in wind at the stop speed needs the wait.
   claim every i in 1..@log.changes.size {
     if @log.changes[i - 1].mode == :stopped
-        and not was_calm_for_wait(@wind(), @log.changes[i].at, @policy)
-        and any reading in @wind().readings {
+        and not all_were_calm_for_wait(@gauges, @log.changes[i].at, @policy)
+        and any reading in @gauges.readings {
           reading.speed >= @policy.stop
             and @log.changes[i - 1].at < reading.at <= @log.changes[i].at
         } {
@@ -126,7 +123,7 @@ fn Day.early_restarts(self) -> List<EarlyRestart> {
     }
   }
 
-  restarts.early_restarts(@wind(), @log.stops(), @policy)
+  restarts.early_restarts(@gauges, @log.stops(), @policy)
 }
 
 fn Day.early_speed_ups(self) -> List<EarlySpeedUp> {

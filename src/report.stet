@@ -161,15 +161,10 @@ fn Report.add_lapse(edit self, lapse: Lapse) {
 
 fn Report.add_early_restart(edit self, restart: EarlyRestart) {
   proved require is_last_stop_wind(
-    @day.wind().readings,
-    restart.cause,
-    restart.stop.until,
-    @day.policy,
+    @day.gauges.readings, restart.cause, restart.stop.until, @day.policy,
   )
 
   stop = restart.stop
-  wind = @day.wind()
-  policy = @day.policy
   stopped = if stop.until == @day.log.opened() {
     "was opening for the day"
   } else {
@@ -177,10 +172,20 @@ fn Report.add_early_restart(edit self, restart: EarlyRestart) {
   }
 
   @add_line("  The lift {stopped}, and this reading called for a stop:")
-  @add_readings([taken_by(0, wind.readings[restart.cause])])
+  @add_readings([@day.gauges.readings[restart.cause]])
+  @add_wait(calm.shortest_calm(@day.gauges, stop.until, @day.policy), stop.until)
+}
 
-  lull = calm.calm_before(wind, stop.until, policy)
-  if lull.length(wind, stop.until) is some(waited) {
+// Says how much of the wait one gauge had served at a restart.
+fn Report.add_wait(edit self, gauge: Size, restarted: Moment) {
+  wind = @day.gauges.all[gauge].wind
+  policy = @day.policy
+  if @day.gauges.are_several() {
+    @add_line("  The shortest calm was in {@day.gauges.all[gauge].name}.")
+  }
+
+  lull = calm.calm_before(wind, restarted, policy)
+  if lull.length(wind, restarted) is some(waited) {
     @add_line(
       "  The wind had been calm for {length(waited)}, which is {length(policy.wait - waited)} short of the wait."
     )
@@ -188,15 +193,22 @@ fn Report.add_early_restart(edit self, restart: EarlyRestart) {
     @add_line("  None of the {length(policy.wait)} wait had been served.")
   }
 
-  // The calm can't reach back to the first reading, because the stop's cause wasn't calm.
-  match lull.last_break(wind, stop.until, policy) {
-    :gust(at) => @add_line("  The wait last started over with the gust at {@when(at)}.")
-    :missing_reading(due) =>
-      @add_line("  The wait last started over with the missing reading due at {@when(due)}.")
+  // This takes several gauges, since the one that called for the stop wasn't calm then.
+  if lull.from == 0 {
+    @add_line("  The wait couldn't start before that gauge's first reading.")
+  } else {
+    match lull.last_break(wind, restarted, policy) {
+      :gust(at) => @add_line("  The wait last started over with the gust at {@when(at)}.")
+      :missing_reading(due) =>
+        @add_line("  The wait last started over with the missing reading due at {@when(due)}.")
+    }
   }
 
-  @add_line("  Readings up to the restart:")
-  @add_readings(wind.readings[lull.from - 1..lull.until].map(reading => taken_by(0, reading)))
+  readings = wind.readings[max(lull.from - 1, 0)..lull.until]
+  if not readings.is_empty() {
+    @add_line("  Readings up to the restart:")
+    @add_readings(readings.map(reading => taken_by(gauge, reading)))
+  }
 }
 
 fn Report.add_early_speed_up(edit self, speed_up: EarlySpeedUp) {

@@ -119,3 +119,33 @@ test "a speed-up lists only the spell's readings, from all those of the latest t
 
     """)
 }
+
+test "an early restart shows the last stop-speed reading, and the shortest calm of any gauge" {
+  readings = "10:70 20:5 30:5 | 10:60 20:5 30:5 | 15:6 25:7"
+  expect report_on(readings, "0:open 15:stop 30:restart 30:close").contains("""
+        2027-01-05 09:00:10     60  (mid.csv line 2)
+      The shortest calm was in top.csv.
+      The wind had been calm for 10s, which is 50s short of the wait.
+      The wait last started over with the gust at 2027-01-05 09:00:10.
+    """)
+}
+
+test "a gauge's wait can't start before its first reading, even if a blank came before that" {
+  expect report_on("10:60 20:5 30:5 | 15: 25:7", "0:open 15:stop 30:restart 30:close").contains("""
+      The shortest calm was in mid.csv.
+      The wind had been calm for 5s, which is 55s short of the wait.
+      The wait couldn't start before that gauge's first reading.
+      Readings up to the restart:
+        2027-01-05 09:00:25      7  (mid.csv line 3)
+
+    """)
+}
+
+test "a gauge with no reading yet has no list of readings" {
+  expect report_on("10:60 20:5 30:5 | 31:7", "0:open 15:stop 30:restart 31:close").contains("""
+      None of the 1m wait had been served.
+      The wait couldn't start before that gauge's first reading.
+
+    Late slowdowns
+    """)
+}

@@ -1,61 +1,61 @@
 // Finds the restarts after a wind stop that didn't wait for enough calm.
-import ./calm { was_calm_for_wait }
+import ./calm { all_were_calm_for_wait }
+import ./gauges { GaugeReading, Gauges }
 import ./lift { Stop }
 import ./policy { Policy, is_soon }
-import ./wind { Reading, Wind }
 
 // `number` is the stop's position among the day's stops, and `cause` is the position of the last
-// reading that called for it. `skipped_at` is when that reading's wait was first skipped, which is
-// an earlier restart if this one merely owed the wait.
+// reading that called for it, among all the gauges'. `skipped_at` is when that reading's wait was
+// first skipped, which is an earlier restart if this one merely owed the wait.
 pub data EarlyRestart { number: Size, stop: Stop, cause: Size, skipped_at: Moment }
 
-pub fn early_restarts(wind: Wind, stops: [Stop], policy: Policy) -> List<EarlyRestart> {
+pub fn early_restarts(gauges: Gauges, stops: [Stop], policy: Policy) -> List<EarlyRestart> {
   proved require every k in 1..stops.size { stops[k - 1].until <= stops[k].until }
 
-  // After a wind stop, a restart passes only if the wind stayed calm for the entire wait.
+  // After a wind stop, a restart passes only if every gauge was calm for the entire wait.
   claim every k in 0..stops.size {
-    if is_early(wind, stops, k, policy) {
+    if is_early(gauges, stops, k, policy) {
       any restart in result { restart.number == k }
     }
   }
 
   // No other restart is flagged.
   claim every restart in result {
-    is_early(wind, stops, restart.number, policy) and restart.stop == stops[restart.number]
+    is_early(gauges, stops, restart.number, policy) and restart.stop == stops[restart.number]
   }
 
   // Whatever counts as a wind stop, nobody is blamed unless the wind really reached the stop speed.
   claim every restart in result {
-    is_last_stop_wind(wind.readings, restart.cause, restart.stop.until, policy)
+    is_last_stop_wind(gauges.readings, restart.cause, restart.stop.until, policy)
   }
 
   var found = List<EarlyRestart>()
   for index, stop in stops {
-    invariant if index > 0 and is_early(wind, stops, index - 1, policy) {
+    invariant if index > 0 and is_early(gauges, stops, index - 1, policy) {
       found.size > 0 and found[found.size - 1].number == index - 1
     }
 
     invariant every restart in found {
       restart.number < index
-        and is_early(wind, stops, restart.number, policy)
+        and is_early(gauges, stops, restart.number, policy)
         and restart.stop == stops[restart.number]
-        and is_last_stop_wind(wind.readings, restart.cause, restart.stop.until, policy)
+        and is_last_stop_wind(gauges.readings, restart.cause, restart.stop.until, policy)
     }
 
     // The last finding has the time of the latest restart that skipped a wait of its own.
     invariant if found.last() is some(last) {
       any j in 0..index {
-        skips_own_wait(wind, stops, j, policy) and stops[j].until == last.skipped_at
+        skips_own_wait(gauges, stops, j, policy) and stops[j].until == last.skipped_at
       }
     }
 
     invariant every j in 0..index {
-      if skips_own_wait(wind, stops, j, policy) {
+      if skips_own_wait(gauges, stops, j, policy) {
         found.last() is some(last) and stops[j].until <= last.skipped_at
       }
     }
 
-    (cause, skipped_at) = if find_cause(wind, stops, index, policy) is some(position) {
+    (cause, skipped_at) = if find_cause(gauges, stops, index, policy) is some(position) {
       (position, stop.until)
     } else if found.last() is some(previous) and previous.leaves_wait_for(stop, index, policy) {
       (previous.cause, previous.skipped_at)
@@ -63,7 +63,7 @@ pub fn early_restarts(wind: Wind, stops: [Stop], policy: Policy) -> List<EarlyRe
       continue
     }
 
-    if not calm.has_waited(wind, stop.until, policy) {
+    if not calm.all_have_waited(gauges, stop.until, policy) {
       found.push(EarlyRestart { number: index, stop, cause, skipped_at })
     }
   }
@@ -73,17 +73,17 @@ pub fn early_restarts(wind: Wind, stops: [Stop], policy: Policy) -> List<EarlyRe
 
 // Returns the last reading at the stop speed during a stop, or shortly before it. Wind from before
 // the previous restart belongs to the previous stop.
-fn find_cause(wind: Wind, stops: [Stop], index: Size, policy: Policy) -> Size? {
+fn find_cause(gauges: Gauges, stops: [Stop], index: Size, policy: Policy) -> Size? {
   require index < stops.size
-  claim (result is not none) == has_stop_wind(wind.readings, stops, index, policy)
+  claim (result is not none) == has_stop_wind(gauges.readings, stops, index, policy)
   claim if result is some(i) {
-    is_last_stop_wind(wind.readings, i, stops[index].until, policy)
+    is_last_stop_wind(gauges.readings, i, stops[index].until, policy)
   }
 
   stop = stops[index]
-  taken = wind.readings.partition_point(reading => reading.at <= stop.until)
+  taken = gauges.readings.partition_point(reading => reading.at <= stop.until)
   for position in reverse 0..taken {
-    reading = wind.readings[position]
+    reading = gauges.readings[position]
     if stop.from - reading.at > policy.memory() { break }
     if index > 0 and reading.at <= stops[index - 1].until { break }
     if reading.speed >= policy.stop { return position }
@@ -99,56 +99,61 @@ fn EarlyRestart.leaves_wait_for(self, stop: Stop, number: Size, policy: Policy) 
 }
 
 // The rule itself, for the claims: stop k needed the wait, and its restart didn't wait.
-pub spec fn is_early(wind: Wind, stops: [Stop], k: Int, policy: Policy) -> Bool {
+pub spec fn is_early(gauges: Gauges, stops: [Stop], k: Int, policy: Policy) -> Bool {
   if not (0 <= k < stops.size) { return false }
 
   // The stops are in order, so if it's soon after any such restart, it's soon after the latest.
-  is_wait_still_owed = k > 0 and is_early(wind, stops, k - 1, policy) and any j in 0..k {
-    skips_own_wait(wind, stops, j, policy) and is_soon(stops[k].from - stops[j].until, policy)
+  is_wait_still_owed = k > 0 and is_early(gauges, stops, k - 1, policy) and any j in 0..k {
+    skips_own_wait(gauges, stops, j, policy) and is_soon(stops[k].from - stops[j].until, policy)
   }
 
-  (has_stop_wind(wind.readings, stops, k, policy) or is_wait_still_owed)
-    and not was_calm_for_wait(wind, stops[k].until, policy)
+  (has_stop_wind(gauges.readings, stops, k, policy) or is_wait_still_owed)
+    and not all_were_calm_for_wait(gauges, stops[k].until, policy)
 }
 
 // Stop k had a stop-speed reading of its own, and its restart didn't wait.
-spec fn skips_own_wait(wind: Wind, stops: [Stop], k: Int, policy: Policy) -> Bool {
-  has_stop_wind(wind.readings, stops, k, policy)
-    and not was_calm_for_wait(wind, stops[k].until, policy)
+spec fn skips_own_wait(gauges: Gauges, stops: [Stop], k: Int, policy: Policy) -> Bool {
+  has_stop_wind(gauges.readings, stops, k, policy)
+    and not all_were_calm_for_wait(gauges, stops[k].until, policy)
 }
 
-// Whatever counts as a wind stop, no restart passes while the gauge shows the stop speed. That is,
+// Whatever counts as a wind stop, no restart passes while a gauge shows the stop speed. That is,
 // its latest reading is at that speed, and the next isn't yet due.
 pub proof fn no_restart_in_stop_wind_passes(
-  wind: Wind,
+  gauges: Gauges,
   stops: [Stop],
   k: Size,
+  g: Size,
   i: Size,
   policy: Policy,
 ) {
   require every j in 1..stops.size { stops[j - 1].until <= stops[j].from }
   require every stop in stops { stop.from <= stop.until }
-  require k < stops.size and i < wind.readings.size
-  require wind.readings[i].speed >= policy.stop
-  require 0s <= stops[k].until - wind.readings[i].at < policy.interval
-  require i + 1 == wind.readings.size or stops[k].until < wind.readings[i + 1].at
-  claim is_early(wind, stops, k, policy)
+  require k < stops.size and g < gauges.all.size
+
+  spec own = gauges.all[g].wind.readings
+
+  require i < own.size and own[i].speed >= policy.stop
+  require 0s <= stops[k].until - own[i].at < policy.interval
+  require i + 1 == own.size or stops[k].until < own[i + 1].at
+
+  claim is_early(gauges, stops, k, policy)
 
   // The wait can't have run out, since it was first skipped after that reading.
   claim any j in 0..=k {
-    skips_own_wait(wind, stops, j, policy) and stops[j].until >= wind.readings[i].at
+    skips_own_wait(gauges, stops, j, policy) and stops[j].until >= own[i].at
   }
 
-  prove not was_calm_for_wait(wind, stops[k].until, policy) by {
-    calm.a_gust_is_not_calm(wind, i, stops[k].until, policy)
+  prove not all_were_calm_for_wait(gauges, stops[k].until, policy) by {
+    calm.a_gust_is_not_calm(gauges.all[g].wind, i, stops[k].until, policy)
   }
 
-  if k > 0 and wind.readings[i].at <= stops[k - 1].until {
-    no_restart_in_stop_wind_passes(wind, stops, k - 1, i, policy)
+  if k > 0 and own[i].at <= stops[k - 1].until {
+    no_restart_in_stop_wind_passes(gauges, stops, k - 1, g, i, policy)
   }
 }
 
-spec fn has_stop_wind(readings: [Reading], stops: [Stop], k: Int, policy: Policy) -> Bool {
+spec fn has_stop_wind(readings: [GaugeReading], stops: [Stop], k: Int, policy: Policy) -> Bool {
   0 <= k < stops.size and any reading in readings {
     reading.speed >= policy.stop
       and reading.at <= stops[k].until
@@ -158,7 +163,12 @@ spec fn has_stop_wind(readings: [Reading], stops: [Stop], k: Int, policy: Policy
 }
 
 // Reading i is the last one up to `at` that reached the stop speed.
-pub spec fn is_last_stop_wind(readings: [Reading], i: Int, at: Moment, policy: Policy) -> Bool {
+pub spec fn is_last_stop_wind(
+  readings: [GaugeReading],
+  i: Int,
+  at: Moment,
+  policy: Policy,
+) -> Bool {
   0 <= i < readings.size
     and readings[i].speed >= policy.stop
     and readings[i].at <= at

@@ -1,13 +1,17 @@
 // In these, 55 means stop and 30 or less is calm. The wait is 60 seconds.
 import ./fixtures { day, seconds_at, usual }
 
-// Returns the times of the early restarts. There's a reading every 10 seconds, starting at 0.
+// Returns the times of the early restarts. Each gauge reads every 10 seconds, starting at 0.
 fn judge(speeds: Str, entries: Str, policy: Policy = usual) -> List<Int> {
+  today = day(speeds.split('|').map(own => timed(own)).join("|"), "{entries} 900:close", policy)
+  early_restarts(today.gauges, today.log.stops(), policy)
+    .map(restart => seconds_at(restart.stop.until))
+}
+
+fn timed(speeds: Str) -> Text {
   var readings = ""
   for index, speed in speeds.words().list() { readings.add("{index * 10}:{speed} ") }
-  today = day(readings, "{entries} 900:close", policy)
-  early_restarts(today.wind(), today.log.stops(), policy)
-    .map(restart => seconds_at(restart.stop.until))
+  readings
 }
 
 const one_gust = "5 60 5 5 5 5 5 5 5 5"
@@ -87,3 +91,20 @@ test "opening just after wind at the stop speed needs the wait" {
 }
 
 test "closing on a wind stop isn't a restart" { expect judge(one_gust, "0:open 15:stop") == [] }
+
+test "a stop that one gauge called for waits for a gust on another" {
+  tower = "5 5 5 45 5 5 5 5 5 5 5"
+  top = "{one_gust} 5"
+  speeds = each("{top} | {tower}", "{tower} | {top}")
+  expect judge(speeds, "0:open 15:stop 99:restart") == [99]
+  expect judge(speeds, "0:open 15:stop 100:restart") == []
+}
+
+test "an early restart is one finding, however many gauges fell short" {
+  expect judge("{one_gust} | {gust_then_breeze} |", "0:open 15:stop 30:restart") == [30]
+}
+
+test "a wait that was skipped on one gauge is still owed" {
+  entries = "0:open 15:stop 80:restart 85:stop 90:restart"
+  expect judge("{one_gust} | 5 5 5 5 5 35 5 5 5 5", entries) == [80, 90]
+}
