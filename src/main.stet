@@ -12,20 +12,22 @@ import ./wind { Interval, Speed }
 
 // Replays a chairlift's wind readings against its operator log.
 data Options {
-  wind: cli.File,      // the anemometer's CSV file, with the columns time and speed
-  log: cli.File,       // the operator's CSV file, with the columns time and action
-  slow: Speed,         // wind at or above this calls for a slowdown
-  stop: Speed,         // wind at or above this calls for a stop
-  calm: Speed,         // wind at or below this is calm
-  react: Length,       // the time allowed to respond, such as 60s
-  interval: Interval,  // the longest expected time between readings, such as 10s
-  wait: Length,        // the unbroken calm required before a restart, such as 15m
-  all_readings: Bool,  // don't shorten long lists of readings
+  wind: cli.File,               // the anemometer's CSV file, with the columns time and speed
+  log: cli.File,                // the operator's CSV file, with the columns time and action
+  more_gauges: List<cli.File>,  // another gauge's file, in WIND's format
+  slow: Speed,                  // wind at or above this calls for a slowdown
+  stop: Speed,                  // wind at or above this calls for a stop
+  calm: Speed,                  // wind at or below this is calm
+  react: Length,                // the time allowed to respond, such as 60s
+  interval: Interval,           // the longest expected time between readings, such as 10s
+  wait: Length,                 // the unbroken calm required before a restart, such as 15m
+  all_readings: Bool,           // don't shorten long lists of readings
 } where slow <= stop, "--slow is above --stop", calm < stop, "--calm has to be below --stop"
 
 Options is cli.Cli {
   wind as "WIND",
   log as "LOG",
+  more_gauges as "--gauge FILE",
   slow as "--slow SPEED",
   stop as "--stop SPEED",
   calm as "--calm SPEED",
@@ -44,6 +46,52 @@ fn load<T: Owned>(file: cli.File, parse: fn(Str) -> T fails rows.Invalid) -> T {
 // An input that can't be used.
 type Refusal { message: Text }
 
+fn load_gauge(file: cli.File, zone: rows.Zone) -> Gauge {
+  claim if fails { io.read_text failed _ or wind.parse failed _ }
+
+  // The gauge is what the parser made of the file, so its refusal isn't passed over.
+  claim if succeeds {
+    result.name == file.text() and any io.read_text(path, _) returned text {
+      path == file.path() and any wind.parse(parsed, given) returned readings {
+        parsed == text and given == zone and identical(readings, result.wind)
+      }
+    }
+  }
+
+  Gauge { name: file.text(), wind: load(file, text => wind.parse(text, zone)) }
+}
+
+fn load_gauges(files: [cli.File], zone: rows.Zone) -> Gauges {
+  claim if fails { load_gauge failed _ or repeats_a_name(files) }
+  claim if repeats_a_name(files) { fails }
+
+  // There's a gauge for each file, in the same order.
+  claim if succeeds {
+    result.all.size == files.size and every g in 0..files.size {
+      any load_gauge(file, given) returned gauge {
+        identical(file, files[g]) and given == zone and identical(gauge, result.all[g])
+      }
+    }
+  }
+
+  var all = List<Gauge>()
+  for file in files {
+    if all.any(gauge => gauge.name == file.text()) {
+      fail Refusal { message: "{file.text()}: this gauge is named twice" }
+    }
+
+    all.push(load_gauge(file, zone))
+  }
+
+  Gauges(all)
+}
+
+spec fn repeats_a_name(files: [cli.File]) -> Bool {
+  any j in 0..files.size {
+    any i in 0..j { files[i].text() == files[j].text() }
+  }
+}
+
 fn load_day(options: Options) -> Day {
   // Each limit is the option of the same name.
   claim if succeeds {
@@ -55,12 +103,12 @@ fn load_day(options: Options) -> Day {
       and result.policy.wait == options.wait
   }
 
-  // Files that can be read and parsed are never refused.
+  // Files that can be read and parsed are never refused, unless a gauge is named twice.
   claim if fails {
-    io.read_text failed _ or lift.parse failed _ or wind.parse failed _
+    io.read_text failed _ or lift.parse failed _ or load_gauges failed _
   }
 
-  // The day is what the parsers made of the two files, so neither one's refusal is passed over.
+  // The day is what the parsers made of the files, so no refusal is passed over.
   claim if succeeds {
     any io.read_text(path, _) returned text {
       path == options.log.path()
@@ -69,23 +117,16 @@ fn load_day(options: Options) -> Day {
   }
 
   claim if succeeds {
-    any io.read_text(path, _) returned text {
-      path == options.wind.path() and any wind.parse(parsed, zone) returned readings {
-        parsed == text
-          and zone == result.log.zone
-          and identical(readings, result.gauges.all[0].wind)
-      }
+    any load_gauges(files, zone) returned loaded {
+      identical(files, [options.wind] + options.more_gauges)
+        and zone == result.log.zone
+        and identical(loaded, result.gauges)
     }
   }
 
   log = load(options.log, text => lift.parse(text))
-  gauge = Gauge {
-    name: options.wind.text(),
-    wind: load(options.wind, text => wind.parse(text, log.zone)),
-  }
-
   Day {
-    gauges: Gauges([gauge]),
+    gauges: load_gauges([options.wind] + options.more_gauges, log.zone),
     log,
     policy: Policy {
       slow: options.slow,

@@ -117,6 +117,33 @@ test "a file that isn't text, or has two speed columns, is refused" with scenari
   })
 }
 
+test "a gauge that's named twice is refused" with scenarios {
+  with_files("0:5", "0:open 5:close", () => {
+    write_file("mid.csv", wind_text("0:5"))
+    again = each("wind.csv", "mid.csv")
+    expect run_command("wind.csv log.csv --gauge mid.csv --gauge {again} {limits}")
+      == refused("{again}: this gauge is named twice")
+  })
+}
+
+test "a gauge's name is its file as typed, and WIND is first wherever it stands" with scenarios {
+  with_files("", "0:open 5:close", () => {
+    expect run_command("--gauge ./wind.csv wind.csv log.csv {limits}").stdout
+      .contains("Readings:   none in wind.csv\nReadings:   none in ./wind.csv\n")
+  })
+}
+
+test "another gauge's file is refused as the first one's would be" with scenarios {
+  with_files("0:5", "0:open 5:close", () => {
+    command = "wind.csv log.csv --gauge mid.csv {limits}"
+    expect run_command(command) == refused("mid.csv: no such file or folder")
+
+    write_file("mid.csv", "time,speed\n2027-01-05T09:00:00Z,5\n")
+    expect run_command(command)
+      == refused("mid.csv:2: either every time in both files has a UTC offset, or none does")
+  })
+}
+
 test "limits that contradict each other or make no sense are refused" with scenarios {
   (good, bad, message) = each(
     ("--slow 40", "--slow 56", "--slow is above --stop"),
