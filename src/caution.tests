@@ -91,7 +91,7 @@ test "a clean day stays clean if its responses are earlier or stronger" (
   limits: Limits,
 ) {
   var rng = random.new(~seed)
-  clean = with_minimal_operator(random_model(seed, limits), edit rng)
+  clean = with_minimal_operator(random_model(seed, limits, gauge_count: each(1..=3)), edit rng)
   earlier = with_earlier_responses(clean, edit rng)
   expect_no_blame(clean)
   expect_no_blame(earlier)

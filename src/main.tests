@@ -65,24 +65,23 @@ table Damage      | from: Str | to: Str {
   unreadable_time | "-"       | "/"
 }
 
-test "one bad row anywhere in either file is refused, with its line" (
+test "one bad row anywhere in any file is refused, with its line" (
   seed: u64,
   day_limits: Limits,
   damage: Damage,
   position: u8,
 ) with scenarios {
-  model = random_model(seed, day_limits)
-  gauge = model.wind_text()
-  log = model.log_text()
-  (name, text) = each(("wind.csv", gauge), ("log.csv", log))
+  files = random_model(seed, day_limits, gauge_count: 2).files()
+  (name, text) = files[each(0..3)]
   var lines = text.lines().map(line => copy line)
   if lines.size == 1 { return }
 
   index = 1 + position % (lines.size - 1)
   lines[index] = lines[index].replace(damage.from, damage.to)
-  scenarios.run(main, autostart: false, files: [("wind.csv", gauge), ("log.csv", log)], () => {
+  scenarios.run(main, autostart: false, () => {
+    for (other, contents) in files { write_file(other, contents) }
     write_file(name, lines.join("\n"))
-    outcome = run_command("wind.csv log.csv {limits}")
+    outcome = run_command("wind.csv log.csv --gauge tower1.csv {limits}")
     expect outcome.exit_code == 2 and outcome.stdout == ""
     expect outcome.stderr.starts_with("wind-hold: {name}:{index + 1}: ")
   })

@@ -3,11 +3,11 @@
 import ./calm
 import ./random_days { Act, Limits, Model, Speeds, random_model }
 
-// The model's findings. All their numbers are ticks.
+// The model's findings. All their times are in ticks.
 pub data Lapse { needed: Act, first: Int, last: Int, response: Int, is_missed: Bool }
 pub data Restart { since: Int, at: Int, cause: Int }
 pub data SpeedUp { since: Int, at: Int, until: Int, overrun: Int }
-pub data Gap { from: Int, until: Int }
+pub data Gap { gauge: Int, from: Int, until: Int }
 pub type Finding = lapse(Lapse) | restart(Restart) | speed_up(SpeedUp) | gap(Gap)
 
 // The most cautious that the lift was at any point in tick t.
@@ -38,11 +38,15 @@ fn lapses(model: Model, needed: Act, limit: F64) -> List<Finding> {
     while caution(model, response) < needed.caution { response += 1 }
     if response <= first + model.limits.react { continue }
 
-    var last = first, is_all_stop_wind = model.reaches(first, stop_speed)
+    var last = first, is_all_stop_wind = true
     for t in first..=response {
       if model.reaches(t, limit) and t <= last + memory(model) {
         last = t
-        if not model.reaches(t, stop_speed) { is_all_stop_wind = false }
+        for gauge in model.gauges() {
+          if model.speed(gauge, t) is some(speed) and limit <= speed < stop_speed {
+            is_all_stop_wind = false
+          }
+        }
       }
     }
 
@@ -58,13 +62,13 @@ fn lapses(model: Model, needed: Act, limit: F64) -> List<Finding> {
 }
 
 // Runs a stopwatch, which a gust, a blank or an overdue reading resets, and a calm reading starts.
-pub fn calm_since(model: Model, now: Int) -> Int? {
+pub fn calm_since(model: Model, gauge: Int, now: Int) -> Int? {
   var since: Int? = none, due = 0
   for t in 0..=now {
-    if model.speed(t) is some(speed) {
+    if model.speed(gauge, t) is some(speed) {
       since = if speed <= model.limits.speeds.calm { some(since else t) } else { none }
       due = t + model.limits.interval
-    } else if t >= due or model.is_blank(t) {
+    } else if t >= due or model.is_blank(gauge, t) {
       since = none
     }
   }
@@ -73,7 +77,8 @@ pub fn calm_since(model: Model, now: Int) -> Int? {
 }
 
 pub fn has_waited(model: Model, now: Int) -> Bool {
-  calm_since(model, now) is some(since) and now - since >= model.limits.wait
+  model.gauges()
+    .all(gauge => calm_since(model, gauge, now) is some(since) and now - since >= model.limits.wait)
 }
 
 fn early_restarts(model: Model) -> List<Finding> {
@@ -111,16 +116,20 @@ fn early_restarts(model: Model) -> List<Finding> {
   found
 }
 
-// Runs a stopwatch for the spell that tick `now` is in, if there is one.
+// Runs a stopwatch for the spell that tick `now` is in, if there is one. It runs for as long as any
+// gauge is in a spell of its own, which lasts until that gauge's tick in `ends`.
 pub fn spell_since(model: Model, now: Int) -> Int? {
-  var since: Int? = none, due = 0
+  var since: Int? = none, ends = List.filled(model.gauge_count, model.opened)
   for t in model.opened + 1..=now {
-    if model.reaches(t, model.limits.speeds.slow) {
-      since = since else t
-      due = t + model.limits.interval
-    } else if model.speed(t) is not none or model.is_blank(t) or t >= due {
-      since = none
+    for gauge in 0..model.gauge_count {
+      if model.reads_at_least(gauge, t, model.limits.speeds.slow) {
+        ends[gauge] = t + model.limits.interval
+      } else if model.speed(gauge, t) is not none or model.is_blank(gauge, t) {
+        ends[gauge] = t
+      }
     }
+
+    since = if ends.any(end => t < end) { some(since else t) } else { none }
   }
 
   since
@@ -152,15 +161,15 @@ fn early_speed_ups(model: Model) -> List<Finding> {
   found
 }
 
-fn gaps(model: Model) -> List<Finding> {
+fn gaps(model: Model, gauge: Int) -> List<Finding> {
   var marks = List<Int>(), blanks = List<Int>()
   for t in 0..model.ticks.size {
-    if model.speed(t) is not none { marks.push(t) }
-    if model.is_blank(t) { blanks.push(t) }
+    if model.speed(gauge, t) is not none { marks.push(t) }
+    if model.is_blank(gauge, t) { blanks.push(t) }
   }
 
   if marks.is_empty() {
-    return [:gap(Gap { from: model.opened, until: model.closed })]
+    return [:gap(Gap { gauge, from: model.opened, until: model.closed })]
   }
 
   marks = [model.opened] + marks + [model.closed]
@@ -168,7 +177,7 @@ fn gaps(model: Model) -> List<Finding> {
   for i in 1..marks.size {
     if marks[i] > marks[i - 1] + model.limits.interval
         or blanks.any(t => marks[i - 1] <= t <= marks[i]) {
-      found.push(:gap(Gap { from: marks[i - 1], until: marks[i] }))
+      found.push(:gap(Gap { gauge, from: marks[i - 1], until: marks[i] }))
     }
   }
 
@@ -178,7 +187,7 @@ fn gaps(model: Model) -> List<Finding> {
 pub fn expected_findings(model: Model) -> List<Finding> {
   findings = lapses(model, :slow, model.limits.speeds.slow)
     + lapses(model, :stop, model.limits.speeds.stop)
-    + gaps(model)
+    + model.gauges().flat_map(gauge => gaps(model, gauge))
     + early_restarts(model)
     + early_speed_ups(model)
   findings.sorted_by(finding => match finding {
@@ -213,6 +222,7 @@ pub fn program_findings(model: Model) -> List<Finding> {
       overrun: speed_up.overrun(today.policy) / timing.tick,
     })
     :gap(gap) => Finding.gap(Gap {
+      gauge: gap.gauge,
       from: timing.tick_at(gap.span.from),
       until: timing.tick_at(gap.span.until),
     })
@@ -220,7 +230,7 @@ pub fn program_findings(model: Model) -> List<Finding> {
 }
 
 test "the findings match the model's" (seed: u64, limits: Limits) {
-  model = random_model(seed, limits)
+  model = random_model(seed, limits, gauge_count: each(1..=3))
   expect program_findings(model) == expected_findings(model)
 }
 
@@ -228,19 +238,23 @@ test "a blank is in a gap if the lift was open, and no wait passes over it" (
   seed: u64,
   limits: Limits,
 ) {
-  model = random_model(seed, limits)
+  model = random_model(seed, limits, gauge_count: each(1..=3))
   today = model.day()
   findings = program_findings(model)
-  for t in 0..model.ticks.size {
-    if not model.is_blank(t) { continue }
+  for gauge in model.gauges() {
+    for t in 0..model.ticks.size {
+      if not model.is_blank(gauge, t) { continue }
 
-    if model.opened <= t <= model.closed {
-      expect findings.any(finding => finding is :gap(gap) and gap.from <= t <= gap.until)
-    }
+      if model.opened <= t <= model.closed {
+        expect findings.any(
+          finding => finding is :gap(gap) and gap.gauge == gauge and gap.from <= t <= gap.until
+        )
+      }
 
-    for now in t..=t + limits.wait {
-      at = model.timing.start + model.timing.tick * now
-      expect not calm.has_waited(today.gauges.all[0].wind, at, today.policy)
+      for now in t..=t + limits.wait {
+        at = model.timing.start + model.timing.tick * now
+        expect not calm.all_have_waited(today.gauges, at, today.policy)
+      }
     }
   }
 }
@@ -248,9 +262,10 @@ test "a blank is in a gap if the lift was open, and no wait passes over it" (
 // Otherwise the tests above could pass on days when nothing happens.
 test "with any speeds, the random days have every kind of finding" {
   limits = Limits { speeds: each(Speeds.all), react: 1, wait: 3, interval: 2 }
+  gauge_count = each(1..=3)
   var findings = List<Finding>()
   for seed in 0..20 {
-    findings += expected_findings(random_model(u64(seed), limits))
+    findings += expected_findings(random_model(u64(seed), limits, gauge_count))
   }
 
   expect findings.any(finding => finding is :lapse(Lapse { needed: :stop, is_missed: true, .. }))

@@ -1,9 +1,9 @@
 // Runs the real main on random days, and compares all that it prints with a report that's written
 // from the model's findings. Nothing here calls the program's own rules or wording.
-import server/scenarios { CommandResult, run_command }
+import server/scenarios { CommandResult, run_command, write_file }
 import ./main
 import ./model { Finding, Gap, Lapse, Restart, SpeedUp, calm_since, expected_findings }
-import ./random_days { Limits, Model, random_model }
+import ./random_days { Limits, Model, gauge_name, random_model }
 
 // The report uses the offset of the log's first row.
 fn when(model: Model, t: Int) -> Text { model.timing.written(t, row: 0) }
@@ -19,30 +19,45 @@ fn length(model: Model, ticks: Int) -> Text {
   parts.filter(((amount, _)) => amount > 0.0).map(((amount, unit)) => "{amount}{unit}").join("")
 }
 
-fn speed_at(model: Model, t: Int) -> F64 { model.speed(t) else panic("that tick has a reading") }
+data Reading { t: Int, gauge: Int, speed: F64 }
 
-// Returns the ticks in `from..=until` that have a reading of at least `limit`.
-fn readings(model: Model, from: Int, until: Int, limit: F64 = 0.0) -> List<Int> {
-  var ticks = List<Int>()
+// Returns the readings of at least `limit` in `from..=until`.
+fn readings(model: Model, from: Int, until: Int, limit: F64 = 0.0) -> List<Reading> {
+  var found = List<Reading>()
   for t in from..=until {
-    if model.reaches(t, limit) { ticks.push(t) }
+    for gauge in model.gauges() {
+      if model.speed(gauge, t) is some(speed) and speed >= limit {
+        found.push(Reading { t, gauge, speed })
+      }
+    }
   }
 
-  ticks
+  found
 }
 
-fn peak(model: Model, ticks: [Int]) -> Int? { ticks.sorted_by(t => -speed_at(model, t)).first() }
+fn own_readings(model: Model, gauge: Int, from: Int, until: Int) -> List<Reading> {
+  readings(model, from, until).filter(reading => reading.gauge == gauge)
+}
 
-fn listing(model: Model, ticks: [Int], is_whole: Bool) -> List<Text> {
+fn peak(listed: [Reading]) -> Reading? { listed.sorted_by(reading => -reading.speed).first() }
+
+// Returns words that are only printed if there are several gauges.
+fn if_several(model: Model, words: Str) -> Text {
+  if model.gauge_count > 1 { words } else { "" }
+}
+
+fn listing(model: Model, listed: [Reading], is_whole: Bool) -> List<Text> {
   var lines = List<Text>(), next = 0
-  for index, t in ticks {
-    if is_whole or index < 4 or index >= ticks.size - 4 or t == peak(model, ticks) {
+  for index, reading in listed {
+    if is_whole or index < 4 or index >= listed.size - 4 or reading == peak(listed) {
       if index > next {
         lines.push("    ... {index - next} more (see --all-readings)")
       }
 
-      line = 2 + model.ticks[..t].count(tick => tick.sample is not :silent)
-      lines.push("    {when(model, t)}  {"{speed_at(model, t)}".pad_start(5)}  (line {line})")
+      Reading { t, gauge, speed } = reading
+      line = 2 + model.ticks[..t].count(tick => tick.samples[gauge] is not :silent)
+      file = if_several(model, "{gauge_name(gauge)} ")
+      lines.push("    {when(model, t)}  {"{speed}".pad_start(5)}  ({file}line {line})")
       next = index + 1
     }
   }
@@ -50,15 +65,18 @@ fn listing(model: Model, ticks: [Int], is_whole: Bool) -> List<Text> {
   lines
 }
 
+fn gauge_line(model: Model, gauge: Int) -> Text {
+  own = own_readings(model, gauge, 0, model.ticks.size)
+  file = if_several(model, " in {gauge_name(gauge)}")
+  top = peak(own) else return "Readings:   none{file}"
+  "Readings:   {own.size}{file}, with a peak of {top.speed} at {when(model, top.t)}"
+}
+
 fn heading(model: Model) -> List<Text> {
   Limits { speeds, react, wait, interval } = model.limits
-  ticks = readings(model, 0, model.ticks.size)
   [
     "Lift open:  {when(model, model.opened)} to {when(model, model.closed)}",
-    match peak(model, ticks) {
-      some(t) => "Readings:   {ticks.size}, with a peak of {speed_at(model, t)} at {when(model, t)}"
-      none => "Readings:   none"
-    },
+    model.gauges().map(gauge => gauge_line(model, gauge)).join("\n"),
     "Speeds:     slow at {speeds.slow}, stop at {speeds.stop}, calm up to {speeds.calm}",
     "Times:      {length(model, react)} to react, a reading every {length(model, interval)}, "
       + "a wait of {length(model, wait)}",
@@ -72,11 +90,12 @@ fn lapse_lines(model: Model, lapse: Lapse, is_whole: Bool) -> List<Text> {
     ("SLOWDOWN", "slowed or stopped", model.limits.speeds.slow)
   }
 
+  listed = readings(model, lapse.first, lapse.last, limit)
   deadline = lapse.first + model.limits.react
   response = when(model, lapse.response)
   lines: List<Text> = [
     "{if lapse.is_missed { "MISSED" } else { "LATE" }} {title}  {when(model, lapse.first)}",
-    "  The wind read {speed_at(model, lapse.first)}, "
+    "  The wind read {listed[0].speed}, "
       + "so the lift had to be {needed} by {when(model, deadline)}.",
     if lapse.is_missed {
       "  There was no response. It wasn't {needed} until {response}."
@@ -85,7 +104,7 @@ fn lapse_lines(model: Model, lapse: Lapse, is_whole: Bool) -> List<Text> {
     },
     "  Readings of {limit} or more:",
   ]
-  lines + listing(model, readings(model, lapse.first, lapse.last, limit), is_whole)
+  lines + listing(model, listed, is_whole)
 }
 
 fn restart_lines(model: Model, restart: Restart, is_whole: Bool) -> List<Text> {
@@ -98,9 +117,19 @@ fn restart_lines(model: Model, restart: Restart, is_whole: Bool) -> List<Text> {
         + "and this reading called for a stop:"
     }
   )
-  lines += listing(model, [restart.cause], is_whole)
+  causes = readings(model, restart.cause, restart.cause, model.limits.speeds.stop)
+  lines += listing(model, causes.last_items(1), is_whole)
 
-  since = calm_since(model, restart.at)
+  // The shortest calm is the one that began last, or hasn't begun.
+  starts = model.gauges().map(each_gauge => calm_since(model, each_gauge, restart.at))
+  gauge = starts.find(none)
+    else starts.find(starts.filter_map(start => start).max())
+    else panic("there's a gauge")
+  if model.gauge_count > 1 {
+    lines.push("  The shortest calm was in {gauge_name(gauge)}.")
+  }
+
+  since = starts[gauge]
   lines.push(match since {
     some(start) => "  The wind had been calm for {length(model, restart.at - start)}, "
       + "which is {length(model, start + model.limits.wait - restart.at)} short of the wait."
@@ -109,18 +138,25 @@ fn restart_lines(model: Model, restart: Restart, is_whole: Bool) -> List<Text> {
 
   // The last tick that's known not to be part of the calm, and the last reading by then.
   broken = if since is some(start) { start - 1 } else { restart.at }
-  before = readings(model, 0, broken).last() else panic("the stop had a cause")
+  before = own_readings(model, gauge, 0, broken).last().map(reading => reading.t)
+  lines.push(match before {
+    some(t) => break_line(model, gauge, t, broken)
+    none => "  The wait couldn't start before that gauge's first reading."
+  })
+
+  listed = own_readings(model, gauge, before else 0, restart.at)
+  if not listed.is_empty() { lines.push("  Readings up to the restart:") }
+  lines + listing(model, listed, is_whole)
+}
+
+fn break_line(model: Model, gauge: Int, before: Int, broken: Int) -> Text {
   var due = before + 1
-  while due < before + model.limits.interval and not model.is_blank(due) { due += 1 }
-  lines.push(
-    if due <= broken {
-      "  The wait last started over with the missing reading due at {when(model, due)}."
-    } else {
-      "  The wait last started over with the gust at {when(model, before)}."
-    }
-  )
-  lines.push("  Readings up to the restart:")
-  lines + listing(model, readings(model, before, restart.at), is_whole)
+  while due < before + model.limits.interval and not model.is_blank(gauge, due) { due += 1 }
+  if due <= broken {
+    "  The wait last started over with the missing reading due at {when(model, due)}."
+  } else {
+    "  The wait last started over with the gust at {when(model, before)}."
+  }
 }
 
 fn speed_up_lines(model: Model, speed_up: SpeedUp, is_whole: Bool) -> List<Text> {
@@ -132,13 +168,14 @@ fn speed_up_lines(model: Model, speed_up: SpeedUp, is_whole: Bool) -> List<Text>
       + "after the time to react.",
     "  Readings of {slow} or more:",
   ]
-  latest = readings(model, 0, speed_up.at).last() else panic("a spell starts with a reading")
-  lines + listing(model, readings(model, latest, speed_up.until - 1), is_whole)
+  latest = readings(model, speed_up.since, speed_up.at, slow).last()
+    else panic("a spell starts with a reading")
+  lines + listing(model, readings(model, latest.t, speed_up.until - 1, slow), is_whole)
 }
 
 fn gap_lines(model: Model, gap: Gap) -> List<Text> {
   var lines: List<Text> = [
-    "GAP  {when(model, gap.from)}",
+    "GAP  {when(model, gap.from)}" + if_several(model, "  {gauge_name(gap.gauge)}"),
     "  No readings for {length(model, gap.until - gap.from)}, until {when(model, gap.until)}. "
       + "The wind in that time is unknown.",
   ]
@@ -191,16 +228,16 @@ fn command_line(model: Model, is_whole: Bool) -> Text {
   tick = model.timing.tick.micros()
   "wind.csv log.csv --slow {speeds.slow} --stop {speeds.stop} --calm {speeds.calm} "
     + "--react {react * tick}us --interval {interval * tick}us --wait {wait * tick}us"
+    + model.gauges()[1..].map(gauge => " --gauge {gauge_name(gauge)}").join("")
     + if is_whole { " --all-readings" } else { "" }
 }
 
 test "the report and the exit code match the model's" (seed: u64, limits: Limits, is_whole: Bool)
     with scenarios {
-  model = random_model(seed, limits)
+  model = random_model(seed, limits, gauge_count: each(1..=3))
   findings = expected_findings(model)
-  gauge = model.wind_text()
-  log = model.log_text()
-  scenarios.run(main.main, autostart: false, files: [("wind.csv", gauge), ("log.csv", log)], () => {
+  scenarios.run(main.main, autostart: false, () => {
+    for (name, text) in model.files() { write_file(name, text) }
     expect run_command(command_line(model, is_whole)) == CommandResult {
       exit_code: if findings.is_empty() { 0 } else { 1 },
       stdout: expected_report(model, findings, is_whole),

@@ -34,25 +34,44 @@ pub table Act | caution: Int {
   stop        | 2
 }
 
-// What the gauge and the operator did in one tick.
-pub data Tick { sample: Sample, acts: List<Act> }
+// What each gauge and the operator did in one tick.
+pub data Tick { samples: List<Sample>, acts: List<Act> }
 
 // A file's rows take turns with `offsets`, which are in minutes. With none, its times are local.
 pub data Timing { start: Moment, tick: Duration, offsets: List<Int> }
 
-// The lift opens in tick `opened`, and closes in tick `closed`. The gauge may run for longer.
-pub data Model { ticks: List<Tick>, opened: Int, closed: Int, limits: Limits, timing: Timing }
-
-pub fn Model.speed(self, t: Int) -> F64? {
-  if (try @ticks.get(t)).sample is :reading(speed) { speed } else { none }
+// The lift opens in tick `opened`, and closes in tick `closed`. The gauges may run for longer.
+pub data Model {
+  gauge_count: Int,
+  ticks: List<Tick>,
+  opened: Int,
+  closed: Int,
+  limits: Limits,
+  timing: Timing,
 }
 
-pub fn Model.is_blank(self, t: Int) -> Bool {
-  @ticks.get(t) is some(tick) and tick.sample is :blank(_)
+// Returns the gauges' positions.
+pub fn Model.gauges(self) -> List<Int> { List.filled_by(@gauge_count, gauge => gauge) }
+
+pub fn gauge_name(gauge: Int) -> Text {
+  if gauge == 0 { "wind.csv" } else { "tower{gauge}.csv" }
 }
 
+pub fn Model.speed(self, gauge: Int, t: Int) -> F64? {
+  if (try @ticks.get(t)).samples[gauge] is :reading(speed) { speed } else { none }
+}
+
+pub fn Model.is_blank(self, gauge: Int, t: Int) -> Bool {
+  @ticks.get(t) is some(tick) and tick.samples[gauge] is :blank(_)
+}
+
+pub fn Model.reads_at_least(self, gauge: Int, t: Int, limit: F64) -> Bool {
+  @speed(gauge, t) is some(speed) and speed >= limit
+}
+
+// Some gauge reads the limit or more.
 pub fn Model.reaches(self, t: Int, limit: F64) -> Bool {
-  @speed(t) is some(speed) and speed >= limit
+  @gauges().any(gauge => @reads_at_least(gauge, t, limit))
 }
 
 pub fn Model.acts(self, t: Int) -> List<Act> {
@@ -61,18 +80,38 @@ pub fn Model.acts(self, t: Int) -> List<Act> {
 
 // Most ticks are quiet ones for the operator, and the wind tends to stay as it is, so that a day
 // has long stops and long calms.
-pub fn random_model(seed: u64, limits: Limits) -> Model {
+pub fn random_model(seed: u64, limits: Limits, gauge_count: Int = 1) -> Model {
   var rng = random.new(seed), ticks = List<Tick>(), sample = Sample.reading(0.0)
   samples = samples_for(limits.speeds)
   for _ in 0..rng.below(60) {
     if rng.below(2) == 0 { sample = samples[rng.below(samples.size)] }
     var acts = List<Act>()
     while rng.below(5) == 0 { acts.push(Act.all[rng.below(Act.all.size)]) }
-    ticks.push(Tick { sample, acts })
+    ticks.push(Tick { samples: [sample], acts })
   }
 
   opened = rng.below(12) - 4
-  Model { ticks, opened, closed: opened + rng.below(60), limits, timing: random_timing(edit rng) }
+  closed = opened + rng.below(60)
+  timing = random_timing(edit rng)
+  for _ in 1..gauge_count { add_tower(edit ticks, limits, edit rng) }
+  Model { gauge_count, ticks, opened, closed, limits, timing }
+}
+
+// A tower's gauge may start late, and keeps its own beat. Some are sheltered, or else a day with
+// several would seldom be calm on all of them.
+fn add_tower(edit ticks: List<Tick>, limits: Limits, edit rng: random.Rng) {
+  samples = samples_for(limits.speeds)
+  start = rng.below([1, 4, 60][rng.below(3)])
+  period = 1 + rng.below(limits.interval)
+  shelter = [1, 2, 8][rng.below(3)]
+  var sample = Sample.reading(0.0)
+  for t in 0..ticks.size {
+    if rng.below(2) == 0 {
+      sample = if rng.below(shelter) == 0 { samples[rng.below(samples.size)] } else { samples[0] }
+    }
+
+    ticks[t].samples.push(if t >= start and (t - start) % period == 0 { sample } else { :silent })
+  }
 }
 
 // The speeds lie on and beside the limits. Calm ones come twice, so that some waits are served.
@@ -128,16 +167,16 @@ pub fn Timing.written(self, t: Int, row: Int) -> Text {
   "{time.date(shown)} {digits}{fraction}{suffix}"
 }
 
-pub fn Model.wind_text(self) -> Text {
+pub fn Model.wind_text(self, gauge: Int) -> Text {
   var text = "time,speed\n"
   for t, tick in @ticks {
-    cell = match tick.sample {
+    cell = match tick.samples[gauge] {
       :silent => continue
       :blank(filler) => filler
       :reading(speed) => "{speed}"
     }
 
-    text.add("{@timing.written(t, row: t + 1)},{cell}\n")
+    text.add("{@timing.written(t, row: t + 1 + gauge)},{cell}\n")
   }
 
   text
@@ -152,11 +191,21 @@ pub fn Model.log_text(self) -> Text {
   text + "{@timing.written(@closed, row: 1)},close\n"
 }
 
+// Returns each file's name and text, with the log first.
+pub fn Model.files(self) -> List<(Text, Text)> {
+  var files: List<(Text, Text)> = [("log.csv", @log_text())]
+  for gauge in @gauges() { files.push((gauge_name(gauge), @wind_text(gauge))) }
+  files
+}
+
 // Has the program read the day's files.
 pub fn Model.day(self) -> Day {
   log = lift.parse(@log_text())
   Day {
-    gauges: Gauges([Gauge { name: "wind.csv", wind: wind.parse(@wind_text(), log.zone) }]),
+    gauges: Gauges(@gauges().map(gauge => Gauge {
+      name: gauge_name(gauge),
+      wind: wind.parse(@wind_text(gauge), log.zone),
+    })),
     log,
     policy: Policy {
       slow: @limits.speeds.slow,
