@@ -7,14 +7,19 @@ import ./wind { Reading, Wind }
 // `until` is the number of readings taken by then, and `from` equals it if there was no calm.
 pub data Calm { from: Size, until: Size }
 
+// Looks back no further than the wait needs, since a sheltered gauge may have been calm for weeks.
 pub fn calm_before(wind: Wind, at: Moment, policy: Policy) -> Calm {
-  claim is_longest_calm(result, wind, at, policy)
+  claim is_calm_before(result, wind, at, policy)
 
   until = wind.readings.partition_point(reading => reading.at <= at)
-  var from = until
-  while from > 0 and extends_calm(wind, from - 1, until, at, policy) { from -= 1 }
+  var calm = Calm { from: until, until }
+  while calm.from > 0
+      and not calm.serves_wait(wind, at, policy)
+      and extends_calm(wind, calm.from - 1, until, at, policy) {
+    calm.from -= 1
+  }
 
-  Calm { from, until }
+  calm
 }
 
 fn extends_calm(wind: Wind, index: Size, until: Size, at: Moment, policy: Policy) -> Bool {
@@ -37,7 +42,8 @@ pub type Break = gust(at: Moment) | missing_reading(due: Moment)
 // Says what last started the wait over.
 pub fn Calm.last_break(self, wind: Wind, at: Moment, policy: Policy) -> Break {
   require @from > 0
-  proved require @from > 0 and is_longest_calm(self, wind, at, policy)
+  proved require @from > 0 and is_calm_before(self, wind, at, policy)
+  proved require not was_calm_for_wait(wind, at, policy)
 
   // A gust that's blamed was really read, and a reading that's blamed was really due and missing.
   claim match result {
@@ -63,9 +69,17 @@ pub fn Calm.length(self, wind: Wind, at: Moment) -> Duration? {
   if @from < @until { at - wind.readings[@from].at } else { none }
 }
 
-// Returns the position of the gauge with the shortest calm, or of the first if there's a tie.
+fn Calm.serves_wait(self, wind: Wind, at: Moment, policy: Policy) -> Bool {
+  @length(wind, at) is some(length) and length >= policy.wait
+}
+
+// Returns the position of the gauge with the shortest calm, or of the first if there's a tie. One
+// has to have fallen short, since calms that served the wait aren't measured to their start.
 pub fn shortest_calm(gauges: Gauges, at: Moment, policy: Policy) -> Size {
-  require not gauges.all.is_empty()
+  proved require not all_were_calm_for_wait(gauges, at, policy)
+
+  // The gauge that's blamed really fell short.
+  claim result < gauges.all.size and not was_calm_for_wait(gauges.all[result].wind, at, policy)
 
   // Having no calm at all is shorter than 0s.
   gauges.all.find_min_by(
@@ -118,12 +132,12 @@ pub fn has_waited(wind: Wind, at: Moment, policy: Policy) -> Bool {
 
   prove every blank in wind.blanks { not is_known_calm(wind, blank.micros(), policy) }
 
-  calm.length(wind, at) is some(length) and length >= policy.wait
+  calm.serves_wait(wind, at, policy)
 }
 
 // At each instant of a calm, the latest reading is one of the calm's own.
 proof fn calm_is_known(calm: Calm, wind: Wind, at: Moment, policy: Policy, instant: Int) {
-  require is_longest_calm(calm, wind, at, policy) and calm.from < calm.until
+  require is_calm_before(calm, wind, at, policy) and calm.from < calm.until
   require wind.readings[calm.from].at.micros() <= instant <= at.micros()
   claim is_known_calm(wind, instant, policy)
 
@@ -131,12 +145,14 @@ proof fn calm_is_known(calm: Calm, wind: Wind, at: Moment, policy: Policy, insta
   prove is_latest(wind.readings, latest, instant) and calm.from <= latest < calm.until
 }
 
-spec fn is_longest_calm(calm: Calm, wind: Wind, at: Moment, policy: Policy) -> Bool {
+spec fn is_calm_before(calm: Calm, wind: Wind, at: Moment, policy: Policy) -> Bool {
   readings = wind.readings
   calm.from <= calm.until <= readings.size
     and (every i in 0..readings.size { (readings[i].at <= at) == (i < calm.until) })
     and (every i in calm.from..calm.until { extends_calm(wind, i, calm.until, at, policy) })
-    and (calm.from == 0 or not extends_calm(wind, calm.from - 1, calm.until, at, policy))
+    and (calm.from == 0
+      or calm.serves_wait(wind, at, policy)
+      or not extends_calm(wind, calm.from - 1, calm.until, at, policy))
 }
 
 // The rule itself, for the claims: each gauge was known to be calm at every instant of the wait.

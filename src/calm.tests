@@ -66,3 +66,8 @@ test "no calm at all is shorter than 0s, and a tie goes to the first gauge" {
   expect shortest_at(20, "10:5 20:5 | 5:31 15:5 | 15:5") == 1
   expect shortest_at(20, "20:31 |") == 0
 }
+
+test "a calm is followed back no further than the wait needs" {
+  today = day("-20:5 -10:5 0:5 {minute_of_calm}", "0:open 900:close")
+  expect calm_before(today.gauges.all[0].wind, at(70), today.policy) == Calm { from: 3, until: 10 }
+}

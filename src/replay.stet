@@ -56,8 +56,9 @@ pub fn Day.findings(self) -> List<Finding> {
 pub spec fn is_about(finding: Finding, day: Day) -> Bool {
   match finding {
     :lapse(lapse) => lapse.first <= lapse.last < day.gauges.readings.size
-    :early_restart(restart) =>
-      is_last_stop_wind(day.gauges.readings, restart.cause, restart.stop.until, day.policy)
+    :early_restart(restart) => is_last_stop_wind(
+      day.gauges.readings, restart.cause, restart.stop.until, day.policy,
+    ) and not all_were_calm_for_wait(day.gauges, restart.stop.until, day.policy)
     :early_speed_up(speed_up) => speed_up.at < speed_up.until
       and any reading in day.gauges.readings {
         reading.at <= speed_up.at and reading.speed >= day.policy.slow

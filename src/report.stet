@@ -1,10 +1,10 @@
 // Words a day's findings for the safety manager.
 import time
-import ./calm
+import ./calm { was_calm_for_wait }
 import ./gauges { GaugeReading, taken_by }
 import ./replay { Day, Finding, is_about }
 import ./responses { Lapse }
-import ./restarts { EarlyRestart, is_last_stop_wind }
+import ./restarts { EarlyRestart }
 import ./speed_ups { EarlySpeedUp }
 import ./wind { Gap }
 
@@ -160,9 +160,7 @@ fn Report.add_lapse(edit self, lapse: Lapse) {
 }
 
 fn Report.add_early_restart(edit self, restart: EarlyRestart) {
-  proved require is_last_stop_wind(
-    @day.gauges.readings, restart.cause, restart.stop.until, @day.policy,
-  )
+  proved require is_about(:early_restart(restart), @day)
 
   stop = restart.stop
   stopped = if stop.until == @day.log.opened() {
@@ -178,6 +176,9 @@ fn Report.add_early_restart(edit self, restart: EarlyRestart) {
 
 // Says how much of the wait one gauge had served at a restart.
 fn Report.add_wait(edit self, gauge: Size, restarted: Moment) {
+  proved require gauge < @day.gauges.all.size
+    and not was_calm_for_wait(@day.gauges.all[gauge].wind, restarted, @day.policy)
+
   wind = @day.gauges.all[gauge].wind
   policy = @day.policy
   if @day.gauges.are_several() {

@@ -64,6 +64,26 @@ Early speed-ups:   0
 Gaps in readings:  672
 END
 
+# The same weeks with two towers. One reads half a second later, and has a gust during each wait. The
+# other is calm throughout, so each restart has up to four weeks of unbroken calm behind it.
+awk 'BEGIN {
+  print "time,speed" > "mid.csv"
+  print "time,speed" > "base.csv"
+  for (day = 1; day <= 28; day++) for (hour = 0; hour < 24; hour++) {
+    for (minute = 0; minute < 60; minute++) {
+      start = sprintf("2027-02-%02d %02d:%02d", day, hour, minute)
+      for (second = 0; second < 60; second++) {
+        printf "%s:%02d.5,%s\n", start, second, (minute == 14 ? 45 : 20) > "mid.csv"
+        printf "%s:%02d,5\n", start, second > "base.csv"
+      }
+    }
+  }
+}'
+expect_exit 1 "$PROGRAM" base.csv log.csv --gauge wind.csv --gauge mid.csv \
+  --slow 40 --stop 55 --calm 30 --react 60s --interval 1s --wait 5m
+tail -n 7 out | diff totals -
+[ "$(grep -c 'The shortest calm was in mid.csv' out)" = 672 ]
+
 # The same four weeks as one spell, with a slowdown of one second in each minute.
 awk 'BEGIN {
   print "time,speed" > "wind.csv"
