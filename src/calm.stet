@@ -10,6 +10,7 @@ pub data Calm { from: Size, until: Size }
 // Looks back no further than the wait needs, since a sheltered gauge may have been calm for weeks.
 pub fn calm_before(wind: Wind, at: Moment, policy: Policy) -> Calm {
   claim is_calm_before(result, wind, at, policy)
+  claim result.serves_wait(wind, at, policy) == was_calm_for_wait(wind, at, policy)
 
   until = wind.readings.partition_point(reading => reading.at <= at)
   var calm = Calm { from: until, until }
@@ -19,6 +20,7 @@ pub fn calm_before(wind: Wind, at: Moment, policy: Policy) -> Calm {
     calm.from -= 1
   }
 
+  proof serving_means_calm(calm, wind, at, policy)
   calm
 }
 
@@ -43,7 +45,7 @@ pub type Break = gust(at: Moment) | missing_reading(due: Moment)
 pub fn Calm.last_break(self, wind: Wind, at: Moment, policy: Policy) -> Break {
   require @from > 0
   proved require @from > 0 and is_calm_before(self, wind, at, policy)
-  proved require not was_calm_for_wait(wind, at, policy)
+  proved require not @serves_wait(wind, at, policy)
 
   // A gust that's blamed was really read, and a reading that's blamed was really due and missing.
   claim match result {
@@ -69,7 +71,7 @@ pub fn Calm.length(self, wind: Wind, at: Moment) -> Duration? {
   if @from < @until { at - wind.readings[@from].at } else { none }
 }
 
-fn Calm.serves_wait(self, wind: Wind, at: Moment, policy: Policy) -> Bool {
+pub fn Calm.serves_wait(self, wind: Wind, at: Moment, policy: Policy) -> Bool {
   @length(wind, at) is some(length) and length >= policy.wait
 }
 
@@ -81,10 +83,19 @@ pub fn shortest_calm(gauges: Gauges, at: Moment, policy: Policy) -> Size {
   // The gauge that's blamed really fell short.
   claim result < gauges.all.size and not was_calm_for_wait(gauges.all[result].wind, at, policy)
 
-  // Having no calm at all is shorter than 0s.
-  gauges.all.find_min_by(
-    gauge => calm_before(gauge.wind, at, policy).length(gauge.wind, at) else -1us
-  ) else panic("there's a gauge")
+  lengths = gauges.all.map(gauge => calm_length(gauge.wind, at, policy))
+  prove every g in 0..gauges.all.size {
+    (lengths[g] >= policy.wait) == was_calm_for_wait(gauges.all[g].wind, at, policy)
+  }
+
+  lengths.find_min_by(length => length) else panic("a gauge fell short")
+}
+
+// Returns the calm's length, or less than 0s if there's no calm at all.
+fn calm_length(wind: Wind, at: Moment, policy: Policy) -> Duration {
+  claim (result >= policy.wait) == was_calm_for_wait(wind, at, policy)
+
+  calm_before(wind, at, policy).length(wind, at) else -1us
 }
 
 // Each gauge has to serve the wait by its own readings.
@@ -116,23 +127,26 @@ pub fn has_waited(wind: Wind, at: Moment, policy: Policy) -> Bool {
     every blank in wind.blanks { not (0s <= at - blank <= policy.wait) }
   }
 
+  prove every blank in wind.blanks { not is_known_calm(wind, blank.micros(), policy) }
   calm = calm_before(wind, at, policy)
+  calm.serves_wait(wind, at, policy)
+}
+
+proof fn serving_means_calm(calm: Calm, wind: Wind, at: Moment, policy: Policy) {
+  require is_calm_before(calm, wind, at, policy)
+  claim calm.serves_wait(wind, at, policy) == was_calm_for_wait(wind, at, policy)
 
   // If the calm is too short, the instant before it began is the one that breaks the wait.
-  spec broken_at = if calm.from < calm.until {
+  broken_at = if calm.from < calm.until {
     wind.readings[calm.from].at.micros() - 1
   } else {
     at.micros()
   }
 
-  prove not is_known_calm(wind, broken_at, policy)
+  prove calm.serves_wait(wind, at, policy) or not is_known_calm(wind, broken_at, policy)
   prove every instant in broken_at + 1..=at.micros() { is_known_calm(wind, instant, policy) } by {
     calm_is_known(calm, wind, at, policy, instant)
   }
-
-  prove every blank in wind.blanks { not is_known_calm(wind, blank.micros(), policy) }
-
-  calm.serves_wait(wind, at, policy)
 }
 
 // At each instant of a calm, the latest reading is one of the calm's own.

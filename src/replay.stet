@@ -6,7 +6,7 @@ import ./policy { Policy }
 import ./responses { Demand, Lapse, is_ignored, is_lapse, was_cautious_at }
 import ./restarts { EarlyRestart, is_early, is_last_stop_wind }
 import ./speed_ups { EarlySpeedUp, is_early_speed_up }
-import ./spells { is_windy_at, is_windy_throughout }
+import ./spells { Spell, is_windy_at, is_windy_throughout }
 import ./wind { Gap, is_gap, is_near_a_reading }
 
 pub data Day { gauges: Gauges, log: Log, policy: Policy }
@@ -217,9 +217,7 @@ pub proof fn full_speed_in_a_spell_is_blamed(day: Day, since: Moment, moment: Mo
   claim not day.findings().is_empty()
 
   Day { gauges, log, policy } = day
-  spell = spells.spells(gauges, log, policy)
-      .first_where(spell => spell.from <= moment < spell.until)
-    else return
+  spell = spells.widened(Spell { from: moment, until: moment + 1us }, gauges, log, policy)
   prove spell.from <= since
 
   i = log.changes.partition_point(change => change.at <= moment) - 1
@@ -232,9 +230,10 @@ pub proof fn full_speed_in_a_spell_is_blamed(day: Day, since: Moment, moment: Mo
     prove day.findings().has(:early_speed_up(speed_up))
   } else {
     // The lift never slowed for the spell's first reading.
-    first = gauges.readings.partition_point(reading => reading.at <= spell.from) - 1
-    prove is_windy_at(spell.from, gauges, log, policy)
-    prove first >= 0 and gauges.readings[first].at == spell.from
+    spells.starts_with_a_reading(spell, gauges, log, policy)
+    first = gauges.readings.find_where(
+      reading => reading.at == spell.from and reading.speed >= policy.slow
+    ) else return
     prove is_ignored(gauges.readings[first], log, policy, :slow)
     prove if gauges.readings[first].speed >= policy.stop {
       is_ignored(gauges.readings[first], log, policy, :stop)

@@ -13,17 +13,51 @@ pub fn early_speed_ups(gauges: Gauges, log: Log, policy: Policy) -> List<EarlySp
     result.has(speed_up) == is_early_speed_up(speed_up, gauges, log, policy)
   }
 
+  // The report can find the reading that each one's spell began with.
+  claim every speed_up in result {
+    any reading in gauges.readings { reading.at <= speed_up.at and reading.speed >= policy.slow }
+  } by {
+    spells.starts_with_a_reading(speed_up.spell, gauges, log, policy)
+  }
+
   windy = spells.spells(gauges, log, policy)
   var found = List<EarlySpeedUp>()
 
   // The last change is a stop.
   for i in 1..log.changes.size - 1 {
+    invariant every speed_up in found { is_early_speed_up(speed_up, gauges, log, policy) }
+    invariant every j in 1..i {
+      every spell in windy {
+        speed_up = EarlySpeedUp {
+          at: log.changes[j].at,
+          until: min(log.changes[j + 1].at, spell.until),
+          spell,
+        }
+
+        if log.changes[j].mode == :full_speed
+            and spell.from <= speed_up.at < speed_up.until
+            and speed_up.until - spell.from > policy.react {
+          found.has(speed_up)
+        }
+      }
+    }
+
     if log.changes[i].mode != :full_speed { continue }
 
     at = log.changes[i].at
     spell = spell_at(windy, at) else continue
     speed_up = EarlySpeedUp { at, until: min(log.changes[i + 1].at, spell.until), spell }
     if speed_up.overrun(policy) > 0s { found.push(speed_up) }
+  }
+
+  prove every spell: Spell {
+    if is_spell(spell, gauges, log, policy) { windy.has(spell) }
+  } by {
+    prove spells.is_windy_at(spell.from, gauges, log, policy)
+    if windy.first_where(other => other.from <= spell.from < other.until) is some(other) {
+      prove other.from == spell.from
+      prove other.until == spell.until
+    }
   }
 
   found

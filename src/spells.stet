@@ -18,7 +18,27 @@ pub fn spells(gauges: Gauges, log: Log, policy: Policy) -> List<Spell> {
 
   claim are_apart(result)
 
-  joined(gauges.all.flat_map(gauge => own_spells(gauge.wind, log, policy)))
+  var separate = List<Spell>()
+  for index, gauge in gauges.all {
+    invariant every spell in separate { spell.from < spell.until }
+    invariant every moment: Moment {
+      covers(separate, moment)
+        == any g in 0..index { shows_wind_at(moment, gauges.all[g].wind, log, policy) }
+    }
+
+    separate += own_spells(gauge.wind, log, policy)
+  }
+
+  found = joined(separate)
+  prove every moment: Moment {
+    covers(found, moment) == is_windy_at(moment, gauges, log, policy)
+  }
+
+  prove every spell in found {
+    not covers(found, spell.from - 1us) and not covers(found, spell.until)
+  }
+
+  found
 }
 
 // Makes one spell of those that overlap or touch.
@@ -28,8 +48,20 @@ fn joined(spells: [Spell]) -> List<Spell> {
   claim every spell in result { spell.from < spell.until }
   claim are_apart(result)
 
+  sorted = spells.sorted_by(spell => spell.from)
+  prove every moment: Moment { covers(sorted, moment) == covers(spells, moment) }
+
   var found = List<Spell>()
-  for spell in spells.sorted_by(spell => spell.from) {
+  for index, spell in sorted {
+    invariant are_apart(found)
+    invariant every earlier in found {
+      earlier.from < earlier.until and index > 0 and earlier.from <= sorted[index - 1].from
+    }
+
+    invariant every moment: Moment {
+      covers(found, moment) == any i in 0..index { sorted[i].from <= moment < sorted[i].until }
+    }
+
     if edit found.last() is some(last) and spell.from <= last.until {
       last.until = max(last.until, spell.until)
     } else {
@@ -86,6 +118,45 @@ spec fn is_before(moment: Moment, wind: Wind, index: Int) -> Bool {
   not (0 <= index < wind.readings.size) or moment < wind.readings[index].at
 }
 
+// Any time that's windy throughout is part of a spell, which this returns.
+pub spec fn widened(part: Spell, gauges: Gauges, log: Log, policy: Policy) -> Spell {
+  require log.changes[0].at < part.from < part.until <= log.closed
+  require is_windy_throughout(part.from, part.until, gauges, log, policy)
+  claim is_spell(result, gauges, log, policy)
+    and result.from <= part.from
+    and part.until <= result.until
+  decreases part.from.micros()
+    - log.changes[0].at.micros()
+    + log.closed.micros()
+    - part.until.micros()
+
+  if is_windy_at(part.from - 1us, gauges, log, policy) {
+    widened(Spell { ..part, from: part.from - 1us }, gauges, log, policy)
+  } else if is_windy_at(part.until, gauges, log, policy) {
+    widened(Spell { ..part, until: part.until + 1us }, gauges, log, policy)
+  } else {
+    part
+  }
+}
+
+// A spell starts with a windy reading that was taken after the opening.
+pub proof fn starts_with_a_reading(spell: Spell, gauges: Gauges, log: Log, policy: Policy) {
+  require is_spell(spell, gauges, log, policy)
+  claim spell.from > log.changes[0].at
+  claim any reading in gauges.readings { reading.at == spell.from and reading.speed >= policy.slow }
+
+  prove is_windy_at(spell.from, gauges, log, policy)
+  prove every g in 0..gauges.all.size {
+    if shows_wind_at(spell.from, gauges.all[g].wind, log, policy) {
+      any own in gauges.all[g].wind.readings {
+        own.at == spell.from and own.speed >= policy.slow and own.at > log.changes[0].at
+      }
+    }
+  } by {
+    prove not shows_wind_at(spell.from - 1us, gauges.all[g].wind, log, policy)
+  }
+}
+
 spec fn covers(spells: [Spell], moment: Moment) -> Bool {
   any spell in spells { spell.from <= moment < spell.until }
 }
@@ -118,6 +189,7 @@ pub spec fn is_windy_throughout(
 }
 
 pub spec fn is_windy_at(moment: Moment, gauges: Gauges, log: Log, policy: Policy) -> Bool {
+  opaque
   any gauge in gauges.all { shows_wind_at(moment, gauge.wind, log, policy) }
 }
 
