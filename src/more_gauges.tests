@@ -1,7 +1,5 @@
 // Adding a gauge never hides a fault, and the gauges' order never changes the totals.
-import ./gauges { Gauges }
 import ./random_days { Limits, random_model }
-import ./replay { Day, Finding }
 import ./report
 
 // Returns the day as it would be with just the gauges at `positions`, in that order.

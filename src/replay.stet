@@ -131,7 +131,7 @@ fn Day.early_speed_ups(self) -> List<EarlySpeedUp> {
   speed_ups.early_speed_ups(@gauges, @log, @policy)
 }
 
-fn Day.lapses(self) -> List<Lapse> {
+pub fn Day.lapses(self) -> List<Lapse> {
   // Wind that was ignored is always reported, even though some slowdowns are left out.
   claim every i in 0..@gauges.readings.size {
     if is_ignored(@gauges.readings[i], @log, @policy, :stop) { is_reported(i, :stop, result) }
