@@ -45,20 +45,7 @@ pub fn Lapse.is_missed(self, gauges: Gauges, log: Log, policy: Policy) -> Bool {
 }
 
 pub fn lapses(gauges: Gauges, log: Log, policy: Policy, demand: Demand) -> List<Lapse> {
-  // Every reading that was ignored is part of a lapse.
-  claim every i in 0..gauges.readings.size {
-    if is_ignored(gauges.readings[i], log, policy, demand) {
-      any lapse in result { lapse.first <= i <= lapse.last }
-    }
-  }
-
-  // Every lapse is one whole stretch of ignored wind, with the response that it really got.
-  claim every lapse in result {
-    lapse.demand == demand and is_lapse(lapse, gauges.readings, log, policy)
-  }
-
-  // No reading is part of two.
-  claim every k in 1..result.size { result[k - 1].last < result[k].first }
+  claim are_the_lapses(result, gauges.readings, log, policy, demand)
 
   var found = List<Lapse>()
   for index, reading in gauges.readings {
@@ -67,6 +54,16 @@ pub fn lapses(gauges: Gauges, log: Log, policy: Policy, demand: Demand) -> List<
         and lapse.last < index
         and is_stretch(lapse, gauges.readings, log, policy)
         and is_complete(lapse, gauges.readings, index, policy)
+    }
+
+    invariant every i in 0..index {
+      if is_ignored(gauges.readings[i], log, policy, demand) {
+        any lapse in found { lapse.first <= i <= lapse.last }
+      }
+    }
+
+    invariant every j in 0..found.size {
+      every k in j + 1..found.size { found[j].last < found[k].first }
     }
 
     invariant every k in 0..found.size - 1 {
@@ -114,6 +111,33 @@ pub spec fn is_ignored(reading: GaugeReading, log: Log, policy: Policy, demand: 
     }
 }
 
+pub spec fn are_the_lapses(
+  lapses: [Lapse],
+  readings: [GaugeReading],
+  log: Log,
+  policy: Policy,
+  demand: Demand,
+) -> Bool {
+  // Every reading that was ignored is part of a lapse.
+  are_complete = every i in 0..readings.size {
+    if is_ignored(readings[i], log, policy, demand) {
+      any lapse in lapses { lapse.first <= i <= lapse.last }
+    }
+  }
+
+  // Every lapse is one whole stretch of ignored wind, with the response that it really got.
+  are_real = every lapse in lapses {
+    lapse.demand == demand and is_lapse(lapse, readings, log, policy)
+  }
+
+  // No reading is part of two.
+  are_apart = every j in 0..lapses.size {
+    every k in j + 1..lapses.size { lapses[j].last < lapses[k].first }
+  }
+
+  are_complete and are_real and are_apart
+}
+
 // One whole stretch of ignored wind, for the claims.
 pub spec fn is_lapse(lapse: Lapse, readings: [GaugeReading], log: Log, policy: Policy) -> Bool {
   is_stretch(lapse, readings, log, policy) and is_complete(lapse, readings, readings.size, policy)
@@ -157,7 +181,7 @@ spec fn is_next_response(response: Moment, at: Moment, log: Log, demand: Demand)
     }
 }
 
-spec fn is_windy(reading: GaugeReading, policy: Policy, demand: Demand) -> Bool {
+pub spec fn is_windy(reading: GaugeReading, policy: Policy, demand: Demand) -> Bool {
   reading.speed >= if demand == :stop { policy.stop } else { policy.slow }
 }
 
