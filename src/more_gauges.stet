@@ -11,7 +11,7 @@ import ./spells { is_windy_at }
 import ./wind
 
 // `more` has all the gauges of `few`, in any order, and perhaps others.
-spec fn includes(more: Gauges, few: Gauges) -> Bool {
+pub spec fn includes(more: Gauges, few: Gauges) -> Bool {
   every gauge in few.all {
     any other in more.all { identical(other, gauge) }
   }
@@ -114,21 +114,21 @@ pub proof fn no_ignored_reading_is_hidden(day: Day, g: Size, own: wind.Reading, 
   }
 }
 
-proof fn has_the_readings(few: Gauges, more: Gauges) {
+pub proof fn has_the_readings(few: Gauges, more: Gauges) {
   require includes(more, few)
   claim every reading in few.readings {
     any other in more.readings { other.at == reading.at and other.speed == reading.speed }
   }
 }
 
-proof fn still_windy(few: Gauges, more: Gauges, log: Log, policy: Policy) {
+pub proof fn still_windy(few: Gauges, more: Gauges, log: Log, policy: Policy) {
   require includes(more, few)
   claim every moment: Moment {
     if is_windy_at(moment, few, log, policy) { is_windy_at(moment, more, log, policy) }
   }
 }
 
-proof fn still_early(few: Gauges, more: Gauges, stops: [Stop], k: Int, policy: Policy) {
+pub proof fn still_early(few: Gauges, more: Gauges, stops: [Stop], k: Int, policy: Policy) {
   require includes(more, few)
   claim if is_early(few, stops, k, policy) { is_early(more, stops, k, policy) }
 

@@ -7,7 +7,7 @@ import ./responses { Demand, Lapse, is_ignored, is_lapse, was_cautious_at }
 import ./restarts { EarlyRestart, is_early, is_last_stop_wind }
 import ./speed_ups { EarlySpeedUp, is_early_speed_up }
 import ./spells { Spell, is_windy_at, is_windy_throughout }
-import ./wind { Gap, is_gap, is_near_a_reading }
+import ./wind { Gap, gap_count, is_gap, is_near_a_reading }
 
 pub data Day { gauges: Gauges, log: Log, policy: Policy }
 
@@ -33,23 +33,34 @@ pub fn Day.findings(self) -> List<Finding> {
   }
 
   claim every gap: GaugeGap { result.has(:gap(gap)) == @gaps().has(gap) }
+  claim is_permutation(result, @unsorted_findings())
 
   // The report can find the readings behind each one.
   claim every finding in result { is_about(finding, self) }
   claim never panics
 
-  // The sort is stable, so this is the order of findings with the same time.
-  findings = @lapses().map(lapse => Finding.lapse(lapse))
-    + @gaps().map(gap => Finding.gap(gap))
-    + @early_restarts().map(restart => Finding.early_restart(restart))
-    + @early_speed_ups().map(speed_up => Finding.early_speed_up(speed_up))
-
+  findings = @unsorted_findings()
   spec unsorted = findings
   sorted = findings.sorted_by(finding => @time_of(finding))
 
   // Saying that the sort loses nothing spares the prover a long search.
   prove every finding: Finding { sorted.has(finding) == unsorted.has(finding) }
   sorted
+}
+
+// The sort is stable, so this is the order of findings with the same time.
+pub fn Day.unsorted_findings(self) -> List<Finding> {
+  claim every finding in result { is_about(finding, self) }
+
+  lapses = @lapses().map(lapse => Finding.lapse(lapse))
+  gaps = @gaps().map(gap => Finding.gap(gap))
+  early_restarts = @early_restarts().map(restart => Finding.early_restart(restart))
+  early_speed_ups = @early_speed_ups().map(speed_up => Finding.early_speed_up(speed_up))
+  prove every finding in lapses { is_about(finding, self) }
+  prove every finding in gaps { is_about(finding, self) }
+  prove every finding in early_restarts { is_about(finding, self) }
+  prove every finding in early_speed_ups { is_about(finding, self) }
+  lapses + gaps + early_restarts + early_speed_ups
 }
 
 // The finding's positions are those of readings and gauges that the day has.
@@ -67,7 +78,7 @@ pub spec fn is_about(finding: Finding, day: Day) -> Bool {
   }
 }
 
-fn Day.gaps(self) -> List<GaugeGap> {
+pub fn Day.gaps(self) -> List<GaugeGap> {
   // A gauge's gaps are those of its own readings, by the day's hours and interval.
   claim every gap: GaugeGap {
     result.has(gap)
@@ -91,8 +102,17 @@ fn Day.gaps(self) -> List<GaugeGap> {
     }
   }
 
+  // The total counts them all.
+  claim result.size == @gauges.all.sum(
+    gauge => gap_count(gauge.wind, @log.changes[0].at, @log.closed, @policy.interval)
+  )
+
   var gaps = List<GaugeGap>()
   for position, gauge in @gauges.all {
+    invariant gaps.size == @gauges.all[..position].sum(
+      earlier => gap_count(earlier.wind, @log.changes[0].at, @log.closed, @policy.interval)
+    )
+
     gaps += gauge.wind.gaps(@log.opened(), @log.closed, @policy.interval)
       .map(span => GaugeGap { gauge: position, span })
   }
@@ -100,7 +120,7 @@ fn Day.gaps(self) -> List<GaugeGap> {
   gaps
 }
 
-fn Day.early_restarts(self) -> List<EarlyRestart> {
+pub fn Day.early_restarts(self) -> List<EarlyRestart> {
   // The restarts that are judged are the log's own, by the day's own readings and limits.
   claim every k in 0..@log.stops().size {
     is_early(@gauges, @log.stops(), k, @policy) == any restart in result { restart.number == k }
@@ -124,10 +144,13 @@ fn Day.early_restarts(self) -> List<EarlyRestart> {
     }
   }
 
+  claim result.size
+    == range_list(0, @log.stops().size).count(k => is_early(@gauges, @log.stops(), k, @policy))
+
   restarts.early_restarts(@gauges, @log.stops(), @policy)
 }
 
-fn Day.early_speed_ups(self) -> List<EarlySpeedUp> {
+pub fn Day.early_speed_ups(self) -> List<EarlySpeedUp> {
   speed_ups.early_speed_ups(@gauges, @log, @policy)
 }
 
@@ -170,7 +193,7 @@ spec fn is_reported(reading: Int, demand: Demand, lapses: [Lapse]) -> Bool {
 }
 
 // If a slowdown's readings all called for a stop, the finding about that stop says it all.
-fn Day.is_all_stop_wind(self, lapse: Lapse) -> Bool {
+pub fn Day.is_all_stop_wind(self, lapse: Lapse) -> Bool {
   claim result == every i in lapse.first..=lapse.last {
     not (@policy.slow <= @gauges.readings[i].speed < @policy.stop)
   }

@@ -11,7 +11,7 @@ import ./wind { Gap }
 // A long list of readings is cut down to this many at each end, and its peak.
 const readings_at_each_end = 4
 
-table Kind        | heading: Str      | total: Str {
+pub table Kind    | heading: Str      | total: Str {
   late_slowdown   | "LATE SLOWDOWN"   | "Late slowdowns:"
   missed_slowdown | "MISSED SLOWDOWN" | "Missed slowdowns:"
   late_stop       | "LATE STOP"       | "Late stops:"
@@ -24,7 +24,7 @@ table Kind        | heading: Str      | total: Str {
 // Each total is labeled with the heading of the findings that it counts.
 claim every kind: Kind { kind.total.upper_ascii().starts_with(kind.heading) }
 
-fn kind_of(finding: Finding, day: Day) -> Kind {
+pub fn kind_of(finding: Finding, day: Day) -> Kind {
   match finding {
     :lapse(lapse) => match (lapse.demand, lapse.is_missed(day.gauges, day.log, day.policy)) {
       (:slow, false) => :late_slowdown

@@ -24,6 +24,9 @@ pub fn early_restarts(gauges: Gauges, stops: [Stop], policy: Policy) -> List<Ear
     is_early(gauges, stops, restart.number, policy) and restart.stop == stops[restart.number]
   }
 
+  // Each is one finding, however many gauges fell short.
+  claim result.size == range_list(0, stops.size).count(k => is_early(gauges, stops, k, policy))
+
   // Whatever counts as a wind stop, nobody is blamed unless the wind really reached the stop speed.
   claim every restart in result {
     is_last_stop_wind(gauges.readings, restart.cause, restart.stop.until, policy)
@@ -31,6 +34,7 @@ pub fn early_restarts(gauges: Gauges, stops: [Stop], policy: Policy) -> List<Ear
 
   var found = List<EarlyRestart>()
   for index, stop in stops {
+    invariant found.size == range_list(0, index).count(k => is_early(gauges, stops, k, policy))
     invariant if index > 0 and is_early(gauges, stops, index - 1, policy) {
       found.size > 0 and found[found.size - 1].number == index - 1
     }

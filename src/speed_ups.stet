@@ -13,6 +13,11 @@ pub fn early_speed_ups(gauges: Gauges, log: Log, policy: Policy) -> List<EarlySp
     result.has(speed_up) == is_early_speed_up(speed_up, gauges, log, policy)
   }
 
+  // None is found twice.
+  claim every j in 0..result.size {
+    every k in j + 1..result.size { result[j].at < result[k].at }
+  }
+
   // The report can find the reading that each one's spell began with.
   claim every speed_up in result {
     any reading in gauges.readings { reading.at <= speed_up.at and reading.speed >= policy.slow }
@@ -26,6 +31,7 @@ pub fn early_speed_ups(gauges: Gauges, log: Log, policy: Policy) -> List<EarlySp
   // The last change is a stop.
   for i in 1..log.changes.size - 1 {
     invariant every speed_up in found { is_early_speed_up(speed_up, gauges, log, policy) }
+    invariant every speed_up in found { speed_up.at < log.changes[i].at }
     invariant every j in 1..i {
       every spell in windy {
         speed_up = EarlySpeedUp {

@@ -131,6 +131,8 @@ pub fn Wind.gaps(self, opened: Moment, closed: Moment, interval: Interval) -> Li
     result.has(gap) == is_gap(gap, self, opened, closed, interval)
   }
 
+  claim result.size == gap_count(self, opened, closed, interval)
+
   // Two readings that are too far apart always make a gap.
   claim every i in 1..@readings.size {
     if @readings[i].at - @readings[i - 1].at > interval {
@@ -163,6 +165,8 @@ pub fn Wind.gaps(self, opened: Moment, closed: Moment, interval: Interval) -> Li
   var gaps = List<Gap>(), previous = opened
   for index, reading in @readings {
     invariant previous == if index == 0 { opened } else { @readings[index - 1].at }
+    invariant gaps.size
+      == range_list(0, index).count(i => is_gap_before(i, self, opened, closed, interval))
     invariant if index > 0 and @misses_a_reading(opened, @readings[0].at, interval) {
       gaps.has(Gap { from: opened, until: @readings[0].at })
     }
@@ -210,6 +214,26 @@ pub spec fn is_gap(
 
   has_blank = any blank in wind.blanks { gap.from <= blank <= gap.until }
   (gap.until - gap.from > interval or has_blank) and (is_at_start or is_between or is_at_end)
+}
+
+pub spec fn gap_count(wind: Wind, opened: Moment, closed: Moment, interval: Duration) -> Int {
+  range_list(0, wind.readings.size + 1).count(i => is_gap_before(i, wind, opened, closed, interval))
+}
+
+// There's a gap just before reading i, or before the closing if there's no such reading.
+spec fn is_gap_before(
+  i: Int,
+  wind: Wind,
+  opened: Moment,
+  closed: Moment,
+  interval: Duration,
+) -> Bool {
+  readings = wind.readings
+  from = if 0 < i <= readings.size { readings[i - 1].at } else { opened }
+  until = if 0 <= i < readings.size { readings[i].at } else { closed }
+  readings.size == 0
+    or until - from > interval
+    or any blank in wind.blanks { from <= blank <= until }
 }
 
 spec fn is_accounted_for(
