@@ -109,12 +109,29 @@ pub fn Day.gaps(self) -> List<GaugeGap> {
 
   var gaps = List<GaugeGap>()
   for position, gauge in @gauges.all {
+    invariant every gap: GaugeGap {
+      gaps.has(gap)
+        == (gap.gauge < position
+          and is_gap(
+            gap.span,
+            @gauges.all[gap.gauge].wind,
+            @log.changes[0].at,
+            @log.closed,
+            @policy.interval,
+          ))
+    }
+
     invariant gaps.size == @gauges.all[..position].sum(
       earlier => gap_count(earlier.wind, @log.changes[0].at, @log.closed, @policy.interval)
     )
 
-    gaps += gauge.wind.gaps(@log.opened(), @log.closed, @policy.interval)
-      .map(span => GaugeGap { gauge: position, span })
+    spans = gauge.wind.gaps(@log.opened(), @log.closed, @policy.interval)
+    own = spans.map(span => GaugeGap { gauge: position, span })
+    prove every gap: GaugeGap {
+      own.has(gap) == (gap.gauge == position and spans.has(gap.span))
+    }
+
+    gaps += own
   }
 
   gaps
