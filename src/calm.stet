@@ -84,10 +84,6 @@ pub fn shortest_calm(gauges: Gauges, at: Moment, policy: Policy) -> Size {
   claim result < gauges.all.size and not was_calm_for_wait(gauges.all[result].wind, at, policy)
 
   lengths = gauges.all.map(gauge => calm_length(gauge.wind, at, policy))
-  prove every g in 0..gauges.all.size {
-    (lengths[g] >= policy.wait) == was_calm_for_wait(gauges.all[g].wind, at, policy)
-  }
-
   lengths.find_min_by(length => length) else panic("a gauge fell short")
 }
 

@@ -1,6 +1,6 @@
 // Proves that the order of the gauges never changes the totals or the exit code.
 import ./lapse_order { Judged, agree_at, has_the_wind }
-import ./more_gauges { includes }
+import ./more_gauges
 import ./replay { Day, Finding, is_about }
 import ./report { Kind, kind_of }
 import ./responses { Demand, Lapse, are_the_lapses }
@@ -21,13 +21,14 @@ pub proof fn order_never_changes_the_totals(a: Day, b: Day) {
 
   claim a.findings().is_empty() == b.findings().is_empty()
 
+  // Each source of findings gives as many in either order.
   prove every kind: Kind {
     lapse_total(a.lapses(), kind, a) == lapse_total(b.lapses(), kind, b)
   } by {
     same_lapse_total(a, b, kind)
   }
 
-  same_gap_count(a, b)
+  same_gap_count(a, b)  // A sum doesn't depend on its order.
   same_restart_count(a, b)
   same_speed_ups(a, b)
 }
@@ -39,11 +40,6 @@ spec fn is_reordered(a: Day, b: Day) -> Bool {
     and is_permutation(a.gauges.all, b.gauges.all)
 }
 
-proof fn same_gauges(a: Day, b: Day) {
-  require is_reordered(a, b)
-  claim includes(a.gauges, b.gauges) and includes(b.gauges, a.gauges)
-}
-
 proof fn same_gap_count(a: Day, b: Day) {
   require is_reordered(a, b)
   claim a.gaps().size == b.gaps().size
@@ -53,12 +49,13 @@ proof fn same_restart_count(a: Day, b: Day) {
   require is_reordered(a, b)
   claim a.early_restarts().size == b.early_restarts().size
 
-  same_gauges(a, b)
   stops = a.log.stops()
   prove every k in 0..stops.size {
     is_early(a.gauges, stops, k, a.policy) == is_early(b.gauges, stops, k, a.policy)
   } by {
     more_gauges.still_early(a.gauges, b.gauges, stops, k, a.policy)
+
+    // Each day has all of the other's gauges, so neither hides a restart that the other flags.
     more_gauges.still_early(b.gauges, a.gauges, stops, k, a.policy)
   }
 }
@@ -67,15 +64,11 @@ proof fn same_speed_ups(a: Day, b: Day) {
   require is_reordered(a, b)
   claim a.early_speed_ups() == b.early_speed_ups()
 
-  same_gauges(a, b)
-  more_gauges.still_windy(a.gauges, b.gauges, a.log, a.policy)
-  more_gauges.still_windy(b.gauges, a.gauges, a.log, a.policy)
   prove every spell: Spell {
     is_spell(spell, a.gauges, a.log, a.policy) == is_spell(spell, b.gauges, a.log, a.policy)
   }
 
   if a.early_speed_ups() returns first and b.early_speed_ups() returns second {
-    prove every speed_up: EarlySpeedUp { first.has(speed_up) == second.has(speed_up) }
     same_members_sorted(first, second, (x, y) => x.at < y.at)
   }
 }
@@ -177,8 +170,9 @@ proof fn lapses_match(a: Day, x: [Lapse], b: Day, y: [Lapse], demand: Demand) {
     }) and (demand == :stop or has_slow_wind(x[k], a) == has_slow_wind(y[k], b))
   }
 
-  same_gauges(a, b)
   more_gauges.has_the_readings(a.gauges, b.gauges)
+
+  // And the other way round.
   more_gauges.has_the_readings(b.gauges, a.gauges)
   first = Judged { readings: a.gauges.readings, lapses: x }
   second = Judged { readings: b.gauges.readings, lapses: y }

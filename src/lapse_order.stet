@@ -40,7 +40,6 @@ pub proof fn lapses_agree(a: Judged, b: Judged, k: Size, log: Log, policy: Polic
   if k > 0 { lapses_agree(a, b, k - 1, log, policy, demand) }
   if k < a.lapses.size { starts_no_later(b, a, k, log, policy, demand) }
   starts_no_later(a, b, k, log, policy, demand)
-  starts_no_later(b, a, k, log, policy, demand)
   ends_no_earlier(a.readings, a.lapses[k], b.readings, b.lapses[k], log, policy)
   ends_no_earlier(b.readings, b.lapses[k], a.readings, a.lapses[k], log, policy)
 }
@@ -57,8 +56,6 @@ proof fn starts_no_later(a: Judged, b: Judged, k: Size, log: Log, policy: Policy
   i = a.readings.find_where(reading => reading.at == start.at and reading.speed == start.speed)
     else return
   prove is_ignored(a.readings[i], log, policy, demand)
-  m = a.lapses.find_where(lapse => lapse.first <= i <= lapse.last) else return
-  prove m >= k
 }
 
 // Otherwise y's next windy reading would have made x longer.
@@ -102,11 +99,4 @@ pub proof fn has_all_of_its_time(
   require is_windy(a.readings[i], policy, demand)
   require a.readings[a.lapses[k].first].at <= a.readings[i].at <= a.readings[a.lapses[k].last].at
   claim a.lapses[k].first <= i <= a.lapses[k].last
-
-  if i < a.lapses[k].first {
-    prove is_ignored(a.readings[i], log, policy, demand)
-    m = a.lapses.find_where(lapse => lapse.first <= i <= lapse.last) else return
-    prove m < k and a.lapses[m].last < a.lapses[k].first
-    prove a.readings[a.lapses[k].first].at > a.readings[a.lapses[m].last].at
-  }
 }

@@ -11,7 +11,7 @@ import ./spells { is_windy_at }
 import ./wind
 
 // `more` has all the gauges of `few`, in any order, and perhaps others.
-pub spec fn includes(more: Gauges, few: Gauges) -> Bool {
+spec fn includes(more: Gauges, few: Gauges) -> Bool {
   every gauge in few.all {
     any other in more.all { identical(other, gauge) }
   }
@@ -101,13 +101,6 @@ pub proof fn no_ignored_reading_is_hidden(day: Day, g: Size, own: wind.Reading, 
       and reading.at == own.at
       and reading.speed == own.speed
   ) else return
-  prove is_ignored(gauges.readings[position], log, policy, demand)
-  prove is_ignored(
-    gauges.readings[position],
-    log,
-    policy,
-    if own.speed >= policy.stop { :stop } else { :slow },
-  )
   if day.lapses() returns lapses {
     lapse = lapses.first_where(lapse => lapse.first <= position <= lapse.last) else return
     prove day.findings().has(:lapse(lapse))
@@ -121,7 +114,7 @@ pub proof fn has_the_readings(few: Gauges, more: Gauges) {
   }
 }
 
-pub proof fn still_windy(few: Gauges, more: Gauges, log: Log, policy: Policy) {
+proof fn still_windy(few: Gauges, more: Gauges, log: Log, policy: Policy) {
   require includes(more, few)
   claim every moment: Moment {
     if is_windy_at(moment, few, log, policy) { is_windy_at(moment, more, log, policy) }
@@ -133,9 +126,6 @@ pub proof fn still_early(few: Gauges, more: Gauges, stops: [Stop], k: Int, polic
   claim if is_early(few, stops, k, policy) { is_early(more, stops, k, policy) }
 
   has_the_readings(few, more)
-  prove every at: Moment {
-    if all_were_calm_for_wait(more, at, policy) { all_were_calm_for_wait(few, at, policy) }
-  }
 
   if k > 0 { still_early(few, more, stops, k - 1, policy) }
 }

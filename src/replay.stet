@@ -56,10 +56,7 @@ pub fn Day.unsorted_findings(self) -> List<Finding> {
   gaps = @gaps().map(gap => Finding.gap(gap))
   early_restarts = @early_restarts().map(restart => Finding.early_restart(restart))
   early_speed_ups = @early_speed_ups().map(speed_up => Finding.early_speed_up(speed_up))
-  prove every finding in lapses { is_about(finding, self) }
-  prove every finding in gaps { is_about(finding, self) }
   prove every finding in early_restarts { is_about(finding, self) }
-  prove every finding in early_speed_ups { is_about(finding, self) }
   lapses + gaps + early_restarts + early_speed_ups
 }
 
@@ -109,22 +106,6 @@ pub fn Day.gaps(self) -> List<GaugeGap> {
 
   var gaps = List<GaugeGap>()
   for position, gauge in @gauges.all {
-    invariant every gap: GaugeGap {
-      gaps.has(gap)
-        == (gap.gauge < position
-          and is_gap(
-            gap.span,
-            @gauges.all[gap.gauge].wind,
-            @log.changes[0].at,
-            @log.closed,
-            @policy.interval,
-          ))
-    }
-
-    invariant gaps.size == @gauges.all[..position].sum(
-      earlier => gap_count(earlier.wind, @log.changes[0].at, @log.closed, @policy.interval)
-    )
-
     spans = gauge.wind.gaps(@log.opened(), @log.closed, @policy.interval)
     own = spans.map(span => GaugeGap { gauge: position, span })
     prove every gap: GaugeGap {

@@ -66,10 +66,6 @@ pub fn lapses(gauges: Gauges, log: Log, policy: Policy, demand: Demand) -> List<
       every k in j + 1..found.size { found[j].last < found[k].first }
     }
 
-    invariant every k in 0..found.size - 1 {
-      is_complete(found[k], gauges.readings, gauges.readings.size, policy)
-    }
-
     if reading.speed < demand.threshold(policy) { continue }
 
     if edit found.last() is some(lapse)

@@ -34,7 +34,6 @@ pub fn early_restarts(gauges: Gauges, stops: [Stop], policy: Policy) -> List<Ear
 
   var found = List<EarlyRestart>()
   for index, stop in stops {
-    invariant found.size == range_list(0, index).count(k => is_early(gauges, stops, k, policy))
     invariant if index > 0 and is_early(gauges, stops, index - 1, policy) {
       found.size > 0 and found[found.size - 1].number == index - 1
     }

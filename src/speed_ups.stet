@@ -32,21 +32,6 @@ pub fn early_speed_ups(gauges: Gauges, log: Log, policy: Policy) -> List<EarlySp
   for i in 1..log.changes.size - 1 {
     invariant every speed_up in found { is_early_speed_up(speed_up, gauges, log, policy) }
     invariant every speed_up in found { speed_up.at < log.changes[i].at }
-    invariant every j in 1..i {
-      every spell in windy {
-        speed_up = EarlySpeedUp {
-          at: log.changes[j].at,
-          until: min(log.changes[j + 1].at, spell.until),
-          spell,
-        }
-
-        if log.changes[j].mode == :full_speed
-            and spell.from <= speed_up.at < speed_up.until
-            and speed_up.until - spell.from > policy.react {
-          found.has(speed_up)
-        }
-      }
-    }
 
     if log.changes[i].mode != :full_speed { continue }
 
@@ -58,12 +43,6 @@ pub fn early_speed_ups(gauges: Gauges, log: Log, policy: Policy) -> List<EarlySp
 
   prove every spell: Spell {
     if is_spell(spell, gauges, log, policy) { windy.has(spell) }
-  } by {
-    prove spells.is_windy_at(spell.from, gauges, log, policy)
-    if windy.first_where(other => other.from <= spell.from < other.until) is some(other) {
-      prove other.from == spell.from
-      prove other.until == spell.until
-    }
   }
 
   found

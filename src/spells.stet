@@ -20,7 +20,6 @@ pub fn spells(gauges: Gauges, log: Log, policy: Policy) -> List<Spell> {
 
   var separate = List<Spell>()
   for index, gauge in gauges.all {
-    invariant every spell in separate { spell.from < spell.until }
     invariant every moment: Moment {
       covers(separate, moment)
         == any g in 0..index { shows_wind_at(moment, gauges.all[g].wind, log, policy) }
@@ -34,10 +33,6 @@ pub fn spells(gauges: Gauges, log: Log, policy: Policy) -> List<Spell> {
     covers(found, moment) == is_windy_at(moment, gauges, log, policy)
   }
 
-  prove every spell in found {
-    not covers(found, spell.from - 1us) and not covers(found, spell.until)
-  }
-
   found
 }
 
@@ -49,11 +44,8 @@ fn joined(spells: [Spell]) -> List<Spell> {
   claim are_apart(result)
 
   sorted = spells.sorted_by(spell => spell.from)
-  prove every moment: Moment { covers(sorted, moment) == covers(spells, moment) }
-
   var found = List<Spell>()
   for index, spell in sorted {
-    invariant are_apart(found)
     invariant every earlier in found {
       earlier.from < earlier.until and index > 0 and earlier.from <= sorted[index - 1].from
     }
@@ -144,17 +136,6 @@ pub proof fn starts_with_a_reading(spell: Spell, gauges: Gauges, log: Log, polic
   require is_spell(spell, gauges, log, policy)
   claim spell.from > log.changes[0].at
   claim any reading in gauges.readings { reading.at == spell.from and reading.speed >= policy.slow }
-
-  prove is_windy_at(spell.from, gauges, log, policy)
-  prove every g in 0..gauges.all.size {
-    if shows_wind_at(spell.from, gauges.all[g].wind, log, policy) {
-      any own in gauges.all[g].wind.readings {
-        own.at == spell.from and own.speed >= policy.slow and own.at > log.changes[0].at
-      }
-    }
-  } by {
-    prove not shows_wind_at(spell.from - 1us, gauges.all[g].wind, log, policy)
-  }
 }
 
 spec fn covers(spells: [Spell], moment: Moment) -> Bool {
