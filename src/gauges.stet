@@ -14,7 +14,8 @@ pub fn taken_by(gauge: Size, reading: Reading) -> GaugeReading {
 pub type Gauges { pub readonly all: List<Gauge>, pub readonly readings: List<GaugeReading> }
   claim is_in_order(@readings)
 
-  // No reading is lost or made up.
+  // No reading is lost, repeated or made up.
+  claim @readings.size == @all.sum(gauge => gauge.wind.readings.size)
   claim every g in 0..@all.size {
     every own in @all[g].wind.readings {
       any reading in @readings { reading.gauge == g and is_same(reading, own) }
