@@ -2,7 +2,7 @@
 
 Replays a chairlift's wind readings against its operator log. It reports late and missed slowdowns
 and stops, speed-ups that give up a slowdown in the same wind, restarts made before enough unbroken
-calm, and every gap in the readings.
+calm, and every gap in the readings. A lift with several gauges is judged by all of them.
 
     stet release -o out/wind-hold
     out/wind-hold example/wind.csv example/log.csv \
@@ -14,7 +14,8 @@ written. If a pipe's reader leaves early, as `head` does, the command ends quiet
 
 | Option | Meaning |
 |-|-|
-| `--slow`, `--stop` | A reading at or above this speed calls for a slowdown, or a stop. Use the gauge's own unit. |
+| `--gauge` | Another gauge's file, in the same format as the first. Repeat it for each gauge. |
+| `--slow`, `--stop` | A reading at or above this speed calls for a slowdown, or a stop. Use the gauges' own unit. |
 | `--calm` | A reading at or below this speed is calm. Anything more is a gust. |
 | `--react` | The time allowed to respond, counted from the reading. A response on the deadline is in time. Once the wind has been at `--slow` or more for this long without a break, the lift can't run at full speed in it. |
 | `--interval` | Any longer than this without a reading is a gap. If the gauge's timing wanders, allow for that here. |
@@ -22,56 +23,74 @@ written. If a pipe's reader leaves early, as `head` does, the command ends quiet
 | `--all-readings` | Lists every reading behind a finding. Otherwise a long list keeps its ends and its peak. |
 
 ## The files
-Both are UTF-8 CSV with a header, in order of time. Other columns are ignored. Times need seconds.
+All are UTF-8 CSV with a header, in order of time. Other columns are ignored. Times need seconds.
 They can be local, as in [example/](example), or all have an offset, as in `2027-01-05T09:00:00-07:00`.
 Use offsets if the clocks changed during the readings.
 
-- **The anemometer's** has `time` and `speed`. A blank speed, or `NaN`, is a missing reading, so
+- **Each gauge's** has `time` and `speed`. A blank speed, or `NaN`, is a missing reading, so
   it makes a gap and starts the wait over, whatever `--interval` is.
 - **The operator's** has `time` and `action`. It begins with `open` and ends with `close`, so that
-  it's known how long the gauge had to work. Between them come `slow`, `stop` and `restart`, which
+  it's known how long the gauges had to work. Between them come `slow`, `stop` and `restart`, which
   means full speed. A `slow` after a `stop` is a restart at slow speed.
+
+## Several gauges
+    out/wind-hold top.csv log.csv --gauge mid.csv --gauge base.csv --slow 40 ...
+
+The gauges share the limits, but needn't read at the same moments. Any gauge's reading can call for a
+response or make a wind stop, and the wait has to be served on every one. Each has its own gaps.
+
+The report names each gauge by its file as typed, in the order given, with the first operand first. If
+any file is refused, or a name is given twice, there's no report and the exit code is 2.
 
 [NOTES.md](NOTES.md) has the finer rules, such as what counts as a wind stop, or as a spell of wind.
 
 ## What's proved
-For any readings, log and limits, once the files have been split into rows:
+For any number of gauges, and any readings, log and limits, once the files have been split into rows:
 - **The files.** The readings, the blanks, the lift's hours and its changes of speed are those in the
   rows, with none lost or made up. The rows are refused exactly when one is out of
   order, has a speed or an action that makes no sense, or mixes local times with offsets, or when the
-  log doesn't run from `open` to `close`.
+  log doesn't run from `open` to `close`. Taking the gauges' readings together puts them in order of
+  time, and loses or makes up none.
 - **Responses.** Each reading that called for a stop or a slowdown, and didn't get it in time, is part
   of a finding. Each such finding begins with a reading that didn't get its response in time, and
   covers all the windy readings that follow each other soon, up to its response. That's the first time
   that the lift did as it should, and it's called late or missed by the rules in NOTES.md.
-- **Speed-ups.** A speed-up is flagged exactly when it's made during a spell, and the lift then runs at
-  full speed in that spell after its deadline. The finding has the spell's start, and how long that
-  lasted. Once a spell has lasted the time to react, any time at full speed in it gets the day a finding.
+- **Speed-ups.** A spell lasts for as long as any gauge is in one. A speed-up is flagged exactly when
+  it's made during a spell, and the lift then runs at full speed in that spell after its deadline. The
+  finding has the spell's start, and how long that lasted. Once a spell has lasted the time to react,
+  any time at full speed in it gets the day a finding.
 - **Caution.** If a day has no late or missed response, it has none with any log that's at least as
   cautious at every moment. If it has no early speed-up either, then nor does such a log, provided that
   it opens no earlier.
 - **Restarts.** A restart in the log is flagged exactly when it follows a wind stop, or a stop that
-  still owed the wait, and the wind wasn't known to be calm at every instant of the wait. No wait
-  passes with a gust or a blank in it.
-  No restart passes while the latest reading is at the stop speed and the next isn't yet due. The
-  finding has the last reading at the stop speed.
-- **Gaps.** The gaps are exactly the times between two readings, from the opening to the first, and
-  from the last to the closing, that are longer than an interval or have a blank. With no readings, the
-  day is one gap. Each moment that the lift ran is in a gap, or within an interval of a reading.
+  still owed the wait, and some gauge wasn't known to be calm at every instant of the wait. No wait
+  passes with a gust or a blank in it, on any gauge. No restart passes while a gauge's latest reading
+  is at the stop speed and its next isn't yet due. Each early restart is one finding, which has the
+  last reading at the stop speed. The gauge that's picked for its lines about the wait did fall short.
+- **Gaps.** A gauge's gaps are exactly the times between two of its readings, from the opening to the
+  first, and from the last to the closing, that are longer than an interval or have a blank. With no
+  readings, the day is one gap. For each gauge, each moment that the lift ran is in one of its gaps, or
+  within an interval of one of its readings.
+- **More gauges.** Adding gauges leaves each early restart, early speed-up and gap a finding, and each
+  reading that got no response in time part of one. The gauges' order changes no total, nor whether
+  the day has findings, which is what sets the exit code.
 - **The report.** It has the title of every finding, with its kind and its time, and the total of each
-  kind. Judging the day and wording the report never panic, short of running out of memory.
+  kind. With several gauges, a gap's title names its gauge. Judging the day and wording the report never
+  panic, short of running out of memory.
 - **The exit code.** The day is judged by the files and the limits in the options. The whole report is
   printed, and the code is 0 with no findings and 1 with any, unless printing fails, when it's 3, or a
-  closed pipe ends the command. A file is refused only if it can't be read or parsed, and that gets 2
-  and no report.
+  closed pipe ends the command. The files are refused exactly when one can't be read or parsed, or a
+  gauge is named twice, and that gets 2 and no report.
 
 ## What's only tested
 - Reading the command line, and turning a file's text into rows with their times and line numbers.
   That includes losing no row to a stray quote.
 - The rest of the report: its heading, the order of the findings, that none is printed twice, how times
   and amounts are written, and all that's under a title, such as the readings and how late a response
-  was. On random days, all that the command prints is compared with a report from a separate model.
-  Those days have the three speeds in each allowed order, fractions of a second and mixed offsets.
+  was. That includes which gauge's calm was the shortest, and the order of readings with the same time.
+  On random days, all that the command prints is compared with a report from a separate model. Those
+  days have one to three gauges, the three speeds in each allowed order, fractions of a second and
+  mixed offsets.
 - That earlier or stronger responses don't get a restart flagged. That's tried on random days whose
   operator did the least that was required. A restart that skips a wait is flagged however cautious the
   stop before it was, as rule 2 in NOTES.md says.
