@@ -34,6 +34,8 @@ pub fn early_restarts(gauges: Gauges, stops: [Stop], policy: Policy) -> List<Ear
 
   var found = List<EarlyRestart>()
   for index, stop in stops {
+    // There's one finding for each early restart so far.
+    invariant found.size == range_list(0, index).count(k => is_early(gauges, stops, k, policy))
     invariant if index > 0 and is_early(gauges, stops, index - 1, policy) {
       found.size > 0 and found[found.size - 1].number == index - 1
     }

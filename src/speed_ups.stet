@@ -33,6 +33,23 @@ pub fn early_speed_ups(gauges: Gauges, log: Log, policy: Policy) -> List<EarlySp
     invariant every speed_up in found { is_early_speed_up(speed_up, gauges, log, policy) }
     invariant every speed_up in found { speed_up.at < log.changes[i].at }
 
+    // None of the earlier changes was passed over. Saying so spares the prover a long search.
+    invariant every j in 1..i {
+      every spell in windy {
+        speed_up = EarlySpeedUp {
+          at: log.changes[j].at,
+          until: min(log.changes[j + 1].at, spell.until),
+          spell,
+        }
+
+        if log.changes[j].mode == :full_speed
+            and spell.from <= speed_up.at < speed_up.until
+            and speed_up.until - spell.from > policy.react {
+          found.has(speed_up)
+        }
+      }
+    }
+
     if log.changes[i].mode != :full_speed { continue }
 
     at = log.changes[i].at
@@ -41,8 +58,15 @@ pub fn early_speed_ups(gauges: Gauges, log: Log, policy: Policy) -> List<EarlySp
     if speed_up.overrun(policy) > 0s { found.push(speed_up) }
   }
 
+  // A spell is the one in the list that has its first moment.
   prove every spell: Spell {
     if is_spell(spell, gauges, log, policy) { windy.has(spell) }
+  } by {
+    prove spells.is_windy_at(spell.from, gauges, log, policy)
+    if windy.first_where(other => other.from <= spell.from < other.until) is some(other) {
+      prove other.from == spell.from
+      prove other.until == spell.until
+    }
   }
 
   found
