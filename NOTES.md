@@ -1,7 +1,10 @@
 # Notes
 
 ## Open questions about the spec
-None.
+- Should a gauge that's stuck at `--slow` or more still call for responses and waits? The ticket says that
+  a stuck reading counts as missing, at any speed, so only the run's first reading does. In rules 1, 6
+  and 8, a stuck gauge therefore shows no wind, like a dead one. If it's stuck at the stop speed, a stop
+  long after that first reading needs no wait, and its restart is only named under the gap.
 
 ## Rules that must always hold
 They hold for any number of gauges.
@@ -23,6 +26,8 @@ They hold for any number of gauges.
 9. Adding a gauge never hides a fault. Each early restart, early speed-up, gap, and reading that got no
    response in time is still part of a finding.
 10. The order of the gauges never changes the totals or the exit code.
+11. No wait is ever served by stuck readings.
+12. Every stuck reading in the lift's hours lies in a reported gap.
 
 ## Other rules
 "Shortly" and "soon" mean within the longest of `--wait`, `--react` and `--interval`, edge included.
@@ -75,6 +80,11 @@ They hold for any number of gauges.
 ### Gaps
 - Each gauge has its own gaps, and the total counts them all. Those with the same time come in the
   gauges' order.
+
+### Stuck gauges
+- Runs are found in the whole file, so readings outside the lift's hours count toward `--stuck`.
+- A gap's line gives the time of the run's last reading, even if that's after the closing, where the gap
+  ends. If all the run's stuck readings come after the gap's end, it gets no such line.
 
 ### Files and options
 - Gauges' names are compared as typed, so `top.csv` and `./top.csv` are two gauges.
