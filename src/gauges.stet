@@ -1,7 +1,17 @@
 // A lift's gauges, and their readings taken together.
+import ./stuck { StuckRun }
 import ./wind { Reading, Speed, Wind }
 
-pub data Gauge { name: Text, wind: Wind }
+// `wind` has a blank in place of each stuck reading, so no rule needs to tell the two apart.
+pub data Gauge { name: Text, wind: Wind, stuck_runs: List<StuckRun> = [] }
+
+// With no `stuck_after`, no reading is stuck.
+pub fn Gauge.new(name: Str, take wind: Wind, stuck_after: Duration?) -> Gauge {
+  limit = stuck_after else return Gauge { name, wind }
+  stuck_runs = stuck.stuck_runs(wind, limit)
+  wind.blank_out(reading => stuck.run_during(stuck_runs, reading.at, reading.at) is not none)
+  Gauge { name, wind, stuck_runs }
+}
 
 // A reading, with the position of the gauge that took it.
 pub data GaugeReading { at: Moment, speed: Speed, line: Size, gauge: Size }

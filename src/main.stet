@@ -21,8 +21,12 @@ data Options {
   react: Length,                // the time allowed to respond, such as 60s
   interval: Interval,           // the longest expected time between readings, such as 10s
   wait: Length,                 // the unbroken calm required before a restart, such as 15m
+  stuck: Duration?,             // a gauge that reads one speed for longer than this is stuck
   all_readings: Bool,           // don't shorten long lists of readings
-} where slow <= stop, "--slow is above --stop", calm < stop, "--calm has to be below --stop"
+}
+  where slow <= stop, "--slow is above --stop",
+    calm < stop, "--calm has to be below --stop",
+    (stuck is not some(limit) or limit > interval), "--stuck has to be longer than --interval"
 
 Options is cli.Cli {
   wind as "WIND",
@@ -33,7 +37,8 @@ Options is cli.Cli {
   calm as "--calm SPEED",
   react as "--react TIME",
   interval as "--interval TIME",
-  wait as "--wait TIME"
+  wait as "--wait TIME",
+  stuck as "--stuck TIME"
 }
 
 fn load<T: Owned>(file: cli.File, parse: fn(Str) -> T fails rows.Invalid) -> T {
@@ -46,30 +51,35 @@ fn load<T: Owned>(file: cli.File, parse: fn(Str) -> T fails rows.Invalid) -> T {
 // An input that can't be used.
 type Refusal { message: Text }
 
-fn load_gauge(file: cli.File, zone: rows.Zone) -> Gauge {
+fn load_gauge(file: cli.File, zone: rows.Zone, stuck_after: Duration?) -> Gauge {
   claim if fails { io.read_text failed _ or wind.parse failed _ }
 
-  // The gauge is what the parser made of the file, so its refusal isn't passed over.
+  // The gauge comes from what the parser made of the file, so its refusal isn't passed over.
   claim if succeeds {
     result.name == file.text() and any io.read_text(path, _) returned text {
       path == file.path() and any wind.parse(parsed, given) returned readings {
-        parsed == text and given == zone and identical(readings, result.wind)
+        parsed == text
+          and given == zone
+          and identical(result, Gauge(file.text(), readings, stuck_after))
       }
     }
   }
 
-  Gauge { name: file.text(), wind: load(file, text => wind.parse(text, zone)) }
+  Gauge(file.text(), load(file, text => wind.parse(text, zone)), stuck_after)
 }
 
-fn load_gauges(files: [cli.File], zone: rows.Zone) -> Gauges {
+fn load_gauges(files: [cli.File], zone: rows.Zone, stuck_after: Duration?) -> Gauges {
   claim if fails { load_gauge failed _ or repeats_a_name(files) }
   claim if repeats_a_name(files) { fails }
 
   // There's a gauge for each file, in the same order.
   claim if succeeds {
     result.all.size == files.size and every g in 0..files.size {
-      any load_gauge(file, given) returned gauge {
-        identical(file, files[g]) and given == zone and identical(gauge, result.all[g])
+      any load_gauge(file, given, limit) returned gauge {
+        identical(file, files[g])
+          and given == zone
+          and limit == stuck_after
+          and identical(gauge, result.all[g])
       }
     }
   }
@@ -80,7 +90,7 @@ fn load_gauges(files: [cli.File], zone: rows.Zone) -> Gauges {
       fail Refusal { message: "{file.text()}: this gauge is named twice" }
     }
 
-    all.push(load_gauge(file, zone))
+    all.push(load_gauge(file, zone, stuck_after))
   }
 
   Gauges(all)
@@ -117,16 +127,17 @@ fn load_day(options: Options) -> Day {
   }
 
   claim if succeeds {
-    any load_gauges(files, zone) returned loaded {
+    any load_gauges(files, zone, stuck_after) returned loaded {
       identical(files, [options.wind] + options.more_gauges)
         and zone == result.log.zone
+        and stuck_after == options.stuck
         and identical(loaded, result.gauges)
     }
   }
 
   log = load(options.log, text => lift.parse(text))
   Day {
-    gauges: load_gauges([options.wind] + options.more_gauges, log.zone),
+    gauges: load_gauges([options.wind] + options.more_gauges, log.zone, options.stuck),
     log,
     policy: Policy {
       slow: options.slow,

@@ -45,6 +45,17 @@ test "a dead gauge doesn't pass for a quiet day" with scenarios {
   })
 }
 
+test "with --stuck, a frozen gauge doesn't pass for a quiet day" with scenarios {
+  with_files("0:5 10:0 20:0 30:0", "0:open 30:close", () => {
+    expect run_command("wind.csv log.csv {limits}").exit_code == 0
+
+    outcome = run_command("wind.csv log.csv {limits} --stuck 10.000001s")
+    expect outcome.exit_code == 1
+    expect outcome.stdout.contains("Readings:   2, with")
+    expect outcome.stdout.contains("GAP  2027-01-05 09:00:10\n  No readings for 20s, until")
+  })
+}
+
 test "a file that can't be used is named, with its line" with scenarios {
   with_files("0:5", "0:open 60:stop", () => {
     expect run_command("wind.csv log.csv {limits}")
@@ -154,6 +165,10 @@ test "limits that contradict each other or make no sense are refused" with scena
     ("--wait 1m", "--wait 15", "--wait"),
     ("--wait 1m", "", "--wait"),
     ("--wait 1m", "--wait 1m --wait 1s", "--wait"),
+    ("--wait 1m", "--wait 1m --stuck 10s", "--stuck has to be longer than --interval"),
+    ("--wait 1m", "--wait 1m --stuck 0s", "--stuck has to be longer than --interval"),
+    ("--wait 1m", "--wait 1m --stuck=-1m", "--stuck"),
+    ("--wait 1m", "--wait 1m --stuck 60", "--stuck"),
   )
   with_files("0:5", "0:open 5:close", () => {
     outcome = run_command("wind.csv log.csv {limits.replace(good, bad)}")

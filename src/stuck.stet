@@ -25,3 +25,9 @@ pub fn stuck_runs(wind: Wind, limit: Duration) -> List<StuckRun> {
 
   found
 }
+
+// Returns the first run that was stuck at some time in `from..=until`.
+pub fn run_during(runs: [StuckRun], from: Moment, until: Moment) -> StuckRun? {
+  run = try runs.get(runs.partition_point(run => run.until < from))
+  if run.from <= until { run } else { none }
+}

@@ -8,7 +8,8 @@ pub type Interval = Duration where it > 0s, "has to be longer than 0s"
 
 pub data Reading { at: Moment, speed: Speed, line: Size }
 
-// `blanks` are the times of the rows with no speed. Each is a reading that's known to be missing.
+// `blanks` are the times of the readings that are known to be missing: the rows with no speed, and
+// any that have been blanked out since.
 pub type Wind { pub readonly readings: List<Reading>, pub readonly blanks: List<Moment> }
   claim is_in_order(@readings)
   claim every i in 0..@blanks.size {
@@ -110,6 +111,13 @@ spec fn is_reading_of(reading: Reading, entry: Row) -> Bool {
     and reading.line == entry.line
     and entry.value.to_float() is some(speed)
     and reading.speed == speed
+}
+
+// Leaves a blank in place of each reading that `is_missing` picks.
+pub fn Wind.blank_out(edit self, is_missing: fn(Reading) -> Bool) {
+  @blanks += @readings.filter(is_missing).map(reading => reading.at)
+  @blanks.sort()
+  @readings.retain(reading => not is_missing(reading))
 }
 
 // Returns the time of the first blank in `from..=until`.
