@@ -28,10 +28,10 @@ pub fn wind_text(readings: Str) -> Text { csv_text("speed", readings) }
 pub const gauge_names: List<Text> = ["top.csv", "mid.csv", "base.csv"]
 
 // Takes each gauge's readings, with bars between them, as in "0:12 10:14.5 | 5:20".
-pub fn gauges_with(readings: Str) -> Gauges {
+pub fn gauges_with(readings: Str, stuck_after: Duration? = none) -> Gauges {
   var all = List<Gauge>()
   for index, own in readings.split('|').list() {
-    all.push(Gauge { name: gauge_names[index], wind: wind.parse(wind_text(own), :local) })
+    all.push(Gauge(gauge_names[index], wind.parse(wind_text(own), :local), stuck_after))
   }
 
   Gauges(all)
@@ -48,6 +48,11 @@ pub const usual = Policy {
   wait: 60s,
 }
 
-pub fn day(readings: Str, entries: Str, policy: Policy = usual) -> Day {
-  Day { gauges: gauges_with(readings), log: lift.parse(log_text(entries)), policy }
+pub fn day(
+  readings: Str,
+  entries: Str,
+  policy: Policy = usual,
+  stuck_after: Duration? = none,
+) -> Day {
+  Day { gauges: gauges_with(readings, stuck_after), log: lift.parse(log_text(entries)), policy }
 }

@@ -6,6 +6,7 @@ import ./replay { Day, Finding, is_about }
 import ./responses { Lapse }
 import ./restarts { EarlyRestart }
 import ./speed_ups { EarlySpeedUp }
+import ./stuck
 import ./wind { Gap }
 
 // A long list of readings is cut down to this many at each end, and its peak.
@@ -93,7 +94,7 @@ pub fn render(day: Day, findings: [Finding], lists_all_readings: Bool) -> Text {
       :lapse(lapse) => report.add_lapse(lapse)
       :early_restart(restart) => report.add_early_restart(restart)
       :early_speed_up(speed_up) => report.add_early_speed_up(speed_up)
-      :gap(gap) => report.add_gap(gap.span)
+      :gap(gap) => report.add_gap(gap.gauge, gap.span)
     }
   }
 
@@ -230,10 +231,14 @@ fn Report.add_early_speed_up(edit self, speed_up: EarlySpeedUp) {
   @add_readings(readings[start..end].filter(reading => reading.speed >= policy.slow))
 }
 
-fn Report.add_gap(edit self, gap: Gap) {
+fn Report.add_gap(edit self, gauge: Size, gap: Gap) {
   @add_line(
     "  No readings for {length(gap.until - gap.from)}, until {@when(gap.until)}. The wind in that time is unknown."
   )
+
+  if stuck.run_during(@day.gauges.all[gauge].stuck_runs, gap.from, gap.until) is some(run) {
+    @add_line("  The gauge was stuck at {run.speed} until {@when(run.until)}.")
+  }
 
   // With no reading at the stop speed, such a restart isn't flagged as early, so point it out here.
   for at in @day.log.restarts_between(gap.from, gap.until) {

@@ -149,3 +149,51 @@ test "a gauge with no reading yet has no list of readings" {
     Late slowdowns
     """)
 }
+
+fn report_with_stuck(readings: Str, entries: Str) -> Text {
+  today = day(readings, entries, stuck_after: 30s)
+  render(today, today.findings(), lists_all_readings: false)
+}
+
+test "only the gap that holds the stuck readings says so" {
+  expect report_with_stuck("20:5 60:5 70:6 90:7", "0:open 90:close").contains("""
+    GAP  2027-01-05 09:00:00
+      No readings for 20s, until 2027-01-05 09:00:20. The wind in that time is unknown.
+
+    GAP  2027-01-05 09:00:20
+      No readings for 50s, until 2027-01-05 09:01:10. The wind in that time is unknown.
+      The gauge was stuck at 5 until 2027-01-05 09:01:00.
+
+    GAP  2027-01-05 09:01:10
+      No readings for 20s, until 2027-01-05 09:01:30. The wind in that time is unknown.
+
+    Late slowdowns
+    """)
+}
+
+test "a run that outlasts the closing is named only if it was stuck by then" {
+  expect report_with_stuck("0:5 10:5 60:5", "0:open 10:close").contains("""
+      No readings for 10s, until 2027-01-05 09:00:10. The wind in that time is unknown.
+      The gauge was stuck at 5 until 2027-01-05 09:01:00.
+    """)
+  expect report_with_stuck("0:5 21:5 60:5", "0:open 20:close").contains("is unknown.\n\nLate")
+}
+
+// This is the open question in NOTES.md.
+test "a gauge that's stuck at the stop speed calls for a stop by its first reading alone" {
+  readings = "0:5 10:60 20:60 100:60 110:60 120:60"
+  report = report_with_stuck(readings, "0:open 105:stop 115:restart 120:close")
+  expect report.contains("""
+      Readings of 55 or more:
+        2027-01-05 09:00:10     60  (line 3)
+
+    GAP  2027-01-05 09:00:10
+      No readings for 1m50s, until 2027-01-05 09:02:00. The wind in that time is unknown.
+      The gauge was stuck at 60 until 2027-01-05 09:02:00.
+      The lift was restarted during this gap, at 2027-01-05 09:01:55.
+
+    Late slowdowns
+    """)
+  expect report_with_stuck(readings, "0:open 15:stop 115:restart 120:close")
+    .contains("EARLY RESTART")
+}
