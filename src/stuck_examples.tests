@@ -1,0 +1,248 @@
+// The owner's worked examples of a gauge that has stuck, run through the real main.
+import server/scenarios { CommandResult, run_command, write_file }
+import ./fixtures { log_text, wind_text }
+import ./main
+
+const limits = "--slow 40 --stop 55 --calm 30 --react 20s --interval 10s --wait 30s"
+
+// `gauges` has each gauge's name and readings, and the first is WIND.
+fn expect_result(gauges: [(Str, Str)], entries: Str, option: Str, expected: CommandResult) {
+  others = gauges[1..].map(((name, _)) => "--gauge {name}").join(" ")
+  scenarios.run(main.main, autostart: false, () => {
+    for (name, readings) in gauges { write_file(name, wind_text(readings)) }
+    write_file("log.csv", log_text(entries))
+    expect run_command("{gauges[0].0} log.csv {others} {limits} {option}") == expected
+  })
+}
+
+test "a gauge that froze at 0 makes a gap" with scenarios {
+  wind = "0:12 10:9 20:0 30:0 40:0 50:0.0 60:0 70:0 80:0 90:0 100:7 110:11"
+  entries = "0:open 110:close"
+  report = """
+    Lift open:  2027-01-05 09:00:00 to 2027-01-05 09:01:50
+    Readings:   5, with a peak of 12 at 2027-01-05 09:00:00
+    Speeds:     slow at 40, stop at 55, calm up to 30
+    Times:      20s to react, a reading every 10s, a wait of 30s
+
+    GAP  2027-01-05 09:00:20
+      No readings for 1m20s, until 2027-01-05 09:01:40. The wind in that time is unknown.
+      The gauge was stuck at 0 until 2027-01-05 09:01:30.
+
+    Late slowdowns:    0
+    Missed slowdowns:  0
+    Late stops:        0
+    Missed stops:      0
+    Early restarts:    0
+    Early speed-ups:   0
+    Gaps in readings:  1
+
+    """
+  expect_result([("wind.csv", wind)], entries, "--stuck 60s", CommandResult {
+    exit_code: 1,
+    stdout: report,
+  })
+}
+
+test "runs that last just as long as --stuck aren't stuck" with scenarios {
+  wind = "0:12 10:5 20:5 30:5 40:5 50:5 60:5 70:5 80:6 90:5 100:5 110:5 120:5 130:5 140:5 150:5"
+  entries = "0:open 150:close"
+  report = """
+    Lift open:  2027-01-05 09:00:00 to 2027-01-05 09:02:30
+    Readings:   16, with a peak of 12 at 2027-01-05 09:00:00
+    Speeds:     slow at 40, stop at 55, calm up to 30
+    Times:      20s to react, a reading every 10s, a wait of 30s
+
+    Late slowdowns:    0
+    Missed slowdowns:  0
+    Late stops:        0
+    Missed stops:      0
+    Early restarts:    0
+    Early speed-ups:   0
+    Gaps in readings:  0
+
+    """
+  expect_result([("wind.csv", wind)], entries, "--stuck 60s", CommandResult {
+    exit_code: 0,
+    stdout: report,
+  })
+}
+
+test "stuck readings don't serve a wait, even those from before the time was up" with scenarios {
+  wind = "0:20 10:60 20:35 30:0 40:0 50:0 60:0 70:0 80:0 90:0 100:0 110:0"
+  entries = "0:open 20:stop 70:restart 110:close"
+  report = """
+    Lift open:  2027-01-05 09:00:00 to 2027-01-05 09:01:50
+    Readings:   4, with a peak of 60 at 2027-01-05 09:00:10
+    Speeds:     slow at 40, stop at 55, calm up to 30
+    Times:      20s to react, a reading every 10s, a wait of 30s
+
+    GAP  2027-01-05 09:00:30
+      No readings for 1m20s, until 2027-01-05 09:01:50. The wind in that time is unknown.
+      The gauge was stuck at 0 until 2027-01-05 09:01:50.
+      The lift was restarted during this gap, at 2027-01-05 09:01:10.
+
+    EARLY RESTART  2027-01-05 09:01:10
+      The lift had been stopped since 2027-01-05 09:00:20, and this reading called for a stop:
+        2027-01-05 09:00:10     60  (line 3)
+      None of the 30s wait had been served.
+      The wait last started over with the missing reading due at 2027-01-05 09:00:40.
+      Readings up to the restart:
+        2027-01-05 09:00:30      0  (line 5)
+
+    Late slowdowns:    0
+    Missed slowdowns:  0
+    Late stops:        0
+    Missed stops:      0
+    Early restarts:    1
+    Early speed-ups:   0
+    Gaps in readings:  1
+
+    """
+  expect_result([("wind.csv", wind)], entries, "--stuck 60s", CommandResult {
+    exit_code: 1,
+    stdout: report,
+  })
+}
+
+test "the wait starts over once a stuck gauge recovers" with scenarios {
+  wind = "0:20 10:60 20:8 30:8 40:8 50:8 60:8 70:8 80:8 90:8 100:14 110:12 120:15 130:11 140:13 "
+    + "150:16"
+  entries = "0:open 20:stop 120:restart 125:stop 130:restart 150:close"
+  report = """
+    Lift open:  2027-01-05 09:00:00 to 2027-01-05 09:02:30
+    Readings:   9, with a peak of 60 at 2027-01-05 09:00:10
+    Speeds:     slow at 40, stop at 55, calm up to 30
+    Times:      20s to react, a reading every 10s, a wait of 30s
+
+    GAP  2027-01-05 09:00:20
+      No readings for 1m20s, until 2027-01-05 09:01:40. The wind in that time is unknown.
+      The gauge was stuck at 8 until 2027-01-05 09:01:30.
+
+    EARLY RESTART  2027-01-05 09:02:00
+      The lift had been stopped since 2027-01-05 09:00:20, and this reading called for a stop:
+        2027-01-05 09:00:10     60  (line 3)
+      The wind had been calm for 20s, which is 10s short of the wait.
+      The wait last started over with the missing reading due at 2027-01-05 09:00:30.
+      Readings up to the restart:
+        2027-01-05 09:00:20      8  (line 4)
+        2027-01-05 09:01:40     14  (line 12)
+        2027-01-05 09:01:50     12  (line 13)
+        2027-01-05 09:02:00     15  (line 14)
+
+    Late slowdowns:    0
+    Missed slowdowns:  0
+    Late stops:        0
+    Missed stops:      0
+    Early restarts:    1
+    Early speed-ups:   0
+    Gaps in readings:  1
+
+    """
+  expect_result([("wind.csv", wind)], entries, "--stuck 60s", CommandResult {
+    exit_code: 1,
+    stdout: report,
+  })
+}
+
+test "a run goes on through blanks and gaps, and the next run has its own gap" with scenarios {
+  wind = "0:9 10:3 20:3 30: 40:3 70:3 80:3 90:0 100:0 110:0 120:0 130:0 140:0 150:0 160:0 170:4"
+  entries = "0:open 170:close"
+  report = """
+    Lift open:  2027-01-05 09:00:00 to 2027-01-05 09:02:50
+    Readings:   4, with a peak of 9 at 2027-01-05 09:00:00
+    Speeds:     slow at 40, stop at 55, calm up to 30
+    Times:      20s to react, a reading every 10s, a wait of 30s
+
+    GAP  2027-01-05 09:00:10
+      No readings for 1m20s, until 2027-01-05 09:01:30. The wind in that time is unknown.
+      The gauge was stuck at 3 until 2027-01-05 09:01:20.
+
+    GAP  2027-01-05 09:01:30
+      No readings for 1m20s, until 2027-01-05 09:02:50. The wind in that time is unknown.
+      The gauge was stuck at 0 until 2027-01-05 09:02:40.
+
+    Late slowdowns:    0
+    Missed slowdowns:  0
+    Late stops:        0
+    Missed stops:      0
+    Early restarts:    0
+    Early speed-ups:   0
+    Gaps in readings:  2
+
+    """
+  expect_result([("wind.csv", wind)], entries, "--stuck 60s", CommandResult {
+    exit_code: 1,
+    stdout: report,
+  })
+}
+
+test "each gauge is stuck or not by its own readings" with scenarios {
+  top = "0:20 10:60 20:25 30:22 40:24 50:21 60:23 70:20 80:22 90:21"
+  mid = "0:18 10:12.5 20:12.5 30:12.5 40:12.5 50:12.5 60:12.5 70:12.5 80:12.5 90:12.5"
+  entries = "0:open 20:stop 60:restart 90:close"
+  report = """
+    Lift open:  2027-01-05 09:00:00 to 2027-01-05 09:01:30
+    Readings:   10 in top.csv, with a peak of 60 at 2027-01-05 09:00:10
+    Readings:   2 in mid.csv, with a peak of 18 at 2027-01-05 09:00:00
+    Speeds:     slow at 40, stop at 55, calm up to 30
+    Times:      20s to react, a reading every 10s, a wait of 30s
+
+    GAP  2027-01-05 09:00:10  mid.csv
+      No readings for 1m20s, until 2027-01-05 09:01:30. The wind in that time is unknown.
+      The gauge was stuck at 12.5 until 2027-01-05 09:01:30.
+      The lift was restarted during this gap, at 2027-01-05 09:01:00.
+
+    EARLY RESTART  2027-01-05 09:01:00
+      The lift had been stopped since 2027-01-05 09:00:20, and this reading called for a stop:
+        2027-01-05 09:00:10     60  (top.csv line 3)
+      The shortest calm was in mid.csv.
+      None of the 30s wait had been served.
+      The wait last started over with the missing reading due at 2027-01-05 09:00:20.
+      Readings up to the restart:
+        2027-01-05 09:00:10   12.5  (mid.csv line 3)
+
+    Late slowdowns:    0
+    Missed slowdowns:  0
+    Late stops:        0
+    Missed stops:      0
+    Early restarts:    1
+    Early speed-ups:   0
+    Gaps in readings:  1
+
+    """
+  expect_result([("top.csv", top), ("mid.csv", mid)], entries, "--stuck 60s", CommandResult {
+    exit_code: 1,
+    stdout: report,
+  })
+}
+
+test "without --stuck, a frozen gauge is believed" with scenarios {
+  wind = "0:12 10:9 20:0 30:0 40:0 50:0 60:0 70:0 80:0 90:0 100:7 110:11"
+  entries = "0:open 110:close"
+  report = """
+    Lift open:  2027-01-05 09:00:00 to 2027-01-05 09:01:50
+    Readings:   12, with a peak of 12 at 2027-01-05 09:00:00
+    Speeds:     slow at 40, stop at 55, calm up to 30
+    Times:      20s to react, a reading every 10s, a wait of 30s
+
+    Late slowdowns:    0
+    Missed slowdowns:  0
+    Late stops:        0
+    Missed stops:      0
+    Early restarts:    0
+    Early speed-ups:   0
+    Gaps in readings:  0
+
+    """
+  expect_result([("wind.csv", wind)], entries, "", CommandResult { exit_code: 0, stdout: report })
+}
+
+test "--stuck has to be longer than --interval" with scenarios {
+  scenarios.run(main.main, autostart: false, () => {
+    write_file("wind.csv", wind_text("0:12 10:9 20:11"))
+    write_file("log.csv", log_text("0:open 20:close"))
+    outcome = run_command("wind.csv log.csv {limits} --stuck 10s")
+    expect outcome.exit_code == 2 and outcome.stdout == ""
+    expect outcome.stderr.contains("--stuck")
+  })
+}
