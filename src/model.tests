@@ -10,6 +10,41 @@ pub data SpeedUp { since: Int, at: Int, until: Int, overrun: Int }
 pub data Gap { gauge: Int, from: Int, until: Int }
 pub type Finding = lapse(Lapse) | restart(Restart) | speed_up(SpeedUp) | gap(Gap)
 
+// How much longer `--stuck` is than the interval.
+pub type Margin = Int where 1 <= it <= 6
+
+// Returns the same day with `--stuck`, and its stuck readings marked.
+pub fn with_stuck(model: Model, margin: Margin) -> Model {
+  limit = model.limits.interval + margin
+  var marked = Model { ..model, stuck_after: limit }
+  for gauge in model.gauges() {
+    for t in 0..model.ticks.size {
+      speed = model.speed(gauge, t) else continue
+      first = end_of_run(model, gauge, t, step: -1)
+      if first < t and end_of_run(model, gauge, t, step: 1) - first > limit {
+        marked.ticks[t].samples[gauge] = :stuck(speed)
+      }
+    }
+  }
+
+  marked
+}
+
+// Walks from a reading until the speed differs, and returns the furthest tick that had the same.
+fn end_of_run(model: Model, gauge: Int, start: Int, step: Int) -> Int {
+  var end = start, t = start
+  while 0 <= t < model.ticks.size {
+    if model.speed(gauge, t) is some(speed) {
+      if speed != model.speed(gauge, start) { break }
+      end = t
+    }
+
+    t += step
+  }
+
+  end
+}
+
 // The most cautious that the lift was at any point in tick t.
 fn caution(model: Model, t: Int) -> Int {
   if t <= model.opened or t >= model.closed { return 2 }
@@ -229,16 +264,19 @@ pub fn program_findings(model: Model) -> List<Finding> {
   })
 }
 
-test "the findings match the model's" (seed: u64, limits: Limits) {
-  model = random_model(seed, limits, gauge_count: each(1..=3))
+test "the findings match the model's" (seed: u64, limits: Limits, margin: Margin) {
+  plain = random_model(seed, limits, gauge_count: each(1..=3))
+  model = each(plain, with_stuck(plain, margin))
   expect program_findings(model) == expected_findings(model)
 }
 
-test "a blank is in a gap if the lift was open, and no wait passes over it" (
+test "a blank or stuck reading is in a gap if the lift was open, and no wait passes over it" (
   seed: u64,
   limits: Limits,
+  margin: Margin,
 ) {
-  model = random_model(seed, limits, gauge_count: each(1..=3))
+  plain = random_model(seed, limits, gauge_count: each(1..=3))
+  model = each(plain, with_stuck(plain, margin))
   today = model.day()
   findings = program_findings(model)
   for gauge in model.gauges() {
@@ -275,4 +313,15 @@ test "with any speeds, the random days have every kind of finding" {
   expect findings.any(finding => finding is :gap(_))
   expect findings.any(finding => finding is :lapse(Lapse { needed: :slow, .. }))
     == (limits.speeds.slow < limits.speeds.stop)
+}
+
+test "on some random days, --stuck is what gets a restart flagged" {
+  limits = Limits { speeds: :usual, react: 1, wait: 2, interval: 2 }
+  var days = 0
+  for seed in 0..300 {
+    plain = random_model(u64(seed), limits)
+    if early_restarts(with_stuck(plain, 1)).size > early_restarts(plain).size { days += 1 }
+  }
+
+  expect days >= 5
 }

@@ -2,7 +2,9 @@
 // from the model's findings. Nothing here calls the program's own rules or wording.
 import server/scenarios { CommandResult, run_command, write_file }
 import ./main
-import ./model { Finding, Gap, Lapse, Restart, SpeedUp, calm_since, expected_findings }
+import ./model {
+  Finding, Gap, Lapse, Margin, Restart, SpeedUp, calm_since, expected_findings, with_stuck,
+}
 import ./random_days { Limits, Model, gauge_name, random_model }
 
 // The report uses the offset of the log's first row.
@@ -179,6 +181,8 @@ fn gap_lines(model: Model, gap: Gap) -> List<Text> {
     "  No readings for {length(model, gap.until - gap.from)}, until {when(model, gap.until)}. "
       + "The wind in that time is unknown.",
   ]
+  if stuck_line(model, gap) is some(line) { lines.push(line) }
+
   var is_stopped = false
   for t in 0..gap.until {
     for act in model.acts(t) {
@@ -191,6 +195,19 @@ fn gap_lines(model: Model, gap: Gap) -> List<Text> {
   }
 
   lines
+}
+
+// The run goes on until the gauge's next real reading, which may be after the closing.
+fn stuck_line(model: Model, gap: Gap) -> Text? {
+  var line: Text? = none
+  for t in max(gap.from + 1, 0)..model.ticks.size {
+    if model.speed(gap.gauge, t) is not none { break }
+    if model.ticks[t].samples[gap.gauge] is :stuck(speed) and (t <= gap.until or line is not none) {
+      line = "  The gauge was stuck at {speed} until {when(model, t)}."
+    }
+  }
+
+  line
 }
 
 const totals = [
@@ -229,12 +246,18 @@ fn command_line(model: Model, is_whole: Bool) -> Text {
   "wind.csv log.csv --slow {speeds.slow} --stop {speeds.stop} --calm {speeds.calm} "
     + "--react {react * tick}us --interval {interval * tick}us --wait {wait * tick}us"
     + model.gauges()[1..].map(gauge => " --gauge {gauge_name(gauge)}").join("")
+    + (model.stuck_after.map(ticks => " --stuck {ticks * tick}us") else "")
     + if is_whole { " --all-readings" } else { "" }
 }
 
-test "the report and the exit code match the model's" (seed: u64, limits: Limits, is_whole: Bool)
-    with scenarios {
-  model = random_model(seed, limits, gauge_count: each(1..=3))
+test "the report and the exit code match the model's" (
+  seed: u64,
+  limits: Limits,
+  margin: Margin,
+  is_whole: Bool,
+) with scenarios {
+  plain = random_model(seed, limits, gauge_count: each(1..=3))
+  model = each(plain, with_stuck(plain, margin))
   findings = expected_findings(model)
   scenarios.run(main.main, autostart: false, () => {
     for (name, text) in model.files() { write_file(name, text) }

@@ -24,8 +24,9 @@ pub type Spacing = Int where 1 <= it <= 3
 // The times are in ticks.
 pub data Limits { speeds: Speeds, react: Few, wait: Few, interval: Spacing }
 
-// A silent gauge writes no row, and a blank one writes a row with no speed.
-pub type Sample = silent | blank(Text) | reading(F64)
+// A silent gauge writes no row, and a blank one writes a row with no speed. A stuck one's row looks
+// like any other reading's.
+pub type Sample = silent | blank(Text) | reading(F64) | stuck(F64)
 
 // `caution` is 0 at full speed, 1 when slowed and 2 when stopped.
 pub table Act | caution: Int {
@@ -48,6 +49,7 @@ pub data Model {
   closed: Int,
   limits: Limits,
   timing: Timing,
+  stuck_after: Int? = none,
 }
 
 // Returns the gauges' positions.
@@ -61,8 +63,9 @@ pub fn Model.speed(self, gauge: Int, t: Int) -> F64? {
   if (try @ticks.get(t)).samples[gauge] is :reading(speed) { speed } else { none }
 }
 
+// A stuck reading counts as a blank.
 pub fn Model.is_blank(self, gauge: Int, t: Int) -> Bool {
-  @ticks.get(t) is some(tick) and tick.samples[gauge] is :blank(_)
+  @ticks.get(t) is some(tick) and tick.samples[gauge] is :blank(_) | :stuck(_)
 }
 
 pub fn Model.reads_at_least(self, gauge: Int, t: Int, limit: F64) -> Bool {
@@ -173,7 +176,7 @@ pub fn Model.wind_text(self, gauge: Int) -> Text {
     cell = match tick.samples[gauge] {
       :silent => continue
       :blank(filler) => filler
-      :reading(speed) => "{speed}"
+      :reading(speed) | :stuck(speed) => "{speed}"
     }
 
     text.add("{@timing.written(t, row: t + 1 + gauge)},{cell}\n")
@@ -202,10 +205,15 @@ pub fn Model.files(self) -> List<(Text, Text)> {
 pub fn Model.day(self) -> Day {
   log = lift.parse(@log_text())
   Day {
-    gauges: Gauges(@gauges().map(gauge => Gauge {
-      name: gauge_name(gauge),
-      wind: wind.parse(@wind_text(gauge), log.zone),
-    })),
+    gauges: Gauges(
+      @gauges().map(
+        gauge => Gauge(
+          gauge_name(gauge),
+          wind.parse(@wind_text(gauge), log.zone),
+          @stuck_after.map(ticks => @timing.tick * ticks),
+        )
+      )
+    ),
     log,
     policy: Policy {
       slow: @limits.speeds.slow,
