@@ -84,6 +84,14 @@ expect_exit 1 "$PROGRAM" base.csv log.csv --gauge wind.csv --gauge mid.csv \
 tail -n 7 out | diff totals -
 [ "$(grep -c 'The shortest calm was in mid.csv' out)" = 672 ]
 
+# With --stuck, the calm tower is one run of four weeks, and so serves no wait. The others' runs are
+# under an hour.
+expect_exit 1 "$PROGRAM" base.csv log.csv --gauge wind.csv --gauge mid.csv \
+  --slow 40 --stop 55 --calm 30 --react 60s --interval 1s --wait 5m --stuck 1h
+expect_text out 'The gauge was stuck at 5 until 2027-02-28 23:59:59.'
+expect_text out 'Gaps in readings:  673'
+[ "$(grep -c 'The shortest calm was in base.csv' out)" = 672 ]
+
 # The same four weeks as one spell, with a slowdown of one second in each minute.
 awk 'BEGIN {
   print "time,speed" > "wind.csv"
