@@ -1,5 +1,5 @@
 // A lift's gauges, and their readings taken together.
-import ./stuck { StuckRun }
+import ./stuck { StuckRun, is_stuck }
 import ./wind { Reading, Speed, Wind }
 
 // `wind` has a blank in place of each stuck reading, so no rule needs to tell the two apart.
@@ -7,10 +7,40 @@ pub data Gauge { name: Text, wind: Wind, stuck_runs: List<StuckRun> = [] }
 
 // With no `stuck_after`, no reading is stuck.
 pub fn Gauge.new(name: Str, take wind: Wind, stuck_after: Duration?) -> Gauge {
+  claim result.name == name
+  claim match stuck_after {
+    some(longest) => is_without_stuck(result.wind, old wind, longest)
+    none => identical(result.wind, old wind) and result.stuck_runs.is_empty()
+  }
+
   limit = stuck_after else return Gauge { name, wind }
   stuck_runs = stuck.stuck_runs(wind, limit)
   wind.blank_out(reading => stuck.run_during(stuck_runs, reading.at, reading.at) is not none)
   Gauge { name, wind, stuck_runs }
+}
+
+// `wind` is `logged` with a blank in place of each stuck reading, and no other change.
+pub spec fn is_without_stuck(wind: Wind, logged: Wind, limit: Duration) -> Bool {
+  all = logged.readings
+  none_is_lost = (every blank in logged.blanks { wind.blanks.has(blank) })
+    and every i in 0..all.size {
+      if is_stuck(all, i, limit) {
+        wind.blanks.has(all[i].at)
+      } else {
+        any reading in wind.readings { identical(reading, all[i]) }
+      }
+    }
+
+  readings_are_real = every reading in wind.readings {
+    any i in 0..all.size { identical(reading, all[i]) and not is_stuck(all, i, limit) }
+  }
+
+  blanks_are_real = every blank in wind.blanks {
+    logged.blanks.has(blank)
+      or any i in 0..all.size { all[i].at == blank and is_stuck(all, i, limit) }
+  }
+
+  none_is_lost and readings_are_real and blanks_are_real
 }
 
 // A reading, with the position of the gauge that took it.
