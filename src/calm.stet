@@ -185,6 +185,21 @@ pub proof fn a_gust_is_not_calm(wind: Wind, i: Size, at: Moment, policy: Policy)
   claim not was_calm_for_wait(wind, at, policy)
 }
 
+// No wait passes if, at some moment of it, there had been no reading since a blank.
+pub proof fn a_blank_is_not_calm(
+  wind: Wind,
+  blank: Moment,
+  moment: Moment,
+  at: Moment,
+  policy: Policy,
+) {
+  require wind.blanks.has(blank) and blank <= moment and 0s <= at - moment <= policy.wait
+  require every reading in wind.readings { not (blank <= reading.at <= moment) }
+  claim not was_calm_for_wait(wind, at, policy)
+
+  prove not is_known_calm(wind, moment.micros(), policy)
+}
+
 // The latest reading was calm, and the next wasn't yet due or left blank.
 spec fn is_known_calm(wind: Wind, instant: Int, policy: Policy) -> Bool {
   readings = wind.readings

@@ -99,6 +99,15 @@ pub fn Day.gaps(self) -> List<GaugeGap> {
     }
   }
 
+  // No gauge's blank in the lift's hours goes unreported.
+  claim every g in 0..@gauges.all.size {
+    every blank in @gauges.all[g].wind.blanks {
+      if @log.changes[0].at <= blank <= @log.closed {
+        any gap in result { gap.gauge == g and gap.span.from <= blank <= gap.span.until }
+      }
+    }
+  }
+
   // The total counts them all.
   claim result.size == @gauges.all.sum(
     gauge => gap_count(gauge.wind, @log.changes[0].at, @log.closed, @policy.interval)
