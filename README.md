@@ -20,6 +20,7 @@ written. If a pipe's reader leaves early, as `head` does, the command ends quiet
 | `--react` | The time allowed to respond, counted from the reading. A response on the deadline is in time. Once the wind has been at `--slow` or more for this long without a break, the lift can't run at full speed in it. |
 | `--interval` | Any longer than this without a reading is a gap. If the gauge's timing wanders, allow for that here. |
 | `--wait` | The unbroken calm that a restart needs after a wind stop, counted from the first calm reading. |
+| `--stuck` | Optional. A gauge that reads exactly the same speed for longer than this is stuck. It has to be longer than `--interval`. |
 | `--all-readings` | Lists every reading behind a finding. Otherwise a long list keeps its ends and its peak. |
 
 ## The files
@@ -42,6 +43,24 @@ response or make a wind stop, and the wait has to be served on every one. Each h
 The report names each gauge by its file as typed, in the order given, with the first operand first. If
 any file is refused, or a name is given twice, there's no report and the exit code is 2.
 
+## A stuck gauge
+When a gauge ices up, its logger goes on writing the same speed. `--stuck TIME` looks for that in each
+gauge separately. Without it, every reading is believed.
+
+A run is a gauge's consecutive readings of exactly the same speed, so 0 and 0.0 are the same. Only a
+different speed ends it: blanks and gaps don't. If its last reading is more than TIME after its first,
+all of its readings but the first are stuck. Each counts as a blank: it makes a gap, starts the wait
+over, calls for no response, and is left out of the heading's count. The gap gets one more line:
+
+    GAP  2027-01-05 09:00:20
+      No readings for 1m20s, until 2027-01-05 09:01:40. The wind in that time is unknown.
+      The gauge was stuck at 0 until 2027-01-05 09:01:30.
+
+There are two limits:
+- Wind that really is that steady can't be told from a stuck gauge. A long dead calm then serves no
+  wait, and a steady gale is judged by its first reading alone.
+- A broken gauge whose speed wavers isn't caught.
+
 [NOTES.md](NOTES.md) has the finer rules, such as what counts as a wind stop, or as a spell of wind.
 
 ## What's proved
@@ -51,6 +70,10 @@ For any number of gauges, and any readings, log and limits, once the files have 
   order, has a speed or an action that makes no sense, or mixes local times with offsets, or when the
   log doesn't run from `open` to `close`. Taking the gauges' readings together puts them in order of
   time, and loses or makes up none.
+- **Stuck gauges.** With `--stuck`, exactly the stuck readings then become blanks, and without it none
+  do. In the rules below, they're blanks and not readings. No wait passes if some gauge's latest
+  reading, at any moment of it, was a stuck one. Each stuck reading in the lift's hours lies in one of
+  its own gauge's reported gaps.
 - **Responses.** Each reading that called for a stop or a slowdown, and didn't get it in time, is part
   of a finding. Each such finding begins with a reading that didn't get its response in time, and
   covers all the windy readings that follow each other soon, up to its response. That's the first time
@@ -84,15 +107,14 @@ For any number of gauges, and any readings, log and limits, once the files have 
 
 ## What's only tested
 - Reading the command line, and turning a file's text into rows with their times and line numbers.
-  That includes losing no row to a stray quote.
+  That includes refusing a `--stuck` that's too short, and losing no row to a stray quote.
 - The rest of the report: its heading, the order of the findings, that none is printed twice, how times
   and amounts are written, and all that's under a title, such as the readings and how late a response
-  was. That includes which gauge's calm was the shortest, and the order of readings with the same time.
+  was. That includes which gauge's calm was the shortest, the order of readings with the same time, and
+  the line that says a gauge was stuck, with its speed and time.
   On random days, all that the command prints is compared with a report from a separate model. Those
   days have one to three gauges, the three speeds in each allowed order, fractions of a second and
-  mixed offsets.
+  mixed offsets, and each is run with and without `--stuck`.
 - That earlier or stronger responses don't get a restart flagged. That's tried on random days whose
   operator did the least that was required. A restart that skips a wait is flagged however cautious the
   stop before it was, as rule 2 in NOTES.md says.
-
-A gauge that's stuck, but keeps sending a believable speed, can't be told from one that works.
