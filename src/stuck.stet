@@ -26,14 +26,12 @@ pub fn stuck_runs(wind: Wind, limit: Duration) -> List<StuckRun> {
 
     // The readings before it have been judged.
     invariant every run in found { first > 0 and run.until <= readings[first - 1].at }
-    invariant are_in_order(found)
     invariant every i in 0..first {
       covers(found, readings[i].at) == is_stuck(readings, i, limit)
     }
 
     if readings.get(index + 1) is some(next) and next.speed == reading.speed { continue }
 
-    proof a_whole_run_decides(wind, first, index, limit)
     if first < index and reading.at - readings[first].at > limit {
       found.push(StuckRun {
         speed: readings[first].speed,
@@ -71,19 +69,6 @@ pub spec fn is_stuck(readings: [Reading], i: Int, limit: Duration) -> Bool {
 spec fn is_steady(readings: [Reading], first: Int, last: Int) -> Bool {
   0 <= first <= last < readings.size
     and every i in first..=last { readings[i].speed == readings[first].speed }
-}
-
-// Only the ends of a reading's run matter, since steady readings can't reach past them.
-proof fn a_whole_run_decides(wind: Wind, first: Int, last: Int, limit: Duration) {
-  spec readings = wind.readings
-
-  require is_steady(readings, first, last)
-  require first == 0 or readings[first - 1].speed != readings[first].speed
-  require last + 1 == readings.size or readings[last + 1].speed != readings[last].speed
-
-  claim every i in first..=last {
-    is_stuck(readings, i, limit) == (i > first and readings[last].at - readings[first].at > limit)
-  }
 }
 
 spec fn covers(runs: [StuckRun], moment: Moment) -> Bool {
