@@ -64,32 +64,35 @@ There are two limits:
 [NOTES.md](NOTES.md) has the finer rules, such as what counts as a wind stop, or as a spell of wind.
 
 ## What's proved
-For any number of gauges, and any readings, log and limits, once the files have been split into rows:
+These hold for any number of gauges, and any readings, log and limits, once the files have been split
+into rows. They say which findings a day gets. The lines printed under a finding's title are only tested.
 - **The files.** The readings, the blanks, the lift's hours and its changes of speed are those in the
   rows, with none lost or made up. The rows are refused exactly when one is out of
   order, has a speed or an action that makes no sense, or mixes local times with offsets, or when the
   log doesn't run from `open` to `close`. Taking the gauges' readings together puts them in order of
   time, and loses or makes up none.
-- **Stuck gauges.** With `--stuck`, exactly the stuck readings then become blanks, and without it none
-  do. In the rules below, they're blanks and not readings. No wait passes if some gauge's latest
-  reading, at any moment of it, was a stuck one. Each stuck reading in the lift's hours lies in one of
-  its own gauge's reported gaps.
+- **Stuck gauges.** With `--stuck`, the stuck readings become blanks, and no others do. Without it, none
+  do. A stuck reading never serves any part of a wait, and each one in the lift's hours lies in one of
+  its own gauge's reported gaps. In all the rules below, a stuck reading is a blank, however high its
+  speed. So it calls for no response, and doesn't make a stop a wind stop.
 - **Responses.** Each reading that called for a stop or a slowdown, and didn't get it in time, is part
-  of a finding. Each such finding begins with a reading that didn't get its response in time, and
-  covers all the windy readings that follow each other soon, up to its response. That's the first time
-  that the lift did as it should, and it's called late or missed by the rules in NOTES.md.
-- **Speed-ups.** A spell lasts for as long as any gauge is in one. A speed-up is flagged exactly when
-  it's made during a spell, and the lift then runs at full speed in that spell after its deadline. The
-  finding has the spell's start, and how long that lasted. Once a spell has lasted the time to react,
-  any time at full speed in it gets the day a finding.
+  of a finding. Each such finding begins with one of those readings, and covers the windy readings that
+  follow each other soon, until the lift first did as it should. It's called late or missed by the rules
+  in NOTES.md, which also says how long "soon" is. Only readings taken after the opening count, here and
+  for speed-ups, so one at the very time of the opening doesn't.
+- **Speed-ups.** A spell lasts for as long as any gauge shows `--slow` or more. A speed-up is flagged
+  exactly when it's made during a spell, and the lift then runs at full speed in that spell after the
+  time to react, counted from the spell's start. Once a spell has lasted that long, any time at full
+  speed in it gets the day a finding.
 - **Caution.** If a day has no late or missed response, it has none with any log that's at least as
   cautious at every moment. If it has no early speed-up either, then nor does such a log, provided that
   it opens no earlier.
-- **Restarts.** A restart in the log is flagged exactly when it follows a wind stop, or a stop that
-  still owed the wait, and some gauge wasn't known to be calm at every instant of the wait. No wait
-  passes with a gust or a blank in it, on any gauge. No restart passes while a gauge's latest reading
-  is at the stop speed and its next isn't yet due. Each early restart is one finding, which has the
-  last reading at the stop speed. The gauge that's picked for its lines about the wait did fall short.
+- **Restarts.** A restart is flagged exactly when it needed the wait, and some gauge wasn't known to be
+  calm at every instant of it. It needs the wait after a wind stop, or after a stop that still owes a
+  skipped one. Any other restart passes, even with a dead or stuck gauge. No wait passes with a gust or
+  a blank in it, on any gauge. No restart passes while a gauge's latest reading is at the stop speed and
+  its next isn't yet due. Each early restart is one finding, and the gauge that's picked to explain it
+  did fall short.
 - **Gaps.** A gauge's gaps are exactly the times between two of its readings, from the opening to the
   first, and from the last to the closing, that are longer than an interval or have a blank. With no
   readings, the day is one gap. For each gauge, each moment that the lift ran is in one of its gaps, or
@@ -99,7 +102,8 @@ For any number of gauges, and any readings, log and limits, once the files have 
   the day has findings, which is what sets the exit code.
 - **The report.** It has the title of every finding, with its kind and its time, and the total of each
   kind. With several gauges, a gap's title names its gauge. Judging the day and wording the report never
-  panic, short of running out of memory.
+  crash, short of running out of memory. That isn't proved of loading the files, which includes finding
+  the stuck readings.
 - **The exit code.** The day is judged by the files and the limits in the options. The whole report is
   printed, and the code is 0 with no findings and 1 with any, unless printing fails, when it's 3, or a
   closed pipe ends the command. The files are refused exactly when one can't be read or parsed, or a
