@@ -59,3 +59,23 @@ test "whatever the notes hold, each line is a row, or else a stray quote gets th
 
   expect rows.map(row => row.line) == [2, 3]
 }
+
+// Returns up to two notes, each after a comma, and the end of the line.
+fn rest_of_line() -> Text {
+  var text = ""
+  for _ in 0..each(0..=2) { text.add(",{each("", `"icy, dark"`, `"`, `new snow 6"`)}") }
+  text + each("\n", "\r\n", "\r")
+}
+
+test "however its lines end, and whichever are short, a file that's read has a row for each" {
+  text = "time,speed,note,by\n"
+    + "2027-01-05 09:30:00,5{rest_of_line()}2027-01-05 09:30:01,60{rest_of_line()}"
+  rows = parse(text, "speed") catch _ { return }
+  expect rows.map(row => "{row.line}:{row.value}") == ["2:5", "3:60"]
+}
+
+test "however the header ends, it never takes in the first row" {
+  text = "time,speed{rest_of_line()}2027-01-05 09:30:00,60{rest_of_line()}"
+  rows = parse(text, "speed") catch _ { return }
+  expect rows.map(row => "{row.line}:{row.value}") == ["2:60"]
+}
