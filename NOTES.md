@@ -92,8 +92,7 @@ They hold for any number of gauges.
   other sensors, those rows have to be taken out first.
 - Log entries with the same time apply in the order written, and one that changes nothing is ignored.
   Two readings with the same time are refused, and so is a negative speed.
-- A quoted cell can have line breaks, but not in the header, or together with a whole row's commas.
-  That's refused, since it's how a row looks between two stray quotes, such as ditto marks.
+- A line break (LF or CR) inside any cell gets the file refused, with the line where its row starts.
 - Times are kept to the microsecond, and anything finer is dropped.
 - `--slow` can't be above `--stop`, and `--calm` has to be below `--stop`.
 - If the files have offsets, the report gives all its times in the offset of the log's `open`.

@@ -28,6 +28,9 @@ All are UTF-8 CSV with a header, in order of time. Other columns are ignored. Ti
 They can be local, as in [example/](example), or all have an offset, as in `2027-01-05T09:00:00-07:00`.
 Use offsets if the clocks changed during the readings.
 
+A note has to stay on one line. A file with a line break inside any cell is refused, even if the cell
+is quoted, since that's also how a row looks between two ditto marks.
+
 - **Each gauge's** has `time` and `speed`. A blank speed, or `NaN`, is a missing reading, so
   it makes a gap and starts the wait over, whatever `--interval` is.
 - **The operator's** has `time` and `action`. It begins with `open` and ends with `close`, so that

@@ -23,8 +23,7 @@ fn parse_csv(text: Str, column: Str) -> List<Row> {
   var reader = csv.reader(text, ',')
   if not reader.next() { fail Invalid { line: 1, message: "the file has no header" } }
 
-  // In the header a line break is enough, since the next row's cells would pass for more names.
-  check_for_hidden_rows(reader.row, reader.line, min_commas: 0)
+  check_for_hidden_rows(reader.row, reader.line)
   names = reader.row.map(name => name.trim().lower_ascii())
   time_column = find_column(names, "time", reader.line)
   value_column = find_column(names, column, reader.line)
@@ -33,7 +32,7 @@ fn parse_csv(text: Str, column: Str) -> List<Row> {
   while reader.next() {
     line = reader.line
     if reader.row.size != names.size { fail csv.ParseError { line, kind: :wrong_cell_count } }
-    check_for_hidden_rows(reader.row, line, min_commas: names.size - 1)
+    check_for_hidden_rows(reader.row, line)
 
     written = reader.row[time_column].trim()
     (at, zone) = parse_time(written)
@@ -45,10 +44,10 @@ fn parse_csv(text: Str, column: Str) -> List<Row> {
   rows
 }
 
-// Two stray quotes, such as ditto marks, make one cell of all that's between them. If that hides a
-// row, the cell has a line break and a whole row's commas.
-fn check_for_hidden_rows(cells: [Text], line: Size, min_commas: Int) {
-  if cells.any(cell => cell.has('\n') and cell.count(",") >= min_commas) {
+// Two stray quotes, such as ditto marks, make one cell of all that's between them. A row that's
+// hidden in that way can't be told from a note of two lines, so no cell may have a line break.
+fn check_for_hidden_rows(cells: [Text], line: Size) {
+  if cells.any(cell => cell.has('\n') or cell.has('\r')) {
     fail Invalid { line, message: "a quoted cell runs on past its line, and may be hiding a row" }
   }
 }

@@ -13,9 +13,19 @@ test "a header that's refused is named by its own line" {
   expect parse("\n\ntime,{each("wind", "speed,speed")}\n", "speed") fails Invalid { line: 3, .. }
 }
 
-test "a row's line counts blank lines, and the lines inside an earlier cell" {
-  text = "time,speed,note\n\n2027-01-05 09:30:00,1,\"a\nb\"\n\n2027-01-05 09:30:01,2,\n"
-  expect parse(text, "speed").map(row => row.line) == [3, 6]
+test "a row's line counts blank lines" {
+  text = "time,speed,note\n\n2027-01-05 09:30:00,1,\"a b\"\n\n2027-01-05 09:30:01,2,\n"
+  expect parse(text, "speed").map(row => row.line) == [3, 5]
+}
+
+test "a line break in any cell is refused, with the line where its row starts" {
+  var cells: List<Text> = ["2027-01-05 09:30:00", "5", "icy"]
+  column = each(0..3)
+  cells[column] = "\"{cells[column]}{each("\n", "\r\n", "\r")}{each("", "dark")}\""
+  expect parse("time,speed,note\n\n{cells.join(",")}\n", "speed") fails Invalid {
+    line: 3,
+    message: "a quoted cell runs on past its line, and may be hiding a row",
+  }
 }
 
 test "a time is kept to the microsecond" {
