@@ -43,3 +43,17 @@ test "ditto marks don't hide a reading that follows a lone CR" with scenarios {
     """
   expect_cell_to_run_on(gauge, log_text("0:open 240:close"), "--interval 120s", "wind.csv:4")
 }
+
+test "the refusal for mixing local times and offsets speaks of every file" with scenarios {
+  scenarios.run(main.main, autostart: false, () => {
+    write_file("top.csv", wind_text("0:10 60:11"))
+    write_file("mid.csv", "time,speed\n2027-01-05T09:00:00-07:00,10\n")
+    write_file("log.csv", log_text("0:open 60:close"))
+    files = each("top.csv log.csv --gauge mid.csv", "mid.csv log.csv")
+    expect run_command("{files} {limits} --interval 60s") == CommandResult {
+      exit_code: 2,
+      stderr: "wind-hold: mid.csv:2: "
+        + "either every time in every file has a UTC offset, or none does\n",
+    }
+  })
+}

@@ -150,7 +150,7 @@ test "another gauge's file is refused as the first one's would be" with scenario
 
     write_file("mid.csv", "time,speed\n2027-01-05T09:00:00Z,5\n")
     expect run_command(command)
-      == refused("mid.csv:2: either every time in both files has a UTC offset, or none does")
+      == refused("mid.csv:2: either every time in every file has a UTC offset, or none does")
   })
 }
 

@@ -72,7 +72,7 @@ pub fn Row.invalid(self, message: Str) -> Invalid { Invalid { line: @line, messa
 // A local time can't be compared with one that has an offset, since the two may be hours apart.
 pub fn Row.check_zone(self, zone: Zone) {
   if (@zone is :local) != (zone is :local) {
-    fail @invalid("either every time in both files has a UTC offset, or none does")
+    fail @invalid("either every time in every file has a UTC offset, or none does")
   }
 }
 
