@@ -1,10 +1,7 @@
 # Notes
 
 ## Open questions about the spec
-- Should a gauge that's stuck at `--slow` or more still call for responses and waits? The ticket says that
-  a stuck reading counts as missing, at any speed, so only the run's first reading does. In rules 1, 6
-  and 8, a stuck gauge therefore shows no wind, like a dead one. If it's stuck at the stop speed, a stop
-  long after that first reading needs no wait, and its restart is only named under the gap.
+None.
 
 ## Rules that must always hold
 They hold for any number of gauges.
@@ -28,6 +25,8 @@ They hold for any number of gauges.
 10. The order of the gauges never changes the totals or the exit code.
 11. No wait is ever served by stuck readings.
 12. Every stuck reading in the lift's hours lies in a reported gap.
+13. `--stuck` never hides a fault. The late and missed responses and the early speed-ups are exactly
+    those without it, and each early restart is still one.
 
 ## Other rules
 "Shortly" and "soon" mean within the longest of `--wait`, `--react` and `--interval`, edge included.
@@ -82,6 +81,8 @@ They hold for any number of gauges.
   gauges' order.
 
 ### Stuck gauges
+- A stuck reading is listed under a response or a speed-up, and as the reading that called for a stop,
+  but never among the readings up to a restart.
 - Runs are found in the whole file, so readings outside the lift's hours count toward `--stuck`.
 - A gap's line gives the time of the run's last reading, even if that's after the closing, where the gap
   ends. If all the run's stuck readings come after the gap's end, it gets no such line.

@@ -52,8 +52,9 @@ gauge separately. Without it, every reading is believed.
 
 A run is a gauge's consecutive readings of exactly the same speed, so 0 and 0.0 are the same. Only a
 different speed ends it: blanks and gaps don't. If its last reading is more than TIME after its first,
-all of its readings but the first are stuck. Each counts as a blank: it makes a gap, starts the wait
-over, calls for no response, and is left out of the heading's count. The gap gets one more line:
+all of its readings but the first are stuck. Each counts as missing: it makes a gap, starts the wait
+over, and is left out of the heading. But it still calls for responses, and makes spells and wind
+stops, exactly as without `--stuck`. The gap gets one more line:
 
     GAP  2027-01-05 09:00:20
       No readings for 1m20s, until 2027-01-05 09:01:40. The wind in that time is unknown.
@@ -61,7 +62,7 @@ over, calls for no response, and is left out of the heading's count. The gap get
 
 There are two limits:
 - Wind that really is that steady can't be told from a stuck gauge. A long dead calm then serves no
-  wait, and a steady gale is judged by its first reading alone.
+  wait, and a steady gale gets a gap beside its other findings.
 - A broken gauge whose speed wavers isn't caught.
 
 [NOTES.md](NOTES.md) has the finer rules, such as what counts as a wind stop, or as a spell of wind.

@@ -81,9 +81,9 @@ pub fn shortest_calm(gauges: Gauges, at: Moment, policy: Policy) -> Size {
   proved require not all_were_calm_for_wait(gauges, at, policy)
 
   // The gauge that's blamed really fell short.
-  claim result < gauges.all.size and not was_calm_for_wait(gauges.all[result].wind, at, policy)
+  claim result < gauges.all.size and not was_calm_for_wait(gauges.all[result].trusted, at, policy)
 
-  lengths = gauges.all.map(gauge => calm_length(gauge.wind, at, policy))
+  lengths = gauges.all.map(gauge => calm_length(gauge.trusted, at, policy))
   lengths.find_min_by(length => length) else panic("a gauge fell short")
 }
 
@@ -105,7 +105,7 @@ pub fn all_have_waited(gauges: Gauges, at: Moment, policy: Policy) -> Bool {
     }
   }
 
-  gauges.all.all(gauge => has_waited(gauge.wind, at, policy))
+  gauges.all.all(gauge => has_waited(gauge.trusted, at, policy))
 }
 
 pub fn has_waited(wind: Wind, at: Moment, policy: Policy) -> Bool {
@@ -167,7 +167,7 @@ spec fn is_calm_before(calm: Calm, wind: Wind, at: Moment, policy: Policy) -> Bo
 
 // The rule itself, for the claims: each gauge was known to be calm at every instant of the wait.
 pub spec fn all_were_calm_for_wait(gauges: Gauges, at: Moment, policy: Policy) -> Bool {
-  every gauge in gauges.all { was_calm_for_wait(gauge.wind, at, policy) }
+  every gauge in gauges.all { was_calm_for_wait(gauge.trusted, at, policy) }
 }
 
 // Instants are in microseconds.

@@ -69,5 +69,6 @@ test "no calm at all is shorter than 0s, and a tie goes to the first gauge" {
 
 test "a calm is followed back no further than the wait needs" {
   today = day("-20:5 -10:5 0:5 {minute_of_calm}", "0:open 900:close")
-  expect calm_before(today.gauges.all[0].wind, at(70), today.policy) == Calm { from: 3, until: 10 }
+  expect calm_before(today.gauges.all[0].trusted, at(70), today.policy)
+    == Calm { from: 3, until: 10 }
 }

@@ -2,21 +2,30 @@
 import ./stuck { StuckRun, is_stuck }
 import ./wind { Reading, Speed, Wind }
 
-// `wind` has a blank in place of each stuck reading, so no rule needs to tell the two apart.
-pub data Gauge { name: Text, wind: Wind, stuck_runs: List<StuckRun> = [] }
+// A stuck reading may be true, so it can show wind, but it's no evidence of calm or that the gauge
+// was working. Responses, spells and wind stops go by `logged`, which is all that the file has.
+// Gaps, waits and the heading go by `trusted`, which has a blank in place of each stuck reading.
+pub type Gauge {
+  pub readonly name: Text,
+  pub readonly logged: Frozen<Wind>,
+  pub readonly trusted: Frozen<Wind>,
+  pub readonly stuck_runs: List<StuckRun> = [],
+}
 
 // With no `stuck_after`, no reading is stuck.
 pub fn Gauge.new(name: Str, take wind: Wind, stuck_after: Duration?) -> Gauge {
-  claim result.name == name
+  claim result.name == name and identical(result.logged.value, old wind)
   claim match stuck_after {
-    some(longest) => is_without_stuck(result.wind, old wind, longest)
-    none => identical(result.wind, old wind) and result.stuck_runs.is_empty()
+    some(longest) => is_without_stuck(result.trusted, old wind, longest)
+    none => identical(result.trusted.value, old wind) and result.stuck_runs.is_empty()
   }
 
-  limit = stuck_after else return Gauge { name, wind }
-  stuck_runs = stuck.stuck_runs(wind, limit)
-  wind.blank_out(reading => stuck.run_during(stuck_runs, reading.at, reading.at) is not none)
-  Gauge { name, wind, stuck_runs }
+  logged = Frozen.of(wind)
+  limit = stuck_after else return Gauge { name, logged, trusted: logged }
+  stuck_runs = stuck.stuck_runs(logged, limit)
+  var trusted = logged.value
+  trusted.blank_out(reading => stuck.run_during(stuck_runs, reading.at, reading.at) is not none)
+  Gauge { name, logged, trusted: Frozen.of(trusted), stuck_runs }
 }
 
 // `wind` is `logged` with a blank in place of each stuck reading, and no other change.
@@ -55,16 +64,16 @@ pub type Gauges { pub readonly all: List<Gauge>, pub readonly readings: List<Gau
   claim is_in_order(@readings)
 
   // No reading is lost, repeated or made up.
-  claim @readings.size == @all.sum(gauge => gauge.wind.readings.size)
+  claim @readings.size == @all.sum(gauge => gauge.logged.readings.size)
   claim every g in 0..@all.size {
-    every own in @all[g].wind.readings {
+    every own in @all[g].logged.readings {
       any reading in @readings { reading.gauge == g and is_same(reading, own) }
     }
   }
 
   claim every reading in @readings {
     reading.gauge < @all.size
-      and any own in @all[reading.gauge].wind.readings { is_same(reading, own) }
+      and any own in @all[reading.gauge].logged.readings { is_same(reading, own) }
   }
 
 pub spec fn is_in_order(readings: [GaugeReading]) -> Bool {
@@ -82,7 +91,7 @@ pub fn Gauges.new(take all: List<Gauge>) -> Gauges {
 
   var readings = List<GaugeReading>()
   for position, gauge in all {
-    readings += gauge.wind.readings.map(reading => taken_by(position, reading))
+    readings += gauge.logged.readings.map(reading => taken_by(position, reading))
   }
 
   // The sort is stable, so readings with the same time stay in the gauges' order.

@@ -24,6 +24,7 @@ test "a gauge with no readings keeps its place" {
 test "a stuck reading becomes a blank, among the file's own" {
   logged = wind.parse(fixtures.wind_text("0:9 10:5 20:5 30: 50:5 60:7 70: 80:7"), :local)
   blanked = wind.parse(fixtures.wind_text("0:9 10:5 20: 30: 50: 60:7 70: 80:7"), :local)
-  expect Gauge("top.csv", logged, 30s).wind == blanked
-  expect Gauge("top.csv", logged, none).wind == logged
+  expect Gauge("top.csv", logged, 30s).trusted.value == blanked
+  expect Gauge("top.csv", logged, none).trusted.value == logged
+  expect Gauge("top.csv", logged, 30s).logged.value == logged
 }

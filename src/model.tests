@@ -100,7 +100,7 @@ fn lapses(model: Model, needed: Act, limit: F64) -> List<Finding> {
 pub fn calm_since(model: Model, gauge: Int, now: Int) -> Int? {
   var since: Int? = none, due = 0
   for t in 0..=now {
-    if model.speed(gauge, t) is some(speed) {
+    if model.trusted_speed(gauge, t) is some(speed) {
       since = if speed <= model.limits.speeds.calm { some(since else t) } else { none }
       due = t + model.limits.interval
     } else if t >= due or model.is_blank(gauge, t) {
@@ -199,7 +199,7 @@ fn early_speed_ups(model: Model) -> List<Finding> {
 fn gaps(model: Model, gauge: Int) -> List<Finding> {
   var marks = List<Int>(), blanks = List<Int>()
   for t in 0..model.ticks.size {
-    if model.speed(gauge, t) is not none { marks.push(t) }
+    if model.trusted_speed(gauge, t) is not none { marks.push(t) }
     if model.is_blank(gauge, t) { blanks.push(t) }
   }
 

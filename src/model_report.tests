@@ -37,8 +37,9 @@ fn readings(model: Model, from: Int, until: Int, limit: F64 = 0.0) -> List<Readi
   found
 }
 
-fn own_readings(model: Model, gauge: Int, from: Int, until: Int) -> List<Reading> {
-  readings(model, from, until).filter(reading => reading.gauge == gauge)
+fn trusted_readings(model: Model, gauge: Int, from: Int, until: Int) -> List<Reading> {
+  readings(model, from, until)
+    .filter(reading => reading.gauge == gauge and not model.is_blank(gauge, reading.t))
 }
 
 fn peak(listed: [Reading]) -> Reading? { listed.sorted_by(reading => -reading.speed).first() }
@@ -68,7 +69,7 @@ fn listing(model: Model, listed: [Reading], is_whole: Bool) -> List<Text> {
 }
 
 fn gauge_line(model: Model, gauge: Int) -> Text {
-  own = own_readings(model, gauge, 0, model.ticks.size)
+  own = trusted_readings(model, gauge, 0, model.ticks.size)
   file = if_several(model, " in {gauge_name(gauge)}")
   top = peak(own) else return "Readings:   none{file}"
   "Readings:   {own.size}{file}, with a peak of {top.speed} at {when(model, top.t)}"
@@ -140,13 +141,13 @@ fn restart_lines(model: Model, restart: Restart, is_whole: Bool) -> List<Text> {
 
   // The last tick that's known not to be part of the calm, and the last reading by then.
   broken = if since is some(start) { start - 1 } else { restart.at }
-  before = own_readings(model, gauge, 0, broken).last().map(reading => reading.t)
+  before = trusted_readings(model, gauge, 0, broken).last().map(reading => reading.t)
   lines.push(match before {
     some(t) => break_line(model, gauge, t, broken)
     none => "  The wait couldn't start before that gauge's first reading."
   })
 
-  listed = own_readings(model, gauge, before else 0, restart.at)
+  listed = trusted_readings(model, gauge, before else 0, restart.at)
   if not listed.is_empty() { lines.push("  Readings up to the restart:") }
   lines + listing(model, listed, is_whole)
 }
@@ -201,7 +202,7 @@ fn gap_lines(model: Model, gap: Gap) -> List<Text> {
 fn stuck_line(model: Model, gap: Gap) -> Text? {
   var line: Text? = none
   for t in max(gap.from + 1, 0)..model.ticks.size {
-    if model.speed(gap.gauge, t) is not none { break }
+    if model.trusted_speed(gap.gauge, t) is not none { break }
     if model.ticks[t].samples[gap.gauge] is :stuck(speed) and (t <= gap.until or line is not none) {
       line = "  The gauge was stuck at {speed} until {when(model, t)}."
     }

@@ -80,7 +80,7 @@ pub proof fn no_gap_is_hidden(day: Day, more: Gauges, g: Size, moved_to: Size) {
 // A reading of gauge g that got no response in time is part of a finding, whatever the others read.
 pub proof fn no_ignored_reading_is_hidden(day: Day, g: Size, own: wind.Reading, demand: Demand) {
   require g < day.gauges.all.size
-    and any reading in day.gauges.all[g].wind.readings { identical(reading, own) }
+    and any reading in day.gauges.all[g].logged.readings { identical(reading, own) }
   require is_ignored(
     GaugeReading { at: own.at, speed: own.speed, line: own.line, gauge: g },
     day.log,

@@ -60,10 +60,14 @@ pub fn gauge_name(gauge: Int) -> Text {
 }
 
 pub fn Model.speed(self, gauge: Int, t: Int) -> F64? {
-  if (try @ticks.get(t)).samples[gauge] is :reading(speed) { speed } else { none }
+  if (try @ticks.get(t)).samples[gauge] is :reading(speed) | :stuck(speed) { speed } else { none }
 }
 
-// A stuck reading counts as a blank.
+// For gaps, waits and the heading, a stuck reading has no speed, and counts as a blank.
+pub fn Model.trusted_speed(self, gauge: Int, t: Int) -> F64? {
+  if @is_blank(gauge, t) { none } else { @speed(gauge, t) }
+}
+
 pub fn Model.is_blank(self, gauge: Int, t: Int) -> Bool {
   @ticks.get(t) is some(tick) and tick.samples[gauge] is :blank(_) | :stuck(_)
 }

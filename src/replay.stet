@@ -82,7 +82,7 @@ pub fn Day.gaps(self) -> List<GaugeGap> {
       == (gap.gauge < @gauges.all.size
         and is_gap(
           gap.span,
-          @gauges.all[gap.gauge].wind,
+          @gauges.all[gap.gauge].trusted,
           @log.changes[0].at,
           @log.closed,
           @policy.interval,
@@ -93,7 +93,7 @@ pub fn Day.gaps(self) -> List<GaugeGap> {
   claim every g in 0..@gauges.all.size {
     every moment: Moment {
       if @log.changes[0].at <= moment <= @log.changes[@log.changes.size - 1].at {
-        is_near_a_reading(moment, @gauges.all[g].wind.readings, @policy.interval)
+        is_near_a_reading(moment, @gauges.all[g].trusted.readings, @policy.interval)
           or any gap in result { gap.gauge == g and gap.span.from <= moment <= gap.span.until }
       }
     }
@@ -101,7 +101,7 @@ pub fn Day.gaps(self) -> List<GaugeGap> {
 
   // No gauge's blank in the lift's hours goes unreported.
   claim every g in 0..@gauges.all.size {
-    every blank in @gauges.all[g].wind.blanks {
+    every blank in @gauges.all[g].trusted.blanks {
       if @log.changes[0].at <= blank <= @log.closed {
         any gap in result { gap.gauge == g and gap.span.from <= blank <= gap.span.until }
       }
@@ -110,12 +110,12 @@ pub fn Day.gaps(self) -> List<GaugeGap> {
 
   // The total counts them all.
   claim result.size == @gauges.all.sum(
-    gauge => gap_count(gauge.wind, @log.changes[0].at, @log.closed, @policy.interval)
+    gauge => gap_count(gauge.trusted, @log.changes[0].at, @log.closed, @policy.interval)
   )
 
   var gaps = List<GaugeGap>()
   for position, gauge in @gauges.all {
-    spans = gauge.wind.gaps(@log.opened(), @log.closed, @policy.interval)
+    spans = gauge.trusted.gaps(@log.opened(), @log.closed, @policy.interval)
     own = spans.map(span => GaugeGap { gauge: position, span })
     prove every gap: GaugeGap {
       own.has(gap) == (gap.gauge == position and spans.has(gap.span))

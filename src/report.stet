@@ -118,7 +118,7 @@ fn length(duration: Duration) -> Text {
 fn Report.add_heading(edit self) {
   @add_line("Lift open:  {@when(@day.log.opened())} to {@when(@day.log.closed)}")
   for gauge in @day.gauges.all {
-    readings = gauge.wind.readings
+    readings = gauge.trusted.readings
     place = if @day.gauges.are_several() { " in {gauge.name}" } else { "" }
     if readings.max_by(reading => reading.speed) is some(peak) {
       @add_line(
@@ -178,9 +178,9 @@ fn Report.add_early_restart(edit self, restart: EarlyRestart) {
 // Says how much of the wait one gauge had served at a restart.
 fn Report.add_wait(edit self, gauge: Size, restarted: Moment) {
   proved require gauge < @day.gauges.all.size
-    and not was_calm_for_wait(@day.gauges.all[gauge].wind, restarted, @day.policy)
+    and not was_calm_for_wait(@day.gauges.all[gauge].trusted, restarted, @day.policy)
 
-  wind = @day.gauges.all[gauge].wind
+  wind = @day.gauges.all[gauge].trusted
   policy = @day.policy
   if @day.gauges.are_several() {
     @add_line("  The shortest calm was in {@day.gauges.all[gauge].name}.")

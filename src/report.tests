@@ -179,20 +179,22 @@ test "a run that outlasts the closing is named only if it was stuck by then" {
   expect report_with_stuck("0:5 21:5 60:5", "0:open 20:close").contains("is unknown.\n\nLate")
 }
 
-// This is the open question in NOTES.md.
-test "a gauge that's stuck at the stop speed calls for a stop by its first reading alone" {
+test "a gauge that's stuck at the stop speed calls for a stop by all of its readings" {
   readings = "0:5 10:60 20:60 100:60 110:60 120:60"
   report = report_with_stuck(readings, "0:open 105:stop 115:restart 120:close")
   expect report.contains("""
       Readings of 55 or more:
         2027-01-05 09:00:10     60  (line 3)
+        2027-01-05 09:00:20     60  (line 4)
 
     GAP  2027-01-05 09:00:10
       No readings for 1m50s, until 2027-01-05 09:02:00. The wind in that time is unknown.
       The gauge was stuck at 60 until 2027-01-05 09:02:00.
       The lift was restarted during this gap, at 2027-01-05 09:01:55.
 
-    Late slowdowns
+    EARLY RESTART  2027-01-05 09:01:55
+      The lift had been stopped since 2027-01-05 09:01:45, and this reading called for a stop:
+        2027-01-05 09:01:50     60  (line 6)
     """)
   expect report_with_stuck(readings, "0:open 15:stop 115:restart 120:close")
     .contains("EARLY RESTART")

@@ -136,7 +136,7 @@ pub proof fn no_restart_in_stop_wind_passes(
   require every stop in stops { stop.from <= stop.until }
   require k < stops.size and g < gauges.all.size
 
-  spec own = gauges.all[g].wind.readings
+  spec own = gauges.all[g].logged.readings
 
   require i < own.size and own[i].speed >= policy.stop
   require 0s <= stops[k].until - own[i].at < policy.interval
@@ -150,7 +150,7 @@ pub proof fn no_restart_in_stop_wind_passes(
   }
 
   prove not all_were_calm_for_wait(gauges, stops[k].until, policy) by {
-    calm.a_gust_is_not_calm(gauges.all[g].wind, i, stops[k].until, policy)
+    calm.a_gust_is_not_calm(gauges.all[g].logged, i, stops[k].until, policy)
   }
 
   if k > 0 and own[i].at <= stops[k - 1].until {

@@ -22,10 +22,10 @@ pub fn spells(gauges: Gauges, log: Log, policy: Policy) -> List<Spell> {
   for index, gauge in gauges.all {
     invariant every moment: Moment {
       covers(separate, moment)
-        == any g in 0..index { shows_wind_at(moment, gauges.all[g].wind, log, policy) }
+        == any g in 0..index { shows_wind_at(moment, gauges.all[g].logged, log, policy) }
     }
 
-    separate += own_spells(gauge.wind, log, policy)
+    separate += own_spells(gauge.logged, log, policy)
   }
 
   found = joined(separate)
@@ -171,7 +171,7 @@ pub spec fn is_windy_throughout(
 
 pub spec fn is_windy_at(moment: Moment, gauges: Gauges, log: Log, policy: Policy) -> Bool {
   opaque
-  any gauge in gauges.all { shows_wind_at(moment, gauge.wind, log, policy) }
+  any gauge in gauges.all { shows_wind_at(moment, gauge.logged, log, policy) }
 }
 
 // The latest reading was taken after the opening and called for a slowdown, the next wasn't yet due
