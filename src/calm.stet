@@ -1,5 +1,5 @@
 // Works out how long the wind had been calm at some moment.
-import ./gauges { Gauges }
+import ./gauges { Gauge, Gauges }
 import ./policy { Policy }
 import ./wind { Reading, Wind }
 
@@ -175,6 +175,19 @@ pub spec fn was_calm_for_wait(wind: Wind, at: Moment, policy: Policy) -> Bool {
   every instant: Int {
     if at.micros() - policy.wait.micros() <= instant <= at.micros() {
       is_known_calm(wind, instant, policy)
+    }
+  }
+}
+
+// Leaving out the stuck readings never helps a gauge to serve a wait.
+pub proof fn trusted_calm_was_logged(gauge: Gauge, at: Moment, policy: Policy) {
+  claim if was_calm_for_wait(gauge.trusted, at, policy) {
+    was_calm_for_wait(gauge.logged, at, policy)
+  }
+
+  prove every instant: Int {
+    if is_known_calm(gauge.trusted, instant, policy) {
+      is_known_calm(gauge.logged, instant, policy)
     }
   }
 }

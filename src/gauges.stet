@@ -11,6 +11,18 @@ pub type Gauge {
   pub readonly trusted: Frozen<Wind>,
   pub readonly stuck_runs: List<StuckRun> = [],
 }
+  claim differs_only_by_blanks(@trusted, @logged)
+
+// `wind` is `logged`, except that it may have more blanks, and some may have replaced readings.
+pub spec fn differs_only_by_blanks(wind: Wind, logged: Wind) -> Bool {
+  (every blank in logged.blanks { wind.blanks.has(blank) })
+    and (every own in logged.readings { wind.blanks.has(own.at) or has_reading(wind, own) })
+    and every reading in wind.readings { has_reading(logged, reading) }
+}
+
+spec fn has_reading(wind: Wind, wanted: Reading) -> Bool {
+  any reading in wind.readings { identical(reading, wanted) }
+}
 
 // With no `stuck_after`, no reading is stuck.
 pub fn Gauge.new(name: Str, take wind: Wind, stuck_after: Duration?) -> Gauge {
@@ -63,6 +75,9 @@ pub fn taken_by(gauge: Size, reading: Reading) -> GaugeReading {
 pub type Gauges { pub readonly all: List<Gauge>, pub readonly readings: List<GaugeReading> }
   claim is_in_order(@readings)
 
+  // They depend on nothing but what was logged.
+  claim identical(@readings, taken_together(@all.map(gauge => gauge.logged)))
+
   // No reading is lost, repeated or made up.
   claim @readings.size == @all.sum(gauge => gauge.logged.readings.size)
   claim every g in 0..@all.size {
@@ -89,14 +104,21 @@ spec fn is_same(reading: GaugeReading, own: Reading) -> Bool {
 pub fn Gauges.new(take all: List<Gauge>) -> Gauges {
   claim identical(result.all, old all)
 
+  readings = taken_together(all.map(gauge => gauge.logged))
+  Gauges { all, readings }
+}
+
+fn taken_together(winds: [Frozen<Wind>]) -> List<GaugeReading> {
+  claim result.size == winds.sum(wind => wind.readings.size)
+
   var readings = List<GaugeReading>()
-  for position, gauge in all {
-    readings += gauge.logged.readings.map(reading => taken_by(position, reading))
+  for position, wind in winds {
+    readings += wind.readings.map(reading => taken_by(position, reading))
   }
 
   // The sort is stable, so readings with the same time stay in the gauges' order.
   readings.sort_by(reading => reading.at)
-  Gauges { all, readings }
+  readings
 }
 
 // A report only names the gauges if there's more than one.

@@ -151,6 +151,7 @@ pub proof fn no_restart_in_stop_wind_passes(
 
   prove not all_were_calm_for_wait(gauges, stops[k].until, policy) by {
     calm.a_gust_is_not_calm(gauges.all[g].logged, i, stops[k].until, policy)
+    calm.trusted_calm_was_logged(gauges.all[g], stops[k].until, policy)
   }
 
   if k > 0 and own[i].at <= stops[k - 1].until {
