@@ -137,3 +137,78 @@ test "a gauge that's stuck in a gale still calls for stops, and makes spells" wi
     stdout: report,
   })
 }
+
+test "a gale calls for the wait until its own gauge has read calm" with scenarios {
+  top = "-480:10 -420:11 -360:10 -300:11 -240:10 -180:11 -120:10 -60:11 0:10 60:11 120:10"
+  mid = "-480:70 -420:35 -360:36 -300:35 -240:36 -180:35 -120:36 -60:35 0:36 60:35 120:36"
+  entries = "0:open 120:close"
+  report = """
+    Lift open:  2027-01-05 09:00:00 to 2027-01-05 09:02:00
+    Readings:   11 in top.csv, with a peak of 11 at 2027-01-05 08:53:00
+    Readings:   11 in mid.csv, with a peak of 70 at 2027-01-05 08:52:00
+    Speeds:     slow at 40, stop at 55, calm up to 30
+    Times:      1m to react, a reading every 1m, a wait of 5m
+
+    EARLY RESTART  2027-01-05 09:00:00
+      The lift was opening for the day, and this reading called for a stop:
+        2027-01-05 08:52:00     70  (mid.csv line 2)
+      The shortest calm was in mid.csv.
+      None of the 5m wait had been served.
+      The wait last started over with the gust at 2027-01-05 09:00:00.
+      Readings up to the restart:
+        2027-01-05 09:00:00     36  (mid.csv line 10)
+
+    Late slowdowns:    0
+    Missed slowdowns:  0
+    Late stops:        0
+    Missed stops:      0
+    Early restarts:    1
+    Early speed-ups:   0
+    Gaps in readings:  0
+
+    """
+  expect_result([("top.csv", top), ("mid.csv", mid)], entries, "--interval 60s", CommandResult {
+    exit_code: 1,
+    stdout: report,
+  })
+}
+
+test "a stop soon after the first calm reading is a wind stop, and the next stop isn't"
+    with scenarios {
+  wind = "0:10 60:60 120:35 180:30 240:35 300:36 360:35 420:36 480:35 540:36 600:35 660:36 "
+    + "720:35 780:36 840:35 900:36 960:35 1020:36"
+  entries = "0:open 480:stop 490:slow 900:stop 930:restart 1020:close"
+  report = """
+    Lift open:  2027-01-05 09:00:00 to 2027-01-05 09:17:00
+    Readings:   18, with a peak of 60 at 2027-01-05 09:01:00
+    Speeds:     slow at 40, stop at 55, calm up to 30
+    Times:      1m to react, a reading every 1m, a wait of 5m
+
+    MISSED STOP  2027-01-05 09:01:00
+      The wind read 60, so the lift had to be stopped by 2027-01-05 09:02:00.
+      There was no response. It wasn't stopped until 2027-01-05 09:08:00.
+      Readings of 55 or more:
+        2027-01-05 09:01:00     60  (line 3)
+
+    EARLY RESTART  2027-01-05 09:08:10
+      The lift had been stopped since 2027-01-05 09:08:00, and this reading called for a stop:
+        2027-01-05 09:01:00     60  (line 3)
+      None of the 5m wait had been served.
+      The wait last started over with the gust at 2027-01-05 09:08:00.
+      Readings up to the restart:
+        2027-01-05 09:08:00     35  (line 10)
+
+    Late slowdowns:    0
+    Missed slowdowns:  0
+    Late stops:        0
+    Missed stops:      1
+    Early restarts:    1
+    Early speed-ups:   0
+    Gaps in readings:  0
+
+    """
+  expect_result([("wind.csv", wind)], entries, "--interval 60s", CommandResult {
+    exit_code: 1,
+    stdout: report,
+  })
+}
