@@ -159,6 +159,33 @@ pub proof fn no_restart_in_stop_wind_passes(
   }
 }
 
+// Whatever counts as a wind stop, the next restart or opening after a stop-speed reading never
+// passes if that gauge hasn't read calm since.
+pub proof fn no_restart_passes_before_any_calm(
+  gauges: Gauges,
+  stops: [Stop],
+  k: Size,
+  g: Size,
+  i: Size,
+  policy: Policy,
+) {
+  require k < stops.size and stops[k].from <= stops[k].until and g < gauges.all.size
+
+  spec own = gauges.all[g].logged.readings
+
+  require i < own.size and own[i].speed >= policy.stop
+  require own[i].at <= stops[k].until and (k == 0 or stops[k - 1].until < own[i].at)
+  require every reading in own {
+    if own[i].at < reading.at <= stops[k].until { reading.speed > policy.calm }
+  }
+
+  claim is_early(gauges, stops, k, policy)
+
+  latest = own.partition_point(reading => reading.at <= stops[k].until) - 1
+  calm.a_gust_is_not_calm(gauges.all[g].logged, latest, stops[k].until, policy)
+  calm.trusted_calm_was_logged(gauges.all[g], stops[k].until, policy)
+}
+
 spec fn has_stop_wind(readings: [GaugeReading], stops: [Stop], k: Int, policy: Policy) -> Bool {
   0 <= k < stops.size and any reading in readings {
     reading.speed >= policy.stop
