@@ -27,9 +27,11 @@ They hold for any number of gauges.
 12. Every stuck reading in the lift's hours lies in a reported gap.
 13. `--stuck` never hides a fault. The late and missed responses and the early speed-ups are exactly
     those without it, and each early restart is still one.
+14. After a stop-speed reading, the next restart or opening never passes if that gauge hasn't read calm
+    since.
 
 ## Other rules
-"Shortly" and "soon" mean within the longest of `--wait`, `--react` and `--interval`, edge included.
+"Soon" means within the longest of `--wait`, `--react` and `--interval`, edge included.
 
 ### Responses
 - The gauges' readings are taken together, in order of time, and at the same time in the gauges' order.
@@ -59,15 +61,17 @@ They hold for any number of gauges.
 - An early speed-up replaces no other finding, and comes last among those of the same time.
 
 ### Restarts
-- A stop, for whatever reason, is a wind stop if any gauge reached the stop speed during it, or shortly
-  before it and after the previous restart. The finding shows the last such reading, which among those
-  of one time is the last in the gauges' order.
-- A stop with no such reading owes the wait only if the restart before it was early, and the stop began
-  soon after the latest early restart whose stop did have one. So restarts that merely owed the wait
+- A stop-speed reading makes a wind stop of a stop, for whatever reason, that begins before, or soon
+  after, that same gauge's next calm reading. If there's no such calm reading, there's no time limit.
+  The reading has to come after the previous restart, and no later than this one.
+- The finding shows the last stop-speed reading on any gauge, even if another made the wind stop. Among
+  those of one time, that's the last in the gauges' order.
+- A stop that isn't a wind stop owes the wait only if the restart before it was early, and the stop
+  began soon after the latest early restart from a wind stop. So restarts that merely owed the wait
   don't extend that time.
 - Any other stop needs no wait, even if a gauge is dead. Its restart is then only named under the gap.
-- The morning's opening is the end of a stop of no length, so it needs the wait only if the wind
-  reached the stop speed shortly before.
+- The morning's opening is the end of a stop of no length, so it needs the wait only if that's a
+  wind stop.
 - A wait that was served doesn't stay served. A gust or a gap before the restart starts it over.
 - A gust, or a reading that's due and missing, at the very instant of a restart counts against it.
 - An early restart is one finding, however many gauges fell short. Its lines about the wait, and its

@@ -1,14 +1,14 @@
 // An operator who responded in time, or was more cautious than required, is never flagged.
 import random
 import ./fixtures { day, seconds_at }
-import ./model { has_waited, memory, program_findings, spell_since }
+import ./model { has_waited, makes_wind_stop, memory, program_findings, spell_since }
 import ./random_days { Act, Limits, Model, random_model }
 
 // Keeps a day's wind, and hands the lift to an operator who does no more than is required: each
 // response is on its deadline, and a restart can come as soon as it's allowed.
 fn with_minimal_operator(take model: Model, edit rng: random.Rng) -> Model {
   Limits { speeds, react, .. } = model.limits
-  while is_too_windy_to_open(model) { model.opened += 1 }
+  model.opened = safe_opening(model)
   model.closed = max(model.closed, model.opened)
 
   var doing = Act.restart, slow_by: Int? = none, stop_by: Int? = none, owes_wait = false
@@ -47,9 +47,18 @@ fn with_minimal_operator(take model: Model, edit rng: random.Rng) -> Model {
   model
 }
 
-fn is_too_windy_to_open(model: Model) -> Bool {
-  for t in model.opened - memory(model)..=model.opened {
-    if model.reaches(t, model.limits.speeds.stop) { return not has_waited(model, model.opened) }
+// Puts off the opening until it passes. If it never would, the lift opens before the first reading.
+fn safe_opening(model: Model) -> Int {
+  for now in model.opened..=max(model.opened, model.ticks.size + memory(model)) {
+    if not is_too_windy_to_open(model, now) { return now }
+  }
+
+  -1
+}
+
+fn is_too_windy_to_open(model: Model, now: Int) -> Bool {
+  for t in 0..=now {
+    if makes_wind_stop(model, t, since: now) { return not has_waited(model, now) }
   }
 
   false

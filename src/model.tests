@@ -116,6 +116,21 @@ pub fn has_waited(model: Model, now: Int) -> Bool {
     .all(gauge => calm_since(model, gauge, now) is some(since) and now - since >= model.limits.wait)
 }
 
+// Whether a reading in tick t makes a wind stop of a stop that begins in tick `since`.
+pub fn makes_wind_stop(model: Model, t: Int, since: Int) -> Bool {
+  model.gauges().any(gauge => {
+    if not model.reads_at_least(gauge, t, model.limits.speeds.stop) { return false }
+
+    for next in t + 1..model.ticks.size {
+      if model.speed(gauge, next) is some(speed) and speed <= model.limits.speeds.calm {
+        return since <= next + memory(model)
+      }
+    }
+
+    true
+  })
+}
+
 fn early_restarts(model: Model) -> List<Finding> {
   var found = List<Finding>(), stopped_at: Int? = model.opened, started_at = -1
 
@@ -131,11 +146,13 @@ fn early_restarts(model: Model) -> List<Finding> {
       }
 
       since = stopped_at else continue
-      var own: Int? = none
-      for t in since - memory(model)..=now {
-        if t > started_at and model.reaches(t, model.limits.speeds.stop) { own = t }
+      var last: Int? = none, is_wind_stop = false
+      for t in started_at + 1..=now {
+        if model.reaches(t, model.limits.speeds.stop) { last = t }
+        if makes_wind_stop(model, t, since) { is_wind_stop = true }
       }
 
+      own = if is_wind_stop { last } else { none }
       if since > skipped_at + memory(model) { owed = none }
       owed = if has_waited(model, now) { none } else { own else owed }
       if owed is some(cause) {

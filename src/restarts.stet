@@ -3,6 +3,7 @@ import ./calm { all_were_calm_for_wait }
 import ./gauges { GaugeReading, Gauges }
 import ./lift { Stop }
 import ./policy { Policy, is_soon }
+import ./wind { Wind }
 
 // `number` is the stop's position among the day's stops, and `cause` is the position of the last
 // reading that called for it, among all the gauges'. `skipped_at` is when that reading's wait was
@@ -76,25 +77,39 @@ pub fn early_restarts(gauges: Gauges, stops: [Stop], policy: Policy) -> List<Ear
   found
 }
 
-// Returns the last reading at the stop speed during a stop, or shortly before it. Wind from before
-// the previous restart belongs to the previous stop.
+// If a stop is a wind stop, returns the last reading at the stop speed by its restart, on any
+// gauge.
 fn find_cause(gauges: Gauges, stops: [Stop], index: Size, policy: Policy) -> Size? {
   require index < stops.size
-  claim (result is not none) == has_stop_wind(gauges.readings, stops, index, policy)
+  claim (result is not none) == has_stop_wind(gauges, stops, index, policy)
   claim if result is some(i) {
     is_last_stop_wind(gauges.readings, i, stops[index].until, policy)
   }
 
-  stop = stops[index]
-  taken = gauges.readings.partition_point(reading => reading.at <= stop.until)
-  for position in reverse 0..taken {
-    reading = gauges.readings[position]
-    if stop.from - reading.at > policy.memory() { break }
-    if index > 0 and reading.at <= stops[index - 1].until { break }
-    if reading.speed >= policy.stop { return position }
+  if not gauges.all.any(gauge => makes_wind_stop(gauge.logged, stops, index, policy)) {
+    return none
   }
 
-  none
+  taken = gauges.readings.partition_point(reading => reading.at <= stops[index].until)
+  gauges.readings[..taken].find_last_where(reading => reading.speed >= policy.stop)
+}
+
+// Looks back through one gauge's readings for the stop speed. Wind from before the previous restart
+// belongs to the previous stop, and wind that had dropped to calm long before this one is over.
+fn makes_wind_stop(wind: Wind, stops: [Stop], index: Size, policy: Policy) -> Bool {
+  require index < stops.size
+  claim result == called_for_stop(wind, stops, index, policy)
+
+  stop = stops[index]
+  taken = wind.readings.partition_point(reading => reading.at <= stop.until)
+  for position in reverse 0..taken {
+    reading = wind.readings[position]
+    if index > 0 and reading.at <= stops[index - 1].until { break }
+    if reading.speed <= policy.calm and stop.from - reading.at > policy.memory() { break }
+    if reading.speed >= policy.stop { return true }
+  }
+
+  false
 }
 
 // An early restart doesn't cancel the wait. The next stop still owes it, if that begins soon after
@@ -112,13 +127,13 @@ pub spec fn is_early(gauges: Gauges, stops: [Stop], k: Int, policy: Policy) -> B
     skips_own_wait(gauges, stops, j, policy) and is_soon(stops[k].from - stops[j].until, policy)
   }
 
-  (has_stop_wind(gauges.readings, stops, k, policy) or is_wait_still_owed)
+  (has_stop_wind(gauges, stops, k, policy) or is_wait_still_owed)
     and not all_were_calm_for_wait(gauges, stops[k].until, policy)
 }
 
 // Stop k had a stop-speed reading of its own, and its restart didn't wait.
 spec fn skips_own_wait(gauges: Gauges, stops: [Stop], k: Int, policy: Policy) -> Bool {
-  has_stop_wind(gauges.readings, stops, k, policy)
+  has_stop_wind(gauges, stops, k, policy)
     and not all_were_calm_for_wait(gauges, stops[k].until, policy)
 }
 
@@ -186,12 +201,22 @@ pub proof fn no_restart_passes_before_any_calm(
   calm.trusted_calm_was_logged(gauges.all[g], stops[k].until, policy)
 }
 
-spec fn has_stop_wind(readings: [GaugeReading], stops: [Stop], k: Int, policy: Policy) -> Bool {
-  0 <= k < stops.size and any reading in readings {
+spec fn has_stop_wind(gauges: Gauges, stops: [Stop], k: Int, policy: Policy) -> Bool {
+  any gauge in gauges.all { called_for_stop(gauge.logged, stops, k, policy) }
+}
+
+// The gauge reached the stop speed between the previous restart and this one, and the stop began
+// before, or soon after, its next calm reading, if any. That's then so of each later calm one too.
+spec fn called_for_stop(wind: Wind, stops: [Stop], k: Int, policy: Policy) -> Bool {
+  0 <= k < stops.size and any reading in wind.readings {
     reading.speed >= policy.stop
       and reading.at <= stops[k].until
-      and is_soon(stops[k].from - reading.at, policy)
       and (k == 0 or reading.at > stops[k - 1].until)
+      and every later in wind.readings {
+        if later.at > reading.at and later.speed <= policy.calm {
+          is_soon(stops[k].from - later.at, policy)
+        }
+      }
   }
 }
 

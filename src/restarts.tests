@@ -17,6 +17,9 @@ fn timed(speeds: Str) -> Text {
 const one_gust = "5 60 5 5 5 5 5 5 5 5"
 const gust_then_breeze = "5 60 35 35 35 35 35 35 35 35 35 35 35 35 35 35"
 
+// The gauge first reads calm at 30.
+const gust_then_lull = "5 60 35 30 35 30 35 35 35 35 35 35"
+
 test "a restart passes when the wait is up, and not a second before" {
   expect judge(one_gust, "0:open 15:stop 80:restart") == []
   expect judge(one_gust, "0:open 15:stop 79:restart") == [79]
@@ -41,8 +44,25 @@ test "a stop becomes a wind stop if the wind arrives during it" {
 }
 
 test "a late stop is a wind stop, but an unrelated one afterward isn't" {
-  expect judge(gust_then_breeze, "0:open 70:stop 75:restart") == [75]
-  expect judge(gust_then_breeze, "0:open 71:stop 75:restart") == []
+  expect judge(gust_then_lull, "0:open 90:stop 95:restart") == [95]
+  expect judge(gust_then_lull, "0:open 91:stop 95:restart") == []
+}
+
+test "with no calm reading since the gust, there's no time limit, even if the gauge has died" {
+  speeds = each(gust_then_breeze, "5 60", "5 60 NaN")
+  at = each(70, 71, 800)
+  expect judge(speeds, "0:open {at}:stop {at + 5}:restart") == [at + 5]
+  expect judge(speeds, "{at}:open") == [at]
+}
+
+test "another gauge's calm doesn't end a gust" {
+  speeds = each("{gust_then_breeze} | {one_gust}", "{one_gust} | {gust_then_breeze}")
+  expect judge(speeds, "0:open 140:stop 145:restart") == [145]
+}
+
+test "the cause is the last stop-speed reading, even if an earlier one made the wind stop" {
+  today = day("10:60 20:35 | 20:70 30:5", "0:open 200:stop 205:restart 900:close")
+  expect today.early_restarts().map(restart => today.gauges.readings[restart.cause].speed) == [70.0]
 }
 
 test "a stop while the gauge shows the stop speed is a wind stop, even if the wait is short" {
@@ -85,9 +105,9 @@ test "a restart that passed ends the wind stop, even if the wait is short" {
   expect judge("5 60 5 35", entries, Policy { ..usual, wait: 5s }) == []
 }
 
-test "opening just after wind at the stop speed needs the wait" {
-  expect judge(gust_then_breeze, "70:open") == [70]
-  expect judge(gust_then_breeze, "71:open") == []
+test "opening soon after wind at the stop speed has dropped to calm needs the wait" {
+  expect judge(gust_then_lull, "90:open") == [90]
+  expect judge(gust_then_lull, "91:open") == []
 }
 
 test "closing on a wind stop isn't a restart" { expect judge(one_gust, "0:open 15:stop") == [] }
