@@ -212,3 +212,58 @@ test "a stop soon after the first calm reading is a wind stop, and the next stop
     stdout: report,
   })
 }
+
+test "opening at full speed in a spell is an early speed-up" with scenarios {
+  wind = "-900:50 -300:52 300:10 900:11"
+  entries = "0:open 900:close"
+  report = """
+    Lift open:  2027-01-05 09:00:00 to 2027-01-05 09:15:00
+    Readings:   4, with a peak of 52 at 2027-01-05 08:55:00
+    Speeds:     slow at 40, stop at 55, calm up to 30
+    Times:      1m to react, a reading every 10m, a wait of 5m
+
+    EARLY SPEED-UP  2027-01-05 09:00:00
+      The wind had read 40 or more since 2027-01-05 09:00:00.
+      The lift ran at full speed in it for 4m after the time to react.
+      Readings of 40 or more:
+        2027-01-05 08:55:00     52  (line 3)
+
+    Late slowdowns:    0
+    Missed slowdowns:  0
+    Late stops:        0
+    Missed stops:      0
+    Early restarts:    0
+    Early speed-ups:   1
+    Gaps in readings:  0
+
+    """
+  expect_result([("wind.csv", wind)], entries, "--interval 600s", CommandResult {
+    exit_code: 1,
+    stdout: report,
+  })
+}
+
+test "opening in a spell leaves the time to react, and a gale that calmed long before is over"
+    with scenarios {
+  wind = "-421:70 -361:35 -301:30 -241:50 -181:51 -121:50 -61:51 -1:50 59:51 119:50 179:51"
+  entries = "0:open 60:slow 180:close"
+  report = """
+    Lift open:  2027-01-05 09:00:00 to 2027-01-05 09:03:00
+    Readings:   11, with a peak of 70 at 2027-01-05 08:52:59
+    Speeds:     slow at 40, stop at 55, calm up to 30
+    Times:      1m to react, a reading every 1m, a wait of 5m
+
+    Late slowdowns:    0
+    Missed slowdowns:  0
+    Late stops:        0
+    Missed stops:      0
+    Early restarts:    0
+    Early speed-ups:   0
+    Gaps in readings:  0
+
+    """
+  expect_result([("wind.csv", wind)], entries, "--interval 60s", CommandResult {
+    exit_code: 0,
+    stdout: report,
+  })
+}

@@ -1,7 +1,7 @@
-import ./fixtures { at, day, seconds_at }
+import ./fixtures { at, day, seconds_at, usual }
 
-fn outline(readings: Str, entries: Str) -> List<Text> {
-  today = day(readings, entries)
+fn outline(readings: Str, entries: Str, policy: Policy = usual) -> List<Text> {
+  today = day(readings, entries, policy)
   today.findings().map(finding => {
     kind = match finding {
       :lapse(lapse) => "{lapse.demand.name}"
@@ -45,4 +45,9 @@ test "each gauge has its own gaps, and those with the same time come in the gaug
     :gap(GaugeGap { gauge: 0, span: Gap { from: at(20), until: at(40) } }),
     :gap(GaugeGap { gauge: 2, span: Gap { from: at(20), until: at(40) } }),
   ]
+}
+
+test "wind that was last read at the opening makes an early speed-up, and no missed slowdown" {
+  policy = Policy { ..usual, react: 60s, interval: 10m }
+  expect outline("-1200:50 -600:50 0:50 600:10", "0:open 900:close", policy) == ["speed-up 0"]
 }
