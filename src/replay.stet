@@ -274,6 +274,24 @@ pub proof fn full_speed_in_a_spell_is_blamed(day: Day, since: Moment, moment: Mo
   }
 }
 
+// Whatever counts as a spell, a day isn't clean if the lift runs at full speed when, for the whole
+// of the time to react, it has been open and gauge g's latest reading has called for a slowdown.
+// Reading i is the first of those, and may have been taken before the opening.
+pub proof fn full_speed_in_wind_is_never_clean(day: Day, g: Size, i: Size, moment: Moment) {
+  require g < day.gauges.all.size
+
+  spec own = day.gauges.all[g].logged.readings
+
+  require i < own.size and moment - max(own[i].at, day.log.changes[0].at) >= day.policy.react
+  require every reading in own {
+    if own[i].at <= reading.at <= moment { reading.speed >= day.policy.slow }
+  }
+
+  require runs_at_full_speed(day.log, moment)
+
+  claim not day.findings().is_empty()
+}
+
 // If a day has no late or missed response and no early speed-up, then it has no early speed-up with
 // any log that opens no earlier, and only runs at full speed when the day's own does.
 pub proof fn more_caution_is_never_an_early_speed_up(day: Day, careful: Log) {
