@@ -16,7 +16,8 @@ They hold for any number of gauges.
 4. Every gap in a gauge's readings is in the report, even at the start or the end of the day, or while
    the other gauges work, so a dead gauge can't pass for a quiet day.
 5. A file that can't be understood is refused. It never gets a clean report.
-6. Once a spell has lasted the time to react, any time at full speed in it gets the day a finding.
+6. Once a spell has lasted the time to react, any time at full speed in it gets the day a finding, even
+   if the wind rose before the opening.
 7. A day with no late or missed response and no early speed-up has none with any log that's at least
    as cautious at every moment. A log that opens earlier isn't one, even if it stops at once.
 8. No restart passes while a gauge shows the stop speed.
@@ -44,20 +45,23 @@ They hold for any number of gauges.
 - Windy readings that follow each other soon, with no response between them, are one finding.
 - A stop, or the closing, also counts as a slowdown. If all the readings behind a late or missed
   slowdown called for a stop, only the stop is reported.
-- Wind outside the lift's hours calls for no response, but gaps between those readings are reported.
+- A reading at or before the opening, or after the closing, makes no late or missed response. But gaps
+  between those readings are reported.
 
 ### Speed-ups
-- A gauge's spell is an unbroken run of its readings at or above `--slow`, all taken after the opening.
+- A gauge's spell is an unbroken run of its readings at or above `--slow`, anywhere in its file.
   It starts at its first reading, and ends at that gauge's next lower reading, at a blank, or when a
   reading is due and doesn't come.
-- Spells that overlap or touch are one, with the earliest start and the latest end. A spell's deadline
-  is its start plus `--react`.
-- A speed-up is a change from slowed or stopped to full speed. One made during a spell, from its start
-  up to but not at its end, is early if the lift then runs at full speed for some time both within
-  that spell and after its deadline. Slowing again on the deadline, or at the same instant, passes.
+- Spells that overlap or touch are one, with the earliest start and the latest end. A spell that's under
+  way at the opening takes the opening as its start. Its deadline is its start plus `--react`.
+- A speed-up is the opening, or a change from slowed or stopped to full speed. One made during a spell,
+  from its start up to but not at its end, is early if the lift then runs at full speed for some time
+  both within that spell and after its deadline. Slowing again on the deadline, or at the same instant,
+  passes.
 - The finding's length runs from the later of the speed-up and the deadline, until the lift is next
   slowed, stopped or closed, or the spell ends. It lists only the spell's readings, from all those of
-  the latest time at or before the speed-up, to the last before that end.
+  the latest time at or before the speed-up, to the last before that end. So the first may be from
+  before the opening.
 - An early speed-up replaces no other finding, and comes last among those of the same time.
 
 ### Restarts

@@ -11,15 +11,18 @@ fn with_minimal_operator(take model: Model, edit rng: random.Rng) -> Model {
   model.opened = safe_opening(model)
   model.closed = max(model.closed, model.opened)
 
-  var doing = Act.restart, slow_by: Int? = none, stop_by: Int? = none, owes_wait = false
+  var doing = Act.restart, stop_by: Int? = none, owes_wait = false
+  var slow_by = spell_since(model, model.opened).map(since => since + react)
   for t in 0..model.ticks.size {
     model.ticks[t].acts = []
-    if t <= model.opened { continue }
+    if t < model.opened { continue }
 
-    if model.reaches(t, speeds.slow) and doing == :restart { slow_by = slow_by else (t + react) }
-    if model.reaches(t, speeds.stop) {
-      owes_wait = true
-      if doing != :stop { stop_by = stop_by else (t + react) }
+    if t > model.opened {
+      if model.reaches(t, speeds.slow) and doing == :restart { slow_by = slow_by else (t + react) }
+      if model.reaches(t, speeds.stop) {
+        owes_wait = true
+        if doing != :stop { stop_by = stop_by else (t + react) }
+      }
     }
 
     // Full speed is only allowed in a spell until its deadline.

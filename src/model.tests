@@ -169,10 +169,11 @@ fn early_restarts(model: Model) -> List<Finding> {
 }
 
 // Runs a stopwatch for the spell that tick `now` is in, if there is one. It runs for as long as any
-// gauge is in a spell of its own, which lasts until that gauge's tick in `ends`.
+// gauge is in a spell of its own, which lasts until that gauge's tick in `ends`. The opening sets
+// it back to zero.
 pub fn spell_since(model: Model, now: Int) -> Int? {
-  var since: Int? = none, ends = List.filled(model.gauge_count, model.opened)
-  for t in model.opened + 1..=now {
+  var since: Int? = none, ends = List.filled(model.gauge_count, 0)
+  for t in 0..=now {
     for gauge in 0..model.gauge_count {
       if model.reads_at_least(gauge, t, model.limits.speeds.slow) {
         ends[gauge] = t + model.limits.interval
@@ -184,11 +185,11 @@ pub fn spell_since(model: Model, now: Int) -> Int? {
     since = if ends.any(end => t < end) { some(since else t) } else { none }
   }
 
-  since
+  since.map(start => max(start, model.opened))
 }
 
 fn early_speed_ups(model: Model) -> List<Finding> {
-  var entries: List<(Int, Act)> = [(model.opened, Act.restart)]
+  var entries: List<(Int, Act)> = [(model.opened, Act.stop), (model.opened, Act.restart)]
   for t in model.opened..=model.closed {
     for act in model.acts(t) { entries.push((t, act)) }
   }

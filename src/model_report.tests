@@ -171,8 +171,7 @@ fn speed_up_lines(model: Model, speed_up: SpeedUp, is_whole: Bool) -> List<Text>
       + "after the time to react.",
     "  Readings of {slow} or more:",
   ]
-  latest = readings(model, speed_up.since, speed_up.at, slow).last()
-    else panic("a spell starts with a reading")
+  latest = readings(model, 0, speed_up.at, slow).last() else panic("a spell starts with a reading")
   lines + listing(model, readings(model, latest.t, speed_up.until - 1, slow), is_whole)
 }
 

@@ -34,8 +34,8 @@ test "an early speed-up replaces no other finding, and comes last among those of
 
 test "a log that opens earlier has an earlier spell, even if it stops at once" {
   readings = "-30:45 -20:45 -10:45 0:45 10:45 20:45 30:45"
-  expect outline(readings, "0:open 25:slow 30:close") == []
-  expect outline(readings, "-30:open -30:stop 0:restart 25:slow 30:close") == ["speed-up 0"]
+  expect outline(readings, "0:open 20:slow 30:close") == []
+  expect outline(readings, "-30:open -30:stop 0:restart 20:slow 30:close") == ["speed-up 0"]
 }
 
 test "each gauge has its own gaps, and those with the same time come in the gauges' order" {
@@ -50,4 +50,8 @@ test "each gauge has its own gaps, and those with the same time come in the gaug
 test "wind that was last read at the opening makes an early speed-up, and no missed slowdown" {
   policy = Policy { ..usual, react: 60s, interval: 10m }
   expect outline("-1200:50 -600:50 0:50 600:10", "0:open 900:close", policy) == ["speed-up 0"]
+}
+
+test "an early speed-up at the opening doesn't replace a slowdown that was called for later" {
+  expect outline("-5:45 5:45 15:45 25:45", "0:open 30:close") == ["speed-up 0", "slow 5"]
 }

@@ -1,4 +1,5 @@
-// Finds where the operator gave up a slowdown or a stop, and ran at full speed in the same wind.
+// Finds where the operator opened the lift in wind, or gave up a slowdown or a stop, and ran at
+// full speed in that wind.
 import ./gauges { Gauges }
 import ./lift { Log }
 import ./policy { Policy }

@@ -51,6 +51,13 @@ test "a new spell gets a new time to react" {
     == ["55 for 10"]
 }
 
+test "the opening is a speed-up, with the whole time to react however long the wind has blown" {
+  readings = "-35:45 -25:45 -15:45 -5:45 5:45 15:45 25:5"
+  expect judge(readings, "20:slow") == []
+  expect judge(readings, "21:slow") == ["0 for 1"]
+  expect judge(readings, "0:slow 3:restart 21:slow") == ["3 for 1"]
+}
+
 test "the closing ends the time at full speed" {
   expect judge("70:45 80:45 90:45 100:45 110:45", "75:slow 95:restart") == ["95 for 5"]
   expect judge("70:45 80:45 90:45 100:45 110:45", "75:slow 100:restart") == []

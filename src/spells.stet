@@ -5,8 +5,8 @@ import ./lift { Log }
 import ./policy { Policy }
 import ./wind { Wind }
 
-// A spell includes `from`, which is its first reading, but not `until`. One that outlasts the
-// lift's hours is cut off at the closing, since nothing after that is judged.
+// A spell includes `from`, but not `until`. It's cut to the lift's hours, so one that's under way
+// at the opening starts then, and any other starts at its first reading.
 pub data Spell { from: Moment, until: Moment }
 
 pub fn spells(gauges: Gauges, log: Log, policy: Policy) -> List<Spell> {
@@ -84,13 +84,16 @@ fn own_spells(wind: Wind, log: Log, policy: Policy) -> List<Spell> {
         == (is_before(moment, wind, index) and shows_wind_at(moment, wind, log, policy))
     }
 
-    if reading.speed < policy.slow or not (log.opened() < reading.at < log.closed) { continue }
+    if reading.speed < policy.slow { continue }
 
+    from = max(reading.at, log.opened())
     until = min(stands_until(wind, index, policy), log.closed)
-    if edit found.last() is some(spell) and spell.until == reading.at {
+    if until <= from { continue }
+
+    if edit found.last() is some(spell) and spell.until == from {
       spell.until = until
     } else {
-      found.push(Spell { from: reading.at, until })
+      found.push(Spell { from, until })
     }
   }
 
@@ -112,7 +115,7 @@ spec fn is_before(moment: Moment, wind: Wind, index: Int) -> Bool {
 
 // Any time that's windy throughout is part of a spell, which this returns.
 pub spec fn widened(part: Spell, gauges: Gauges, log: Log, policy: Policy) -> Spell {
-  require log.changes[0].at < part.from < part.until <= log.closed
+  require log.changes[0].at <= part.from < part.until <= log.closed
   require is_windy_throughout(part.from, part.until, gauges, log, policy)
   claim is_spell(result, gauges, log, policy)
     and result.from <= part.from
@@ -131,11 +134,13 @@ pub spec fn widened(part: Spell, gauges: Gauges, log: Log, policy: Policy) -> Sp
   }
 }
 
-// A spell starts with a windy reading that was taken after the opening.
+// A spell starts with a windy reading, unless it starts at the opening, when that may be earlier.
 pub proof fn starts_with_a_reading(spell: Spell, gauges: Gauges, log: Log, policy: Policy) {
   require is_spell(spell, gauges, log, policy)
-  claim spell.from > log.changes[0].at
-  claim any reading in gauges.readings { reading.at == spell.from and reading.speed >= policy.slow }
+  claim spell.from >= log.changes[0].at
+  claim any reading in gauges.readings {
+    max(reading.at, log.changes[0].at) == spell.from and reading.speed >= policy.slow
+  }
 }
 
 spec fn covers(spells: [Spell], moment: Moment) -> Bool {
@@ -174,14 +179,13 @@ pub spec fn is_windy_at(moment: Moment, gauges: Gauges, log: Log, policy: Policy
   any gauge in gauges.all { shows_wind_at(moment, gauge.logged, log, policy) }
 }
 
-// The latest reading was taken after the opening and called for a slowdown, the next wasn't yet due
-// or left blank, and the lift hadn't closed.
+// The lift was open, the latest reading was at the slow speed or more, and the next wasn't yet due
+// or left blank.
 spec fn shows_wind_at(moment: Moment, wind: Wind, log: Log, policy: Policy) -> Bool {
   readings = wind.readings
-  moment < log.closed and any i in 0..readings.size {
+  log.changes[0].at <= moment < log.closed and any i in 0..readings.size {
     is_latest(readings, i, moment.micros())
       and readings[i].speed >= policy.slow
-      and readings[i].at > log.changes[0].at
       and moment - readings[i].at < policy.interval
       and every blank in wind.blanks { blank < readings[i].at or blank > moment }
   }

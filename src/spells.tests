@@ -20,9 +20,14 @@ test "a blank ends a spell, even if the next reading is on time" {
   expect spans("10:45 14:{each("", "NaN")} 20:45 25:5") == ["10-14", "20-25"]
 }
 
-test "a spell has only readings from after the opening, and stops at the closing" {
-  expect spans("-10:45 0:45 10:45 20:45 30:45", "0:open 25:close") == ["10-25"]
-  expect spans("0:45 10:45", "0:open 10:close") == []
+test "a spell that's under way at the opening starts then, and stops at the closing" {
+  expect spans("-10:45 0:45 10:45 20:45 30:45", "0:open 25:close") == ["0-25"]
+  expect spans("0:45 10:45", "0:open 10:close") == ["0-10"]
+  expect spans("-9:45") == ["0-1"]
+}
+
+test "wind that's over by the opening, or begins at the closing, makes no spell" {
+  expect spans(each("-10:45", "-5:45 0:5", "-5:45 0:", "-5:45 -1:", "900:45")) == []
 }
 
 test "a reading that's never due again stands until the closing" {
