@@ -13,6 +13,9 @@ pub type Gauge {
 }
   claim differs_only_by_blanks(@trusted, @logged)
 
+  // The first reading is never stuck.
+  claim if @logged.readings.first() is some(first) { has_reading(@trusted, first) }
+
 // `wind` is `logged`, except that it may have more blanks, and some may have replaced readings.
 pub spec fn differs_only_by_blanks(wind: Wind, logged: Wind) -> Bool {
   (every blank in logged.blanks { wind.blanks.has(blank) })

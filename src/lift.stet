@@ -34,7 +34,7 @@ spec fn is_in_order(changes: [Change]) -> Bool {
 pub fn Log.opened(self) -> Moment { @changes[0].at }
 
 // A stop that ended in a start, at either speed. The first is the opening.
-pub data Stop { from: Moment, until: Moment }
+pub data Stop { from: Moment, until: Moment } where from <= until
 
 pub fn Log.stops(self) -> List<Stop> {
   // Every start is listed, and nothing else is.

@@ -154,6 +154,8 @@ pub fn Day.early_restarts(self) -> List<EarlyRestart> {
   claim result.size
     == range_list(0, @log.stops().size).count(k => is_early(@gauges, @log.stops(), k, @policy))
 
+  // This spares the prover a long search.
+  proof restarts.stop_wind_during_a_stop_needs_the_wait(@gauges, @log.stops(), @policy)
   restarts.early_restarts(@gauges, @log.stops(), @policy)
 }
 
@@ -290,6 +292,32 @@ pub proof fn full_speed_in_wind_is_never_clean(day: Day, g: Size, i: Size, momen
   require runs_at_full_speed(day.log, moment)
 
   claim not day.findings().is_empty()
+
+  // Either a reading went missing, which is a gap, or the wind made a spell.
+  Day { gauges, log, policy } = day
+  if day.gaps() returns gaps {
+    if gaps.first() is some(gap) {
+      prove day.findings().has(:gap(gap))
+      return
+    }
+
+    prove every span: Gap {
+      not is_gap(span, gauges.all[g].trusted, log.changes[0].at, log.closed, policy.interval)
+    } by {
+      prove not gaps.has(GaugeGap { gauge: g, span })
+    }
+
+    since = max(own[i].at, log.changes[0].at)
+    prove every instant: Moment {
+      if since <= instant <= moment { is_windy_at(instant, gauges, log, policy) }
+    } by {
+      latest = own.partition_point(reading => reading.at <= instant) - 1
+      prove i <= latest and own[latest].speed >= policy.slow
+      spells.wind_stands_without_gaps(gauges, g, latest, instant, log, policy)
+    }
+
+    full_speed_in_a_spell_is_blamed(day, since, moment)
+  }
 }
 
 // If a day has no late or missed response and no early speed-up, then it has no early speed-up with

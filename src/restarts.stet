@@ -148,7 +148,6 @@ pub proof fn no_restart_in_stop_wind_passes(
   policy: Policy,
 ) {
   require every j in 1..stops.size { stops[j - 1].until <= stops[j].from }
-  require every stop in stops { stop.from <= stop.until }
   require k < stops.size and g < gauges.all.size
 
   spec own = gauges.all[g].logged.readings
@@ -184,7 +183,7 @@ pub proof fn no_restart_passes_before_any_calm(
   i: Size,
   policy: Policy,
 ) {
-  require k < stops.size and stops[k].from <= stops[k].until and g < gauges.all.size
+  require k < stops.size and g < gauges.all.size
 
   spec own = gauges.all[g].logged.readings
 
@@ -199,6 +198,18 @@ pub proof fn no_restart_passes_before_any_calm(
   latest = own.partition_point(reading => reading.at <= stops[k].until) - 1
   calm.a_gust_is_not_calm(gauges.all[g].logged, latest, stops[k].until, policy)
   calm.trusted_calm_was_logged(gauges.all[g], stops[k].until, policy)
+}
+
+// A stop is a wind stop if any gauge reached the stop speed during it.
+pub proof fn stop_wind_during_a_stop_needs_the_wait(gauges: Gauges, stops: [Stop], policy: Policy) {
+  require every k in 1..stops.size { stops[k - 1].until <= stops[k].from }
+  claim every k in 0..stops.size {
+    every reading in gauges.readings {
+      if reading.speed >= policy.stop and stops[k].from < reading.at <= stops[k].until {
+        is_early(gauges, stops, k, policy) or all_were_calm_for_wait(gauges, stops[k].until, policy)
+      }
+    }
+  }
 }
 
 spec fn has_stop_wind(gauges: Gauges, stops: [Stop], k: Int, policy: Policy) -> Bool {

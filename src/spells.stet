@@ -3,7 +3,7 @@ import ./calm { is_latest }
 import ./gauges { Gauges }
 import ./lift { Log }
 import ./policy { Policy }
-import ./wind { Wind }
+import ./wind { Gap, Wind, is_gap }
 
 // A spell includes `from`, but not `until`. It's cut to the lift's hours, so one that's under way
 // at the opening starts then, and any other starts at its first reading.
@@ -125,7 +125,7 @@ pub spec fn widened(part: Spell, gauges: Gauges, log: Log, policy: Policy) -> Sp
     + log.closed.micros()
     - part.until.micros()
 
-  if is_windy_at(part.from - 1us, gauges, log, policy) {
+  if part.from > log.changes[0].at and is_windy_at(part.from - 1us, gauges, log, policy) {
     widened(Spell { ..part, from: part.from - 1us }, gauges, log, policy)
   } else if is_windy_at(part.until, gauges, log, policy) {
     widened(Spell { ..part, until: part.until + 1us }, gauges, log, policy)
@@ -143,6 +143,39 @@ pub proof fn starts_with_a_reading(spell: Spell, gauges: Gauges, log: Log, polic
   }
 }
 
+// If a gauge has no gaps, then its latest reading, i, always stands.
+pub proof fn wind_stands_without_gaps(
+  gauges: Gauges,
+  g: Size,
+  i: Size,
+  moment: Moment,
+  log: Log,
+  policy: Policy,
+) {
+  require g < gauges.all.size and log.changes[0].at <= moment < log.closed
+
+  spec gauge = gauges.all[g]
+
+  require is_latest(gauge.logged.readings, i, moment.micros())
+  require gauge.logged.readings[i].speed >= policy.slow
+  require every span: Gap {
+    not is_gap(span, gauge.trusted, log.changes[0].at, log.closed, policy.interval)
+  }
+
+  claim is_windy_at(moment, gauges, log, policy)
+
+  own = gauge.trusted.readings
+  next = own.partition_point(reading => reading.at <= moment)
+  around = Gap {
+    from: if next > 0 { own[next - 1].at } else { log.changes[0].at },
+    until: if next < own.size { own[next].at } else { log.closed },
+  }
+
+  prove not is_gap(around, gauge.trusted, log.changes[0].at, log.closed, policy.interval)
+  prove next > 0 and around.from <= gauge.logged.readings[i].at
+  prove shows_wind_at(moment, gauge.logged, log, policy)
+}
+
 spec fn covers(spells: [Spell], moment: Moment) -> Bool {
   any spell in spells { spell.from <= moment < spell.until }
 }
@@ -158,7 +191,7 @@ spec fn are_apart(spells: [Spell]) -> Bool {
 pub spec fn is_spell(spell: Spell, gauges: Gauges, log: Log, policy: Policy) -> Bool {
   spell.from < spell.until
     and is_windy_throughout(spell.from, spell.until, gauges, log, policy)
-    and not is_windy_at(spell.from - 1us, gauges, log, policy)
+    and (spell.from == log.changes[0].at or not is_windy_at(spell.from - 1us, gauges, log, policy))
     and not is_windy_at(spell.until, gauges, log, policy)
 }
 
