@@ -117,3 +117,17 @@ Early restarts:    0
 Early speed-ups:   40,320
 Gaps in readings:  0
 END
+
+# With --stuck, that gauge is stuck throughout, which adds a gap and hides no speed-up.
+expect_exit 1 "$PROGRAM" wind.csv log.csv \
+  --slow 40 --stop 55 --calm 30 --react 60s --interval 1s --wait 5m --stuck 10m
+expect_text out 'Early speed-ups:   40,320'
+expect_text out 'Gaps in readings:  1'
+
+# A gale just before those weeks is still remembered by an opening at their end.
+{ printf 'time,speed\n2027-01-31 23:59:59,70\n'; tail -n +2 wind.csv; } > gale.csv
+printf 'time,action\n2027-02-28 23:59:30,open\n2027-03-01 00:00:00,close\n' > log.csv
+expect_exit 1 "$PROGRAM" gale.csv log.csv \
+  --slow 40 --stop 55 --calm 30 --react 60s --interval 1s --wait 5m
+expect_text out 'EARLY RESTART  2027-02-28 23:59:30'
+expect_text out '2027-01-31 23:59:59     70  (line 2)'
