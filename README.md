@@ -1,8 +1,9 @@
 # Wind Hold Replay
 
 Replays a chairlift's wind readings against its operator log. It reports late and missed slowdowns
-and stops, speed-ups that give up a slowdown in the same wind, restarts made before enough unbroken
-calm, and every gap in the readings. A lift with several gauges is judged by all of them.
+and stops, openings and speed-ups that leave the lift at full speed in a slowdown's wind, restarts made
+before enough unbroken calm, and every gap in the readings. A lift with several gauges is judged by all
+of them.
 
     stet release -o out/wind-hold
     out/wind-hold example/wind.csv example/log.csv \
@@ -75,19 +76,21 @@ into rows. They say which findings a day gets. The lines printed under a finding
   order, has a speed or an action that makes no sense, or mixes local times with offsets, or when the
   log doesn't run from `open` to `close`. Taking the gauges' readings together puts them in order of
   time, and loses or makes up none.
-- **Stuck gauges.** With `--stuck`, the stuck readings become blanks, and no others do. Without it, none
-  do. A stuck reading never serves any part of a wait, and each one in the lift's hours lies in one of
-  its own gauge's reported gaps. In all the rules below, a stuck reading is a blank, however high its
-  speed. So it calls for no response, and doesn't make a stop a wind stop.
+- **Stuck gauges.** With `--stuck`, the stuck readings count as blanks for gaps and the wait, and no
+  others do. Without it, none do. A stuck reading never serves any part of a wait, and each one in the
+  lift's hours lies in one of its own gauge's reported gaps. `--stuck` never hides a fault: the late and
+  missed responses and the early speed-ups are exactly those without it, and each early restart is still
+  one.
 - **Responses.** Each reading that called for a stop or a slowdown, and didn't get it in time, is part
   of a finding. Each such finding begins with one of those readings, and covers the windy readings that
   follow each other soon, until the lift first did as it should. It's called late or missed by the rules
-  in NOTES.md, which also says how long "soon" is. Only readings taken after the opening count, here and
-  for speed-ups, so one at the very time of the opening doesn't.
-- **Speed-ups.** A spell lasts for as long as any gauge shows `--slow` or more. A speed-up is flagged
-  exactly when it's made during a spell, and the lift then runs at full speed in that spell after the
-  time to react, counted from the spell's start. Once a spell has lasted that long, any time at full
-  speed in it gets the day a finding.
+  in NOTES.md, which also says how long "soon" is. Only readings taken after the opening call for a
+  response, so one at the very time of the opening doesn't.
+- **Speed-ups.** A spell lasts for as long as any gauge shows `--slow` or more, and one that's under way
+  at the opening starts then. A speed-up, which the opening is too, is flagged exactly when it's made
+  during a spell, and the lift then runs at full speed in that spell after the time to react, counted
+  from the spell's start. Once a spell has lasted that long, any time at full speed in it gets the day a
+  finding, even if the wind rose before the opening.
 - **Caution.** If a day has no late or missed response, it has none with any log that's at least as
   cautious at every moment. If it has no early speed-up either, then nor does such a log, provided that
   it opens no earlier.
@@ -95,8 +98,9 @@ into rows. They say which findings a day gets. The lines printed under a finding
   calm at every instant of it. It needs the wait after a wind stop, or after a stop that still owes a
   skipped one. Any other restart passes, even with a dead or stuck gauge. No wait passes with a gust or
   a blank in it, on any gauge. No restart passes while a gauge's latest reading is at the stop speed and
-  its next isn't yet due. Each early restart is one finding, and the gauge that's picked to explain it
-  did fall short.
+  its next isn't yet due. After a stop-speed reading, the next restart or opening never passes if that
+  gauge hasn't read calm since. Each early restart is one finding, and the gauge that's picked to explain
+  it did fall short.
 - **Gaps.** A gauge's gaps are exactly the times between two of its readings, from the opening to the
   first, and from the last to the closing, that are longer than an interval or have a blank. With no
   readings, the day is one gap. For each gauge, each moment that the lift ran is in one of its gaps, or
@@ -115,7 +119,8 @@ into rows. They say which findings a day gets. The lines printed under a finding
 
 ## What's only tested
 - Reading the command line, and turning a file's text into rows with their times and line numbers.
-  That includes refusing a `--stuck` that's too short, and losing no row to a stray quote.
+  That includes refusing a `--stuck` that's too short or a cell with a line break, and losing no row to
+  a stray quote.
 - The rest of the report: its heading, the order of the findings, that none is printed twice, how times
   and amounts are written, and all that's under a title, such as the readings and how late a response
   was. That includes which gauge's calm was the shortest, the order of readings with the same time, and
