@@ -184,12 +184,6 @@ pub proof fn trusted_calm_was_logged(gauge: Gauge, at: Moment, policy: Policy) {
   claim if was_calm_for_wait(gauge.trusted, at, policy) {
     was_calm_for_wait(gauge.logged, at, policy)
   }
-
-  prove every instant: Int {
-    if is_known_calm(gauge.trusted, instant, policy) {
-      is_known_calm(gauge.logged, instant, policy)
-    }
-  }
 }
 
 // No wait passes while reading i, a gust, is the latest.

@@ -112,6 +112,7 @@ pub fn Gauges.new(take all: List<Gauge>) -> Gauges {
 }
 
 fn taken_together(winds: [Frozen<Wind>]) -> List<GaugeReading> {
+  claim is_in_order(result)
   claim result.size == winds.sum(wind => wind.readings.size)
 
   var readings = List<GaugeReading>()

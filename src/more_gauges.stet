@@ -125,7 +125,5 @@ pub proof fn still_early(few: Gauges, more: Gauges, stops: [Stop], k: Int, polic
   require includes(more, few)
   claim if is_early(few, stops, k, policy) { is_early(more, stops, k, policy) }
 
-  has_the_readings(few, more)
-
   if k > 0 { still_early(few, more, stops, k - 1, policy) }
 }

@@ -258,8 +258,6 @@ pub proof fn full_speed_in_a_spell_is_blamed(day: Day, since: Moment, moment: Mo
     until = min(log.changes[i + 1].at, spell.until)
     speed_up = EarlySpeedUp { at: log.changes[i].at, until, spell }
     prove is_early_speed_up(speed_up, gauges, log, policy)
-    prove day.early_speed_ups().has(speed_up)
-    prove day.findings().has(:early_speed_up(speed_up))
   } else {
     // The lift never slowed for the spell's first reading.
     spells.starts_with_a_reading(spell, gauges, log, policy)
@@ -267,11 +265,7 @@ pub proof fn full_speed_in_a_spell_is_blamed(day: Day, since: Moment, moment: Mo
       reading => reading.at == spell.from and reading.speed >= policy.slow
     ) else return
     prove is_ignored(gauges.readings[first], log, policy, :slow)
-    prove if gauges.readings[first].speed >= policy.stop {
-      is_ignored(gauges.readings[first], log, policy, :stop)
-    }
 
-    prove not day.lapses().is_empty()
     prove day.findings().has(:lapse(day.lapses()[0]))
   }
 }
@@ -297,6 +291,7 @@ pub proof fn full_speed_in_wind_is_never_clean(day: Day, g: Size, i: Size, momen
   Day { gauges, log, policy } = day
   if day.gaps() returns gaps {
     if gaps.first() is some(gap) {
+      // Any gap is a finding, whichever gauge had it.
       prove day.findings().has(:gap(gap))
       return
     }
@@ -312,7 +307,6 @@ pub proof fn full_speed_in_wind_is_never_clean(day: Day, g: Size, i: Size, momen
       if since <= instant <= moment { is_windy_at(instant, gauges, log, policy) }
     } by {
       latest = own.partition_point(reading => reading.at <= instant) - 1
-      prove i <= latest and own[latest].speed >= policy.slow
       spells.wind_stands_without_gaps(gauges, g, latest, instant, log, policy)
     }
 

@@ -131,7 +131,7 @@ pub spec fn is_early(gauges: Gauges, stops: [Stop], k: Int, policy: Policy) -> B
     and not all_were_calm_for_wait(gauges, stops[k].until, policy)
 }
 
-// Stop k had a stop-speed reading of its own, and its restart didn't wait.
+// Stop k was a wind stop, and its restart didn't wait.
 spec fn skips_own_wait(gauges: Gauges, stops: [Stop], k: Int, policy: Policy) -> Bool {
   has_stop_wind(gauges, stops, k, policy)
     and not all_were_calm_for_wait(gauges, stops[k].until, policy)

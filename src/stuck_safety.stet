@@ -33,11 +33,6 @@ pub proof fn no_fault_is_hidden(plain: Day, watched: Day) {
     still_early(plain.gauges, watched.gauges, plain.log.stops(), restart.number, plain.policy)
   }
 
-  prove identical(
-    plain.gauges.all.map(gauge => gauge.logged),
-    watched.gauges.all.map(gauge => gauge.logged),
-  )
-  prove identical(watched.gauges.readings, plain.gauges.readings)
   prove every spell: Spell {
     is_spell(spell, plain.gauges, plain.log, plain.policy)
       == is_spell(spell, watched.gauges, plain.log, plain.policy)
