@@ -1,35 +1,12 @@
 // The owner's worked examples of faults that are easy to miss, run through the real main.
-import server/scenarios { CommandResult, run_command, write_file }
+import server/scenarios { CommandResult }
 import ./fixtures { log_text, wind_text }
-import ./main
-
-const limits = "--slow 40 --stop 55 --calm 30 --react 60s --wait 300s"
-
-// `gauges` has each gauge's name and readings, and the first is WIND.
-fn expect_result(gauges: [(Str, Str)], entries: Str, options: Str, expected: CommandResult) {
-  others = gauges[1..].map(((name, _)) => "--gauge {name}").join(" ")
-  scenarios.run(main.main, autostart: false, () => {
-    for (name, readings) in gauges { write_file(name, wind_text(readings)) }
-    write_file("log.csv", log_text(entries))
-    expect run_command("{gauges[0].0} log.csv {others} {limits} {options}") == expected
-  })
-}
-
-// `place` is the file and the line that the refusal names.
-fn expect_cell_to_run_on(gauge: Str, log: Str, options: Str, place: Str) {
-  scenarios.run(main.main, autostart: false, () => {
-    write_file("wind.csv", gauge)
-    write_file("log.csv", log)
-    expect run_command("wind.csv log.csv {limits} {options}") == CommandResult {
-      exit_code: 2,
-      stderr: "wind-hold: {place}: a quoted cell runs on past its line, and may be hiding a row\n",
-    }
-  })
-}
+import ./runner { limits, refused, run_csv, run_day, run_gauges, run_on }
 
 test "ditto marks don't hide a restart whose row leaves off its last cell" with scenarios {
-  wind = "0:10 60:11 120:10 180:11 240:10 300:11 360:10 420:11 480:10 540:11 600:60 660:11 720:10 "
-    + "780:11 840:10 900:11"
+  readings =
+    "0:10 60:11 120:10 180:11 240:10 300:11 360:10 420:11 480:10 540:11 600:60 660:11 720:10 "
+      + "780:11 840:10 900:11"
   log = """
     time,action,note,by
     2027-01-05 09:00:00,open,,JD
@@ -38,7 +15,9 @@ test "ditto marks don't hide a restart whose row leaves off its last cell" with 
     2027-01-05 09:15:00,close,,JD
 
     """
-  expect_cell_to_run_on(wind_text(wind), log, "--interval 60s", "log.csv:3")
+  options = limits(react: "60s", interval: "60s", wait: "300s")
+  expect run_csv(wind_text(readings), log, options)
+    == refused("log.csv:3: a quoted cell runs on past its line, and may be hiding a row")
 }
 
 test "ditto marks don't hide a reading that follows a lone CR" with scenarios {
@@ -51,26 +30,26 @@ test "ditto marks don't hide a reading that follows a lone CR" with scenarios {
     2027-01-05 09:04:00,10,
 
     """
-  expect_cell_to_run_on(gauge, log_text("0:open 240:close"), "--interval 120s", "wind.csv:4")
+  options = limits(react: "60s", interval: "120s", wait: "300s")
+  expect run_csv(gauge, log_text("0:open 240:close"), options)
+    == refused("wind.csv:4: a quoted cell runs on past its line, and may be hiding a row")
 }
 
 test "the refusal for mixing local times and offsets speaks of every file" with scenarios {
-  scenarios.run(main.main, autostart: false, () => {
-    write_file("top.csv", wind_text("0:10 60:11"))
-    write_file("mid.csv", "time,speed\n2027-01-05T09:00:00-07:00,10\n")
-    write_file("log.csv", log_text("0:open 60:close"))
-    files = each("top.csv log.csv --gauge mid.csv", "mid.csv log.csv")
-    expect run_command("{files} {limits} --interval 60s") == CommandResult {
-      exit_code: 2,
-      stderr: "wind-hold: mid.csv:2: "
-        + "either every time in every file has a UTC offset, or none does\n",
-    }
-  })
+  files: List<(Text, Text)> = [
+    ("top.csv", wind_text("0:10 60:11")),
+    ("mid.csv", "time,speed\n2027-01-05T09:00:00-07:00,10\n"),
+    ("log.csv", log_text("0:open 60:close")),
+  ]
+  names = each("top.csv log.csv --gauge mid.csv", "mid.csv log.csv")
+  options = limits(react: "60s", interval: "60s", wait: "300s")
+  expect run_on(files, "{names} {options}")
+    == refused("mid.csv:2: either every time in every file has a UTC offset, or none does")
 }
 
 test "a gauge that's stuck in a gale still calls for stops, and makes spells" with scenarios {
-  wind =
-    "0:10 60:11 120:60 180:60 240:60 300:60 360:60 420:60 480:60 540:60 600:60 660:60 " + "720:60"
+  readings =
+    "0:10 60:11 120:60 180:60 240:60 300:60 360:60 420:60 480:60 540:60 600:60 660:60 720:60"
   entries = "0:open 150:stop 210:restart 570:stop 690:slow 720:close"
   report = """
     Lift open:  2027-01-05 09:00:00 to 2027-01-05 09:12:00
@@ -132,10 +111,8 @@ test "a gauge that's stuck in a gale still calls for stops, and makes spells" wi
     Gaps in readings:  1
 
     """
-  expect_result([("wind.csv", wind)], entries, "--interval 60s --stuck 300s", CommandResult {
-    exit_code: 1,
-    stdout: report,
-  })
+  options = limits(react: "60s", interval: "60s", wait: "300s") + " --stuck 300s"
+  expect run_day(readings, entries, options) == CommandResult { exit_code: 1, stdout: report }
 }
 
 test "a gale calls for the wait until its own gauge has read calm" with scenarios {
@@ -167,15 +144,14 @@ test "a gale calls for the wait until its own gauge has read calm" with scenario
     Gaps in readings:  0
 
     """
-  expect_result([("top.csv", top), ("mid.csv", mid)], entries, "--interval 60s", CommandResult {
-    exit_code: 1,
-    stdout: report,
-  })
+  options = limits(react: "60s", interval: "60s", wait: "300s")
+  expect run_gauges([("top.csv", top), ("mid.csv", mid)], entries, options)
+    == CommandResult { exit_code: 1, stdout: report }
 }
 
 test "a stop soon after the first calm reading is a wind stop, and the next stop isn't"
     with scenarios {
-  wind = "0:10 60:60 120:35 180:30 240:35 300:36 360:35 420:36 480:35 540:36 600:35 660:36 "
+  readings = "0:10 60:60 120:35 180:30 240:35 300:36 360:35 420:36 480:35 540:36 600:35 660:36 "
     + "720:35 780:36 840:35 900:36 960:35 1020:36"
   entries = "0:open 480:stop 490:slow 900:stop 930:restart 1020:close"
   report = """
@@ -207,14 +183,12 @@ test "a stop soon after the first calm reading is a wind stop, and the next stop
     Gaps in readings:  0
 
     """
-  expect_result([("wind.csv", wind)], entries, "--interval 60s", CommandResult {
-    exit_code: 1,
-    stdout: report,
-  })
+  options = limits(react: "60s", interval: "60s", wait: "300s")
+  expect run_day(readings, entries, options) == CommandResult { exit_code: 1, stdout: report }
 }
 
 test "opening at full speed in a spell is an early speed-up" with scenarios {
-  wind = "-900:50 -300:52 300:10 900:11"
+  readings = "-900:50 -300:52 300:10 900:11"
   entries = "0:open 900:close"
   report = """
     Lift open:  2027-01-05 09:00:00 to 2027-01-05 09:15:00
@@ -237,15 +211,13 @@ test "opening at full speed in a spell is an early speed-up" with scenarios {
     Gaps in readings:  0
 
     """
-  expect_result([("wind.csv", wind)], entries, "--interval 600s", CommandResult {
-    exit_code: 1,
-    stdout: report,
-  })
+  options = limits(react: "60s", interval: "600s", wait: "300s")
+  expect run_day(readings, entries, options) == CommandResult { exit_code: 1, stdout: report }
 }
 
 test "opening in a spell leaves the time to react, and a gale that calmed long before is over"
     with scenarios {
-  wind = "-421:70 -361:35 -301:30 -241:50 -181:51 -121:50 -61:51 -1:50 59:51 119:50 179:51"
+  readings = "-421:70 -361:35 -301:30 -241:50 -181:51 -121:50 -61:51 -1:50 59:51 119:50 179:51"
   entries = "0:open 60:slow 180:close"
   report = """
     Lift open:  2027-01-05 09:00:00 to 2027-01-05 09:03:00
@@ -262,8 +234,6 @@ test "opening in a spell leaves the time to react, and a gale that calmed long b
     Gaps in readings:  0
 
     """
-  expect_result([("wind.csv", wind)], entries, "--interval 60s", CommandResult {
-    exit_code: 0,
-    stdout: report,
-  })
+  options = limits(react: "60s", interval: "60s", wait: "300s")
+  expect run_day(readings, entries, options) == CommandResult { exit_code: 0, stdout: report }
 }

@@ -1,19 +1,6 @@
 // The owner's worked examples of a lift with several gauges, run through the real main.
-import server/scenarios { CommandResult, run_command, write_file }
-import ./fixtures { log_text, wind_text }
-import ./main
-
-const limits = "--slow 40 --stop 55 --calm 30 --react 20s --interval 10s --wait 60s"
-
-// `gauges` has each gauge's name and readings, and the first is WIND.
-fn expect_result(gauges: [(Str, Str)], entries: Str, expected: CommandResult) {
-  others = gauges[1..].map(((name, _)) => "--gauge {name}").join(" ")
-  scenarios.run(main.main, autostart: false, () => {
-    for (name, readings) in gauges { write_file(name, wind_text(readings)) }
-    write_file("log.csv", log_text(entries))
-    expect run_command("{gauges[0].0} log.csv {others} {limits}") == expected
-  })
-}
+import server/scenarios { CommandResult }
+import ./runner { limits, refused, run_gauges }
 
 test "a restart passes once every gauge has served the wait" with scenarios {
   top = "0:10 10:60 20:35 30:10 40:10 50:10 60:10 70:10 80:10 90:10 100:10 110:10 120:10"
@@ -35,10 +22,8 @@ test "a restart passes once every gauge has served the wait" with scenarios {
     Gaps in readings:  0
 
     """
-  expect_result([("top.csv", top), ("mid.csv", mid)], entries, CommandResult {
-    exit_code: 0,
-    stdout: report,
-  })
+  expect run_gauges([("top.csv", top), ("mid.csv", mid)], entries, limits())
+    == CommandResult { exit_code: 0, stdout: report }
 }
 
 test "a gust on a tower starts the wait over" with scenarios {
@@ -73,10 +58,8 @@ test "a gust on a tower starts the wait over" with scenarios {
     Gaps in readings:  0
 
     """
-  expect_result([("top.csv", top), ("mid.csv", mid)], entries, CommandResult {
-    exit_code: 1,
-    stdout: report,
-  })
+  expect run_gauges([("top.csv", top), ("mid.csv", mid)], entries, limits())
+    == CommandResult { exit_code: 1, stdout: report }
 }
 
 test "one gust that crosses three towers is one late slowdown and one late stop" with scenarios {
@@ -119,10 +102,8 @@ test "one gust that crosses three towers is one late slowdown and one late stop"
     Gaps in readings:  0
 
     """
-  expect_result([("top.csv", top), ("mid.csv", mid), ("base.csv", base)], entries, CommandResult {
-    exit_code: 1,
-    stdout: report,
-  })
+  expect run_gauges([("top.csv", top), ("mid.csv", mid), ("base.csv", base)], entries, limits())
+    == CommandResult { exit_code: 1, stdout: report }
 }
 
 test "each gauge has its own gap, and a tie for the shortest calm goes to the first"
@@ -168,10 +149,8 @@ test "each gauge has its own gap, and a tie for the shortest calm goes to the fi
     Gaps in readings:  2
 
     """
-  expect_result([("top.csv", top), ("mid.csv", mid), ("base.csv", base)], entries, CommandResult {
-    exit_code: 1,
-    stdout: report,
-  })
+  expect run_gauges([("top.csv", top), ("mid.csv", mid), ("base.csv", base)], entries, limits())
+    == CommandResult { exit_code: 1, stdout: report }
 }
 
 test "spells that touch are one" with scenarios {
@@ -202,10 +181,8 @@ test "spells that touch are one" with scenarios {
     Gaps in readings:  0
 
     """
-  expect_result([("top.csv", top), ("mid.csv", mid)], entries, CommandResult {
-    exit_code: 1,
-    stdout: report,
-  })
+  expect run_gauges([("top.csv", top), ("mid.csv", mid)], entries, limits())
+    == CommandResult { exit_code: 1, stdout: report }
 }
 
 test "a dead gauge has served none of the wait" with scenarios {
@@ -239,10 +216,8 @@ test "a dead gauge has served none of the wait" with scenarios {
     Gaps in readings:  1
 
     """
-  expect_result([("top.csv", top), ("mid.csv", mid)], entries, CommandResult {
-    exit_code: 1,
-    stdout: report,
-  })
+  expect run_gauges([("top.csv", top), ("mid.csv", mid)], entries, limits())
+    == CommandResult { exit_code: 1, stdout: report }
 }
 
 test "a gauge that starts late can't have served the wait before the opening" with scenarios {
@@ -276,20 +251,14 @@ test "a gauge that starts late can't have served the wait before the opening" wi
     Gaps in readings:  0
 
     """
-  expect_result([("mid.csv", mid), ("top.csv", top)], entries, CommandResult {
-    exit_code: 1,
-    stdout: report,
-  })
+  expect run_gauges([("mid.csv", mid), ("top.csv", top)], entries, limits())
+    == CommandResult { exit_code: 1, stdout: report }
 }
 
 test "a bad row in another gauge's file is refused" with scenarios {
   top = "0:10 10:10 20:10"
   mid = "0:10 10:ERR 20:10"
   entries = "0:open 20:close"
-  message =
-    "wind-hold: mid.csv:3: \"ERR\" isn't a wind speed; leave it blank if the gauge gave none\n"
-  expect_result([("top.csv", top), ("mid.csv", mid)], entries, CommandResult {
-    exit_code: 2,
-    stderr: message,
-  })
+  expect run_gauges([("top.csv", top), ("mid.csv", mid)], entries, limits())
+    == refused("mid.csv:3: \"ERR\" isn't a wind speed; leave it blank if the gauge gave none")
 }

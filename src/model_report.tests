@@ -1,11 +1,11 @@
 // Runs the real main on random days, and compares all that it prints with a report that's written
 // from the model's findings. Nothing here calls the program's own rules or wording.
-import server/scenarios { CommandResult, run_command, write_file }
-import ./main
+import server/scenarios { CommandResult }
 import ./model {
   Finding, Gap, Lapse, Margin, Restart, SpeedUp, calm_since, expected_findings, with_stuck,
 }
 import ./random_days { Limits, Model, gauge_name, random_model }
+import ./runner { run_on }
 
 // The report uses the offset of the log's first row.
 fn when(model: Model, t: Int) -> Text { model.timing.written(t, row: 0) }
@@ -259,11 +259,8 @@ test "the report and the exit code match the model's" (
   plain = random_model(seed, limits, gauge_count: each(1..=3))
   model = each(plain, with_stuck(plain, margin))
   findings = expected_findings(model)
-  scenarios.run(main.main, autostart: false, () => {
-    for (name, text) in model.files() { write_file(name, text) }
-    expect run_command(command_line(model, is_whole)) == CommandResult {
-      exit_code: if findings.is_empty() { 0 } else { 1 },
-      stdout: expected_report(model, findings, is_whole),
-    }
-  })
+  expect run_on(model.files(), command_line(model, is_whole)) == CommandResult {
+    exit_code: if findings.is_empty() { 0 } else { 1 },
+    stdout: expected_report(model, findings, is_whole),
+  }
 }

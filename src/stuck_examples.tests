@@ -1,22 +1,9 @@
 // The owner's worked examples of a gauge that has stuck, run through the real main.
-import server/scenarios { CommandResult, run_command, write_file }
-import ./fixtures { log_text, wind_text }
-import ./main
-
-const limits = "--slow 40 --stop 55 --calm 30 --react 20s --interval 10s --wait 30s"
-
-// `gauges` has each gauge's name and readings, and the first is WIND.
-fn expect_result(gauges: [(Str, Str)], entries: Str, option: Str, expected: CommandResult) {
-  others = gauges[1..].map(((name, _)) => "--gauge {name}").join(" ")
-  scenarios.run(main.main, autostart: false, () => {
-    for (name, readings) in gauges { write_file(name, wind_text(readings)) }
-    write_file("log.csv", log_text(entries))
-    expect run_command("{gauges[0].0} log.csv {others} {limits} {option}") == expected
-  })
-}
+import server/scenarios { CommandResult }
+import ./runner { limits, run_day, run_gauges }
 
 test "a gauge that froze at 0 makes a gap" with scenarios {
-  wind = "0:12 10:9 20:0 30:0 40:0 50:0.0 60:0 70:0 80:0 90:0 100:7 110:11"
+  readings = "0:12 10:9 20:0 30:0 40:0 50:0.0 60:0 70:0 80:0 90:0 100:7 110:11"
   entries = "0:open 110:close"
   report = """
     Lift open:  2027-01-05 09:00:00 to 2027-01-05 09:01:50
@@ -37,14 +24,12 @@ test "a gauge that froze at 0 makes a gap" with scenarios {
     Gaps in readings:  1
 
     """
-  expect_result([("wind.csv", wind)], entries, "--stuck 60s", CommandResult {
-    exit_code: 1,
-    stdout: report,
-  })
+  options = limits(wait: "30s") + " --stuck 60s"
+  expect run_day(readings, entries, options) == CommandResult { exit_code: 1, stdout: report }
 }
 
 test "runs that last just as long as --stuck aren't stuck" with scenarios {
-  wind = "0:12 10:5 20:5 30:5 40:5 50:5 60:5 70:5 80:6 90:5 100:5 110:5 120:5 130:5 140:5 150:5"
+  readings = "0:12 10:5 20:5 30:5 40:5 50:5 60:5 70:5 80:6 90:5 100:5 110:5 120:5 130:5 140:5 150:5"
   entries = "0:open 150:close"
   report = """
     Lift open:  2027-01-05 09:00:00 to 2027-01-05 09:02:30
@@ -61,14 +46,12 @@ test "runs that last just as long as --stuck aren't stuck" with scenarios {
     Gaps in readings:  0
 
     """
-  expect_result([("wind.csv", wind)], entries, "--stuck 60s", CommandResult {
-    exit_code: 0,
-    stdout: report,
-  })
+  options = limits(wait: "30s") + " --stuck 60s"
+  expect run_day(readings, entries, options) == CommandResult { exit_code: 0, stdout: report }
 }
 
 test "stuck readings don't serve a wait, even those from before the time was up" with scenarios {
-  wind = "0:20 10:60 20:35 30:0 40:0 50:0 60:0 70:0 80:0 90:0 100:0 110:0"
+  readings = "0:20 10:60 20:35 30:0 40:0 50:0 60:0 70:0 80:0 90:0 100:0 110:0"
   entries = "0:open 20:stop 70:restart 110:close"
   report = """
     Lift open:  2027-01-05 09:00:00 to 2027-01-05 09:01:50
@@ -98,15 +81,14 @@ test "stuck readings don't serve a wait, even those from before the time was up"
     Gaps in readings:  1
 
     """
-  expect_result([("wind.csv", wind)], entries, "--stuck 60s", CommandResult {
-    exit_code: 1,
-    stdout: report,
-  })
+  options = limits(wait: "30s") + " --stuck 60s"
+  expect run_day(readings, entries, options) == CommandResult { exit_code: 1, stdout: report }
 }
 
 test "the wait starts over once a stuck gauge recovers" with scenarios {
-  wind = "0:20 10:60 20:8 30:8 40:8 50:8 60:8 70:8 80:8 90:8 100:14 110:12 120:15 130:11 140:13 "
-    + "150:16"
+  readings =
+    "0:20 10:60 20:8 30:8 40:8 50:8 60:8 70:8 80:8 90:8 100:14 110:12 120:15 130:11 140:13 "
+      + "150:16"
   entries = "0:open 20:stop 120:restart 125:stop 130:restart 150:close"
   report = """
     Lift open:  2027-01-05 09:00:00 to 2027-01-05 09:02:30
@@ -138,14 +120,12 @@ test "the wait starts over once a stuck gauge recovers" with scenarios {
     Gaps in readings:  1
 
     """
-  expect_result([("wind.csv", wind)], entries, "--stuck 60s", CommandResult {
-    exit_code: 1,
-    stdout: report,
-  })
+  options = limits(wait: "30s") + " --stuck 60s"
+  expect run_day(readings, entries, options) == CommandResult { exit_code: 1, stdout: report }
 }
 
 test "a run goes on through blanks and gaps, and the next run has its own gap" with scenarios {
-  wind = "0:9 10:3 20:3 30: 40:3 70:3 80:3 90:0 100:0 110:0 120:0 130:0 140:0 150:0 160:0 170:4"
+  readings = "0:9 10:3 20:3 30: 40:3 70:3 80:3 90:0 100:0 110:0 120:0 130:0 140:0 150:0 160:0 170:4"
   entries = "0:open 170:close"
   report = """
     Lift open:  2027-01-05 09:00:00 to 2027-01-05 09:02:50
@@ -170,10 +150,8 @@ test "a run goes on through blanks and gaps, and the next run has its own gap" w
     Gaps in readings:  2
 
     """
-  expect_result([("wind.csv", wind)], entries, "--stuck 60s", CommandResult {
-    exit_code: 1,
-    stdout: report,
-  })
+  options = limits(wait: "30s") + " --stuck 60s"
+  expect run_day(readings, entries, options) == CommandResult { exit_code: 1, stdout: report }
 }
 
 test "each gauge is stuck or not by its own readings" with scenarios {
@@ -210,14 +188,13 @@ test "each gauge is stuck or not by its own readings" with scenarios {
     Gaps in readings:  1
 
     """
-  expect_result([("top.csv", top), ("mid.csv", mid)], entries, "--stuck 60s", CommandResult {
-    exit_code: 1,
-    stdout: report,
-  })
+  options = limits(wait: "30s") + " --stuck 60s"
+  expect run_gauges([("top.csv", top), ("mid.csv", mid)], entries, options)
+    == CommandResult { exit_code: 1, stdout: report }
 }
 
 test "without --stuck, a frozen gauge is believed" with scenarios {
-  wind = "0:12 10:9 20:0 30:0 40:0 50:0 60:0 70:0 80:0 90:0 100:7 110:11"
+  readings = "0:12 10:9 20:0 30:0 40:0 50:0 60:0 70:0 80:0 90:0 100:7 110:11"
   entries = "0:open 110:close"
   report = """
     Lift open:  2027-01-05 09:00:00 to 2027-01-05 09:01:50
@@ -234,15 +211,12 @@ test "without --stuck, a frozen gauge is believed" with scenarios {
     Gaps in readings:  0
 
     """
-  expect_result([("wind.csv", wind)], entries, "", CommandResult { exit_code: 0, stdout: report })
+  options = limits(wait: "30s")
+  expect run_day(readings, entries, options) == CommandResult { exit_code: 0, stdout: report }
 }
 
 test "--stuck has to be longer than --interval" with scenarios {
-  scenarios.run(main.main, autostart: false, () => {
-    write_file("wind.csv", wind_text("0:12 10:9 20:11"))
-    write_file("log.csv", log_text("0:open 20:close"))
-    outcome = run_command("wind.csv log.csv {limits} --stuck 10s")
-    expect outcome.exit_code == 2 and outcome.stdout == ""
-    expect outcome.stderr.contains("--stuck")
-  })
+  outcome = run_day("0:12 10:9 20:11", "0:open 20:close", limits(wait: "30s") + " --stuck 10s")
+  expect outcome.exit_code == 2 and outcome.stdout == ""
+  expect outcome.stderr.contains("--stuck")
 }

@@ -1,17 +1,6 @@
 // The owner's worked examples of speed-ups, closings and owed waits, run through the real main.
-import server/scenarios { CommandResult, run_command }
-import ./fixtures { log_text, wind_text }
-import ./main
-
-const limits = "--slow 40 --stop 55 --calm 30 --react 20s --interval 10s --wait 60s"
-
-fn expect_report(readings: Str, entries: Str, exit_code: u8, stdout: Str) {
-  gauge = wind_text(readings)
-  log = log_text(entries)
-  scenarios.run(main.main, autostart: false, files: [("wind.csv", gauge), ("log.csv", log)], () => {
-    expect run_command("wind.csv log.csv {limits}") == CommandResult { exit_code, stdout }
-  })
-}
+import server/scenarios { CommandResult }
+import ./runner { limits, run_day }
 
 test "slowing for a second at a time gives an early speed-up each time" with scenarios {
   readings = "0:10 10:50 20:50 30:50 40:50 50:50 60:50 70:50 80:20 90:20"
@@ -47,7 +36,7 @@ test "slowing for a second at a time gives an early speed-up each time" with sce
     Gaps in readings:  0
 
     """
-  expect_report(readings, entries, exit_code: 1, stdout: report)
+  expect run_day(readings, entries, limits()) == CommandResult { exit_code: 1, stdout: report }
 }
 
 test "slowing again on the deadline or at once passes, as does a speed-up at a spell's end"
@@ -69,7 +58,7 @@ test "slowing again on the deadline or at once passes, as does a speed-up at a s
     Gaps in readings:  0
 
     """
-  expect_report(readings, entries, exit_code: 0, stdout: report)
+  expect run_day(readings, entries, limits()) == CommandResult { exit_code: 0, stdout: report }
 }
 
 test "a blank ends a spell, and the next one has its own deadline" with scenarios {
@@ -99,7 +88,7 @@ test "a blank ends a spell, and the next one has its own deadline" with scenario
     Gaps in readings:  1
 
     """
-  expect_report(readings, entries, exit_code: 1, stdout: report)
+  expect run_day(readings, entries, limits()) == CommandResult { exit_code: 1, stdout: report }
 }
 
 test "an early speed-up comes with the early restart and the late slowdown" with scenarios {
@@ -146,7 +135,7 @@ test "an early speed-up comes with the early restart and the late slowdown" with
     Gaps in readings:  0
 
     """
-  expect_report(readings, entries, exit_code: 1, stdout: report)
+  expect run_day(readings, entries, limits()) == CommandResult { exit_code: 1, stdout: report }
 }
 
 test "a closing soon after the deadline is a late stop" with scenarios {
@@ -181,7 +170,7 @@ test "a closing soon after the deadline is a late stop" with scenarios {
     Gaps in readings:  0
 
     """
-  expect_report(readings, entries, exit_code: 1, stdout: report)
+  expect run_day(readings, entries, limits()) == CommandResult { exit_code: 1, stdout: report }
 }
 
 test "a closing a second later than that is a missed stop" with scenarios {
@@ -216,7 +205,7 @@ test "a closing a second later than that is a missed stop" with scenarios {
     Gaps in readings:  0
 
     """
-  expect_report(readings, entries, exit_code: 1, stdout: report)
+  expect run_day(readings, entries, limits()) == CommandResult { exit_code: 1, stdout: report }
 }
 
 test "a skipped wait is only owed soon after it was skipped" with scenarios {
@@ -263,5 +252,5 @@ test "a skipped wait is only owed soon after it was skipped" with scenarios {
     Gaps in readings:  0
 
     """
-  expect_report(readings, entries, exit_code: 1, stdout: report)
+  expect run_day(readings, entries, limits()) == CommandResult { exit_code: 1, stdout: report }
 }
