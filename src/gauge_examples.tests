@@ -1,4 +1,4 @@
-// The owner's worked examples of a lift with several gauges, run through the real main.
+// The owner's examples of a lift with several gauges, run through the real main.
 import server/scenarios { CommandResult }
 import ./runner { limits, refused, run_gauges }
 

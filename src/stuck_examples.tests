@@ -1,4 +1,4 @@
-// The owner's worked examples of a gauge that has stuck, run through the real main.
+// The owner's examples of a gauge that has stuck, run through the real main.
 import server/scenarios { CommandResult }
 import ./runner { limits, run_day, run_gauges }
 
@@ -191,6 +191,74 @@ test "each gauge is stuck or not by its own readings" with scenarios {
   options = limits(wait: "30s") + " --stuck 60s"
   expect run_gauges([("top.csv", top), ("mid.csv", mid)], entries, options)
     == CommandResult { exit_code: 1, stdout: report }
+}
+
+test "a gauge that's stuck in a gale still calls for stops, and makes spells" with scenarios {
+  readings =
+    "0:10 60:11 120:60 180:60 240:60 300:60 360:60 420:60 480:60 540:60 600:60 660:60 720:60"
+  entries = "0:open 150:stop 210:restart 570:stop 690:slow 720:close"
+  report = """
+    Lift open:  2027-01-05 09:00:00 to 2027-01-05 09:12:00
+    Readings:   3, with a peak of 60 at 2027-01-05 09:02:00
+    Speeds:     slow at 40, stop at 55, calm up to 30
+    Times:      1m to react, a reading every 1m, a wait of 5m
+
+    GAP  2027-01-05 09:02:00
+      No readings for 10m, until 2027-01-05 09:12:00. The wind in that time is unknown.
+      The gauge was stuck at 60 until 2027-01-05 09:12:00.
+      The lift was restarted during this gap, at 2027-01-05 09:03:30.
+      The lift was restarted during this gap, at 2027-01-05 09:11:30.
+
+    EARLY RESTART  2027-01-05 09:03:30
+      The lift had been stopped since 2027-01-05 09:02:30, and this reading called for a stop:
+        2027-01-05 09:03:00     60  (line 5)
+      None of the 5m wait had been served.
+      The wait last started over with the missing reading due at 2027-01-05 09:03:00.
+      Readings up to the restart:
+        2027-01-05 09:02:00     60  (line 4)
+
+    EARLY SPEED-UP  2027-01-05 09:03:30
+      The wind had read 40 or more since 2027-01-05 09:02:00.
+      The lift ran at full speed in it for 6m after the time to react.
+      Readings of 40 or more:
+        2027-01-05 09:03:00     60  (line 5)
+        2027-01-05 09:04:00     60  (line 6)
+        2027-01-05 09:05:00     60  (line 7)
+        2027-01-05 09:06:00     60  (line 8)
+        2027-01-05 09:07:00     60  (line 9)
+        2027-01-05 09:08:00     60  (line 10)
+        2027-01-05 09:09:00     60  (line 11)
+
+    LATE STOP  2027-01-05 09:04:00
+      The wind read 60, so the lift had to be stopped by 2027-01-05 09:05:00.
+      That was done at 2027-01-05 09:09:30, 4m30s late.
+      Readings of 55 or more:
+        2027-01-05 09:04:00     60  (line 6)
+        2027-01-05 09:05:00     60  (line 7)
+        2027-01-05 09:06:00     60  (line 8)
+        2027-01-05 09:07:00     60  (line 9)
+        2027-01-05 09:08:00     60  (line 10)
+        2027-01-05 09:09:00     60  (line 11)
+
+    EARLY RESTART  2027-01-05 09:11:30
+      The lift had been stopped since 2027-01-05 09:09:30, and this reading called for a stop:
+        2027-01-05 09:11:00     60  (line 13)
+      None of the 5m wait had been served.
+      The wait last started over with the missing reading due at 2027-01-05 09:03:00.
+      Readings up to the restart:
+        2027-01-05 09:02:00     60  (line 4)
+
+    Late slowdowns:    0
+    Missed slowdowns:  0
+    Late stops:        1
+    Missed stops:      0
+    Early restarts:    2
+    Early speed-ups:   1
+    Gaps in readings:  1
+
+    """
+  options = limits(react: "60s", interval: "60s", wait: "300s") + " --stuck 300s"
+  expect run_day(readings, entries, options) == CommandResult { exit_code: 1, stdout: report }
 }
 
 test "without --stuck, a frozen gauge is believed" with scenarios {

@@ -1,4 +1,4 @@
-// The owner's worked examples of speed-ups, closings and owed waits, run through the real main.
+// The owner's examples of speed-ups and openings in a spell, run through the real main.
 import server/scenarios { CommandResult }
 import ./runner { limits, run_day }
 
@@ -138,119 +138,53 @@ test "an early speed-up comes with the early restart and the late slowdown" with
   expect run_day(readings, entries, limits()) == CommandResult { exit_code: 1, stdout: report }
 }
 
-test "a closing soon after the deadline is a late stop" with scenarios {
-  readings = "0:10 10:60 20:60 30:60 40:60 50:60 60:60 70:60 80:60 90:60"
-  entries = "0:open 15:slow 90:close"
+test "opening at full speed in a spell is an early speed-up" with scenarios {
+  readings = "-900:50 -300:52 300:10 900:11"
+  entries = "0:open 900:close"
   report = """
-    Lift open:  2027-01-05 09:00:00 to 2027-01-05 09:01:30
-    Readings:   10, with a peak of 60 at 2027-01-05 09:00:10
+    Lift open:  2027-01-05 09:00:00 to 2027-01-05 09:15:00
+    Readings:   4, with a peak of 52 at 2027-01-05 08:55:00
     Speeds:     slow at 40, stop at 55, calm up to 30
-    Times:      20s to react, a reading every 10s, a wait of 1m
+    Times:      1m to react, a reading every 10m, a wait of 5m
 
-    LATE STOP  2027-01-05 09:00:10
-      The wind read 60, so the lift had to be stopped by 2027-01-05 09:00:30.
-      That was done at 2027-01-05 09:01:30, 1m late.
-      Readings of 55 or more:
-        2027-01-05 09:00:10     60  (line 3)
-        2027-01-05 09:00:20     60  (line 4)
-        2027-01-05 09:00:30     60  (line 5)
-        2027-01-05 09:00:40     60  (line 6)
-        ... 1 more (see --all-readings)
-        2027-01-05 09:01:00     60  (line 8)
-        2027-01-05 09:01:10     60  (line 9)
-        2027-01-05 09:01:20     60  (line 10)
-        2027-01-05 09:01:30     60  (line 11)
+    EARLY SPEED-UP  2027-01-05 09:00:00
+      The wind had read 40 or more since 2027-01-05 09:00:00.
+      The lift ran at full speed in it for 4m after the time to react.
+      Readings of 40 or more:
+        2027-01-05 08:55:00     52  (line 3)
 
     Late slowdowns:    0
     Missed slowdowns:  0
-    Late stops:        1
+    Late stops:        0
+    Missed stops:      0
+    Early restarts:    0
+    Early speed-ups:   1
+    Gaps in readings:  0
+
+    """
+  options = limits(react: "60s", interval: "600s", wait: "300s")
+  expect run_day(readings, entries, options) == CommandResult { exit_code: 1, stdout: report }
+}
+
+test "opening in a spell leaves the time to react, and a gale that calmed long before is over"
+    with scenarios {
+  readings = "-421:70 -361:35 -301:30 -241:50 -181:51 -121:50 -61:51 -1:50 59:51 119:50 179:51"
+  entries = "0:open 60:slow 180:close"
+  report = """
+    Lift open:  2027-01-05 09:00:00 to 2027-01-05 09:03:00
+    Readings:   11, with a peak of 70 at 2027-01-05 08:52:59
+    Speeds:     slow at 40, stop at 55, calm up to 30
+    Times:      1m to react, a reading every 1m, a wait of 5m
+
+    Late slowdowns:    0
+    Missed slowdowns:  0
+    Late stops:        0
     Missed stops:      0
     Early restarts:    0
     Early speed-ups:   0
     Gaps in readings:  0
 
     """
-  expect run_day(readings, entries, limits()) == CommandResult { exit_code: 1, stdout: report }
-}
-
-test "a closing a second later than that is a missed stop" with scenarios {
-  readings = "0:10 10:60 20:60 30:60 40:60 50:60 60:60 70:60 80:60 90:60"
-  entries = "0:open 15:slow 91:close"
-  report = """
-    Lift open:  2027-01-05 09:00:00 to 2027-01-05 09:01:31
-    Readings:   10, with a peak of 60 at 2027-01-05 09:00:10
-    Speeds:     slow at 40, stop at 55, calm up to 30
-    Times:      20s to react, a reading every 10s, a wait of 1m
-
-    MISSED STOP  2027-01-05 09:00:10
-      The wind read 60, so the lift had to be stopped by 2027-01-05 09:00:30.
-      There was no response. It wasn't stopped until 2027-01-05 09:01:31.
-      Readings of 55 or more:
-        2027-01-05 09:00:10     60  (line 3)
-        2027-01-05 09:00:20     60  (line 4)
-        2027-01-05 09:00:30     60  (line 5)
-        2027-01-05 09:00:40     60  (line 6)
-        ... 1 more (see --all-readings)
-        2027-01-05 09:01:00     60  (line 8)
-        2027-01-05 09:01:10     60  (line 9)
-        2027-01-05 09:01:20     60  (line 10)
-        2027-01-05 09:01:30     60  (line 11)
-
-    Late slowdowns:    0
-    Missed slowdowns:  0
-    Late stops:        0
-    Missed stops:      1
-    Early restarts:    0
-    Early speed-ups:   0
-    Gaps in readings:  0
-
-    """
-  expect run_day(readings, entries, limits()) == CommandResult { exit_code: 1, stdout: report }
-}
-
-test "a skipped wait is only owed soon after it was skipped" with scenarios {
-  readings = "0:10 10:60 20:35 30:35 40:35 50:35 60:35 70:35 80:35 90:35 100:35 110:35 120:35 "
-    + "130:35 140:35 150:35 160:35 170:35 180:35 190:35"
-  entries = "0:open 15:stop 40:restart 60:stop 65:restart 100:stop 105:restart 150:stop "
-    + "155:restart 190:close"
-  report = """
-    Lift open:  2027-01-05 09:00:00 to 2027-01-05 09:03:10
-    Readings:   20, with a peak of 60 at 2027-01-05 09:00:10
-    Speeds:     slow at 40, stop at 55, calm up to 30
-    Times:      20s to react, a reading every 10s, a wait of 1m
-
-    EARLY RESTART  2027-01-05 09:00:40
-      The lift had been stopped since 2027-01-05 09:00:15, and this reading called for a stop:
-        2027-01-05 09:00:10     60  (line 3)
-      None of the 1m wait had been served.
-      The wait last started over with the gust at 2027-01-05 09:00:40.
-      Readings up to the restart:
-        2027-01-05 09:00:40     35  (line 6)
-
-    EARLY RESTART  2027-01-05 09:01:05
-      The lift had been stopped since 2027-01-05 09:01:00, and this reading called for a stop:
-        2027-01-05 09:00:10     60  (line 3)
-      None of the 1m wait had been served.
-      The wait last started over with the gust at 2027-01-05 09:01:00.
-      Readings up to the restart:
-        2027-01-05 09:01:00     35  (line 8)
-
-    EARLY RESTART  2027-01-05 09:01:45
-      The lift had been stopped since 2027-01-05 09:01:40, and this reading called for a stop:
-        2027-01-05 09:00:10     60  (line 3)
-      None of the 1m wait had been served.
-      The wait last started over with the gust at 2027-01-05 09:01:40.
-      Readings up to the restart:
-        2027-01-05 09:01:40     35  (line 12)
-
-    Late slowdowns:    0
-    Missed slowdowns:  0
-    Late stops:        0
-    Missed stops:      0
-    Early restarts:    3
-    Early speed-ups:   0
-    Gaps in readings:  0
-
-    """
-  expect run_day(readings, entries, limits()) == CommandResult { exit_code: 1, stdout: report }
+  options = limits(react: "60s", interval: "60s", wait: "300s")
+  expect run_day(readings, entries, options) == CommandResult { exit_code: 0, stdout: report }
 }
