@@ -262,3 +262,10 @@ test "a bad row in another gauge's file is refused" with scenarios {
   expect run_gauges([("top.csv", top), ("mid.csv", mid)], entries, limits())
     == refused("mid.csv:3: \"ERR\" isn't a wind speed; leave it blank if the gauge gave none")
 }
+
+test "the first gauge can't be named again after the limits" with scenarios {
+  readings = "0:10 10:11"
+  options = limits() + " --gauge top.csv"
+  expect run_gauges([("top.csv", readings), ("mid.csv", readings)], "0:open 10:close", options)
+    == refused("top.csv: this gauge is named twice")
+}

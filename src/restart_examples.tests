@@ -120,3 +120,35 @@ test "a skipped wait is only owed soon after it was skipped" with scenarios {
     """
   expect run_day(readings, entries, limits()) == CommandResult { exit_code: 1, stdout: report }
 }
+
+test "a gauge that died in last night's gale makes only the opening early" with scenarios {
+  readings = "-36000:70 5:10 15:11 25:10 35:11 45:10 55:11 65:10 75:11 85:10"
+  entries = "0:open 70:stop 72:restart 85:close"
+  report = """
+    Lift open:  2027-01-05 09:00:00 to 2027-01-05 09:01:25
+    Readings:   10, with a peak of 70 at 2027-01-04 23:00:00
+    Speeds:     slow at 40, stop at 55, calm up to 30
+    Times:      20s to react, a reading every 10s, a wait of 1m
+
+    GAP  2027-01-04 23:00:00
+      No readings for 10h5s, until 2027-01-05 09:00:05. The wind in that time is unknown.
+
+    EARLY RESTART  2027-01-05 09:00:00
+      The lift was opening for the day, and this reading called for a stop:
+        2027-01-04 23:00:00     70  (line 2)
+      None of the 1m wait had been served.
+      The wait last started over with the missing reading due at 2027-01-04 23:00:10.
+      Readings up to the restart:
+        2027-01-04 23:00:00     70  (line 2)
+
+    Late slowdowns:    0
+    Missed slowdowns:  0
+    Late stops:        0
+    Missed stops:      0
+    Early restarts:    1
+    Early speed-ups:   0
+    Gaps in readings:  1
+
+    """
+  expect run_day(readings, entries, limits()) == CommandResult { exit_code: 1, stdout: report }
+}

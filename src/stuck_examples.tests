@@ -288,3 +288,29 @@ test "--stuck has to be longer than --interval" with scenarios {
   expect outcome.exit_code == 2 and outcome.stdout == ""
   expect outcome.stderr.contains("--stuck")
 }
+
+test "a run that outlasts the closing is stuck by its whole length" with scenarios {
+  readings = "0:12 10:9 20:4 30:4 40:4 50:4 60:4 70:4 80:4 90:4 100:4"
+  entries = "0:open 40:close"
+  report = """
+    Lift open:  2027-01-05 09:00:00 to 2027-01-05 09:00:40
+    Readings:   3, with a peak of 12 at 2027-01-05 09:00:00
+    Speeds:     slow at 40, stop at 55, calm up to 30
+    Times:      20s to react, a reading every 10s, a wait of 1m
+
+    GAP  2027-01-05 09:00:20
+      No readings for 20s, until 2027-01-05 09:00:40. The wind in that time is unknown.
+      The gauge was stuck at 4 until 2027-01-05 09:01:40.
+
+    Late slowdowns:    0
+    Missed slowdowns:  0
+    Late stops:        0
+    Missed stops:      0
+    Early restarts:    0
+    Early speed-ups:   0
+    Gaps in readings:  1
+
+    """
+  options = limits() + " --stuck 60s"
+  expect run_day(readings, entries, options) == CommandResult { exit_code: 1, stdout: report }
+}
