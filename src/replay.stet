@@ -3,10 +3,9 @@ import ./calm { all_were_calm_for_wait }
 import ./gauges { Gauges }
 import ./lift { Log }
 import ./policy { Policy }
-import ./responses { Demand, Lapse, is_ignored, is_lapse, was_cautious_at }
+import ./responses { Demand, Lapse, is_ignored, is_lapse }
 import ./restarts { EarlyRestart, is_early, is_last_stop_wind }
 import ./speed_ups { EarlySpeedUp, is_early_speed_up }
-import ./spells { Spell, is_windy_at, is_windy_throughout }
 import ./wind { Gap, gap_count, is_gap, is_near_a_reading }
 
 pub data Day { gauges: Gauges, log: Log, policy: Policy }
@@ -218,126 +217,5 @@ pub fn Day.time_of(self, finding: Finding) -> Moment {
     :early_restart(restart) => restart.stop.until
     :early_speed_up(speed_up) => speed_up.at
     :gap(gap) => gap.span.from
-  }
-}
-
-// If a day has no late or missed response, then it has none with any log that's at least as
-// cautious at every moment. That covers responses that are earlier, stronger, longer or not called
-// for.
-pub proof fn more_caution_is_never_blamed(day: Day, careful: Log) {
-  require every demand: Demand {
-    every moment: Moment {
-      if was_cautious_at(day.log, demand, moment) { was_cautious_at(careful, demand, moment) }
-    }
-  }
-
-  claim if day.lapses().is_empty() { Day { ..day, log: careful }.lapses().is_empty() }
-
-  if Day { ..day, log: careful }.lapses().first() is some(lapse) {
-    reading = day.gauges.readings[lapse.first]
-    responses.ignored_means_never_cautious(reading, day.log, day.policy, lapse.demand)
-  }
-}
-
-// Once a spell has lasted the time to react, any time at full speed in it gets the day a finding.
-pub proof fn full_speed_in_a_spell_is_blamed(day: Day, since: Moment, moment: Moment) {
-  require moment - since >= day.policy.react
-  require is_windy_throughout(since, moment, day.gauges, day.log, day.policy)
-  require is_windy_at(moment, day.gauges, day.log, day.policy)
-  require runs_at_full_speed(day.log, moment)
-  claim not (day.lapses().is_empty() and day.early_speed_ups().is_empty())
-  claim not day.findings().is_empty()
-
-  Day { gauges, log, policy } = day
-  spell = spells.widened(Spell { from: moment, until: moment + 1us }, gauges, log, policy)
-  prove spell.from <= since
-
-  i = log.changes.partition_point(change => change.at <= moment) - 1
-  prove 0 < i < log.changes.size - 1 and log.changes[i].mode == :full_speed
-  if log.changes[i].at >= spell.from {
-    until = min(log.changes[i + 1].at, spell.until)
-    speed_up = EarlySpeedUp { at: log.changes[i].at, until, spell }
-    prove is_early_speed_up(speed_up, gauges, log, policy)
-  } else {
-    // The lift never slowed for the spell's first reading.
-    spells.starts_with_a_reading(spell, gauges, log, policy)
-    first = gauges.readings.find_where(
-      reading => reading.at == spell.from and reading.speed >= policy.slow
-    ) else return
-    prove is_ignored(gauges.readings[first], log, policy, :slow)
-
-    prove day.findings().has(:lapse(day.lapses()[0]))
-  }
-}
-
-// Whatever counts as a spell, a day isn't clean if the lift runs at full speed when, for the whole
-// of the time to react, it has been open and gauge g's latest reading has called for a slowdown.
-// Reading i is the first of those, and may have been taken before the opening.
-pub proof fn full_speed_in_wind_is_never_clean(day: Day, g: Size, i: Size, moment: Moment) {
-  require g < day.gauges.all.size
-
-  spec own = day.gauges.all[g].logged.readings
-
-  require i < own.size and moment - max(own[i].at, day.log.changes[0].at) >= day.policy.react
-  require every reading in own {
-    if own[i].at <= reading.at <= moment { reading.speed >= day.policy.slow }
-  }
-
-  require runs_at_full_speed(day.log, moment)
-
-  claim not day.findings().is_empty()
-
-  // Either a reading went missing, which is a gap, or the wind made a spell.
-  Day { gauges, log, policy } = day
-  if day.gaps() returns gaps {
-    if gaps.first() is some(gap) {
-      // Any gap is a finding, whichever gauge had it.
-      prove day.findings().has(:gap(gap))
-      return
-    }
-
-    prove every span: Gap {
-      not is_gap(span, gauges.all[g].trusted, log.changes[0].at, log.closed, policy.interval)
-    } by {
-      prove not gaps.has(GaugeGap { gauge: g, span })
-    }
-
-    since = max(own[i].at, log.changes[0].at)
-    prove every instant: Moment {
-      if since <= instant <= moment { is_windy_at(instant, gauges, log, policy) }
-    } by {
-      latest = own.partition_point(reading => reading.at <= instant) - 1
-      spells.wind_stands_without_gaps(gauges, g, latest, instant, log, policy)
-    }
-
-    full_speed_in_a_spell_is_blamed(day, since, moment)
-  }
-}
-
-// If a day has no late or missed response and no early speed-up, then it has no early speed-up with
-// any log that opens no earlier, and only runs at full speed when the day's own does.
-pub proof fn more_caution_is_never_an_early_speed_up(day: Day, careful: Log) {
-  require careful.changes[0].at >= day.log.changes[0].at
-  require every moment: Moment {
-    if runs_at_full_speed(careful, moment) { runs_at_full_speed(day.log, moment) }
-  }
-
-  claim if day.lapses().is_empty() and day.early_speed_ups().is_empty() {
-    Day { ..day, log: careful }.early_speed_ups().is_empty()
-  }
-
-  if Day { ..day, log: careful }.early_speed_ups().first() is some(speed_up) {
-    moment = speed_up.until - 1us
-    prove is_early_speed_up(speed_up, day.gauges, careful, day.policy)
-    prove runs_at_full_speed(careful, moment)
-    prove is_windy_at(moment, day.gauges, careful, day.policy)
-    full_speed_in_a_spell_is_blamed(day, speed_up.spell.from, moment)
-  }
-}
-
-// The lift ran at full speed from that moment on, for however short a time.
-spec fn runs_at_full_speed(log: Log, moment: Moment) -> Bool {
-  any i in 0..log.changes.size - 1 {
-    log.changes[i].mode == :full_speed and log.changes[i].at <= moment < log.changes[i + 1].at
   }
 }

@@ -1,6 +1,6 @@
 // --stuck never hides a fault.
-import ./model { Margin, program_findings, with_stuck }
-import ./random_days { Limits, random_model }
+import ../model { Margin, program_findings, with_stuck }
+import ../random_days { Limits, random_model }
 
 test "--stuck changes no response or speed-up, and each early restart is still one" (
   seed: u64,

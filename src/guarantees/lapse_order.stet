@@ -1,8 +1,8 @@
 // Proves that the lapses don't depend on the order of readings that have the same time.
-import ./gauges { GaugeReading, is_in_order }
-import ./lift { Log }
-import ./policy { Policy, is_soon }
-import ./responses { Demand, Lapse, are_the_lapses, is_ignored, is_lapse, is_windy }
+import ../gauges { GaugeReading, is_in_order }
+import ../lift { Log }
+import ../policy { Policy, is_soon }
+import ../responses { Demand, Lapse, are_the_lapses, is_ignored, is_lapse, is_windy }
 
 // Some readings, and the lapses that were found in them.
 pub spec data Judged { readings: List<GaugeReading>, lapses: List<Lapse> }

@@ -1,12 +1,12 @@
 // Proves that the order of the gauges never changes the totals or the exit code.
 import ./lapse_order { Judged, agree_at, has_the_wind }
 import ./more_gauges
-import ./replay { Day, Finding, is_about }
-import ./report { Kind, kind_of }
-import ./responses { Demand, Lapse, are_the_lapses }
-import ./restarts { is_early }
-import ./speed_ups { EarlySpeedUp, is_early_speed_up }
-import ./spells { Spell, is_spell }
+import ../replay { Day, Finding, is_about }
+import ../report { Kind, kind_of }
+import ../responses { Demand, Lapse, are_the_lapses }
+import ../restarts { is_early }
+import ../speed_ups { EarlySpeedUp, is_early_speed_up }
+import ../spells { Spell, is_spell }
 
 // Each kind of finding has the same total, and the day is clean in either order or in neither.
 pub proof fn order_never_changes_the_totals(a: Day, b: Day) {

@@ -1,14 +1,12 @@
 // Proves that adding a gauge never hides a fault.
-import ./calm { all_were_calm_for_wait }
-import ./gauges { GaugeReading, Gauges }
-import ./lift { Log, Stop }
-import ./policy { Policy }
-import ./replay { Day, Finding, GaugeGap }
-import ./responses { Demand, is_ignored }
-import ./restarts { is_early }
-import ./speed_ups { EarlySpeedUp, is_early_speed_up }
-import ./spells { is_windy_at }
-import ./wind
+import ../gauges { Gauges }
+import ../lift { Log, Stop }
+import ../policy { Policy }
+import ../replay { Day, GaugeGap }
+import ../restarts { is_early }
+import ../speed_ups { EarlySpeedUp, is_early_speed_up }
+import ../spells { is_windy_at }
+import ../wind
 
 // `more` has all the gauges of `few`, in any order, and perhaps others.
 spec fn includes(more: Gauges, few: Gauges) -> Bool {
@@ -74,36 +72,6 @@ pub proof fn no_gap_is_hidden(day: Day, more: Gauges, g: Size, moved_to: Size) {
   claim every span: wind.Gap {
     day.findings().has(:gap(GaugeGap { gauge: g, span }))
       == Day { ..day, gauges: more }.findings().has(:gap(GaugeGap { gauge: moved_to, span }))
-  }
-}
-
-// A reading of gauge g that got no response in time is part of a finding, whatever the others read.
-pub proof fn no_ignored_reading_is_hidden(day: Day, g: Size, own: wind.Reading, demand: Demand) {
-  require g < day.gauges.all.size
-    and any reading in day.gauges.all[g].logged.readings { identical(reading, own) }
-  require is_ignored(
-    GaugeReading { at: own.at, speed: own.speed, line: own.line, gauge: g },
-    day.log,
-    day.policy,
-    demand,
-  )
-  claim any finding in day.findings() {
-    finding is :lapse(lapse) and any i in lapse.first..=lapse.last {
-      reading = day.gauges.readings[i]
-      reading.gauge == g and reading.line == own.line and reading.at == own.at
-    }
-  }
-
-  Day { gauges, log, policy } = day
-  position = gauges.readings.find_where(
-    reading => reading.gauge == g
-      and reading.line == own.line
-      and reading.at == own.at
-      and reading.speed == own.speed
-  ) else return
-  if day.lapses() returns lapses {
-    lapse = lapses.first_where(lapse => lapse.first <= position <= lapse.last) else return
-    prove day.findings().has(:lapse(lapse))
   }
 }
 

@@ -1,8 +1,8 @@
 // An operator who responded in time, or was more cautious than required, is never flagged.
 import random
-import ./fixtures { day, seconds_at }
-import ./model { has_waited, makes_wind_stop, memory, program_findings, spell_since }
-import ./random_days { Act, Limits, Model, random_model }
+import ../fixtures { day, seconds_at }
+import ../model { has_waited, makes_wind_stop, memory, program_findings, spell_since }
+import ../random_days { Act, Limits, Model, random_model }
 
 // Keeps a day's wind, and hands the lift to an operator who does no more than is required: each
 // response is on its deadline, and a restart can come as soon as it's allowed.

@@ -1,13 +1,13 @@
 // Proves that a stuck gauge can't hide a fault, serve a wait, or pass for a quiet day. `limit`
 // is --stuck.
-import ./calm { all_were_calm_for_wait, is_latest }
-import ./gauges { Gauge, Gauges, is_without_stuck }
-import ./lift { Stop }
-import ./policy { Policy }
-import ./replay { Day }
-import ./restarts { is_early }
-import ./spells { Spell, is_spell }
-import ./stuck { is_stuck }
+import ../calm { all_were_calm_for_wait, is_latest }
+import ../gauges { Gauge, Gauges, is_without_stuck }
+import ../lift { Stop }
+import ../policy { Policy }
+import ../replay { Day }
+import ../restarts { is_early }
+import ../spells { Spell, is_spell }
+import ../stuck { is_stuck }
 
 // `plain` has the same files as `watched`, and trusts all of their readings.
 spec fn is_unwatched(plain: Gauges, watched: Gauges) -> Bool {

@@ -1,6 +1,7 @@
 // Adding a gauge never hides a fault, and the gauges' order never changes the totals.
-import ./random_days { Limits, random_model }
-import ./report
+import ../random_days { Limits, random_model }
+import ../replay { Finding }
+import ../report
 
 // Returns the day as it would be with just the gauges at `positions`, in that order.
 fn with_gauges(day: Day, positions: [Int]) -> Day {
