@@ -87,6 +87,20 @@ pub fn EarlySpeedUp.overrun(self, policy: Policy) -> Duration {
   @until - max(@at, @spell.from + policy.react)
 }
 
+// The gauges only matter through their spells.
+pub proof fn same_spells_give_same_speed_ups(a: Gauges, b: Gauges, log: Log, policy: Policy) {
+  require every spell: Spell {
+    is_spell(spell, a, log, policy) == is_spell(spell, b, log, policy)
+  }
+
+  claim early_speed_ups(a, log, policy) == early_speed_ups(b, log, policy)
+
+  if early_speed_ups(a, log, policy) returns first
+      and early_speed_ups(b, log, policy) returns second {
+    same_members_sorted(first, second, (x, y) => x.at < y.at)
+  }
+}
+
 // The rule itself, for the claims: the lift went to full speed during a spell, and stayed there for
 // some time that's both within the spell and after its deadline.
 pub spec fn is_early_speed_up(

@@ -1,12 +1,11 @@
 // Proves that the order of the gauges never changes the totals or the exit code.
 import ./lapse_order { Judged, agree_at, has_the_wind }
-import ./more_gauges
+import ./more_gauges { still_early_with_more_gauges }
 import ../replay { Day, Finding, is_about }
 import ../report { Kind, kind_of }
 import ../responses { Demand, Lapse, are_the_lapses }
 import ../restarts { is_early }
-import ../speed_ups { EarlySpeedUp, is_early_speed_up }
-import ../spells { Spell, is_spell }
+import ../speed_ups { same_spells_give_same_speed_ups }
 
 // Each kind of finding has the same total, and the day is clean in either order or in neither.
 pub proof fn order_never_changes_the_totals(a: Day, b: Day) {
@@ -30,7 +29,7 @@ pub proof fn order_never_changes_the_totals(a: Day, b: Day) {
 
   same_gap_count(a, b)  // A sum doesn't depend on its order.
   same_restart_count(a, b)
-  same_speed_ups(a, b)
+  same_spells_give_same_speed_ups(a.gauges, b.gauges, a.log, a.policy)
 }
 
 // The days differ only in the order of their gauges.
@@ -53,23 +52,10 @@ proof fn same_restart_count(a: Day, b: Day) {
   prove every k in 0..stops.size {
     is_early(a.gauges, stops, k, a.policy) == is_early(b.gauges, stops, k, a.policy)
   } by {
-    more_gauges.still_early(a.gauges, b.gauges, stops, k, a.policy)
+    still_early_with_more_gauges(a.gauges, b.gauges, stops, k, a.policy)
 
     // Each day has all of the other's gauges, so neither hides a restart that the other flags.
-    more_gauges.still_early(b.gauges, a.gauges, stops, k, a.policy)
-  }
-}
-
-proof fn same_speed_ups(a: Day, b: Day) {
-  require is_reordered(a, b)
-  claim a.early_speed_ups() == b.early_speed_ups()
-
-  prove every spell: Spell {
-    is_spell(spell, a.gauges, a.log, a.policy) == is_spell(spell, b.gauges, a.log, a.policy)
-  }
-
-  if a.early_speed_ups() returns first and b.early_speed_ups() returns second {
-    same_members_sorted(first, second, (x, y) => x.at < y.at)
+    still_early_with_more_gauges(b.gauges, a.gauges, stops, k, a.policy)
   }
 }
 

@@ -28,7 +28,7 @@ pub proof fn no_early_restart_is_hidden(day: Day, more: Gauges) {
     }
   } by {
     if finding is :early_restart(restart) {
-      still_early(day.gauges, more, day.log.stops(), restart.number, day.policy)
+      still_early_with_more_gauges(day.gauges, more, day.log.stops(), restart.number, day.policy)
     }
   }
 }
@@ -89,9 +89,17 @@ proof fn still_windy(few: Gauges, more: Gauges, log: Log, policy: Policy) {
   }
 }
 
-pub proof fn still_early(few: Gauges, more: Gauges, stops: [Stop], k: Int, policy: Policy) {
+pub proof fn still_early_with_more_gauges(
+  few: Gauges,
+  more: Gauges,
+  stops: [Stop],
+  k: Int,
+  policy: Policy,
+) {
   require includes(more, few)
   claim if is_early(few, stops, k, policy) { is_early(more, stops, k, policy) }
 
-  if k > 0 { still_early(few, more, stops, k - 1, policy) }
+  if k > 0 {
+    still_early_with_more_gauges(few, more, stops, k - 1, policy)
+  }
 }

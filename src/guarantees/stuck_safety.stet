@@ -6,58 +6,65 @@ import ../lift { Stop }
 import ../policy { Policy }
 import ../replay { Day }
 import ../restarts { is_early }
-import ../spells { Spell, is_spell }
+import ../speed_ups { same_spells_give_same_speed_ups }
 import ../stuck { is_stuck }
 
-// `plain` has the same files as `watched`, and trusts all of their readings.
-spec fn is_unwatched(plain: Gauges, watched: Gauges) -> Bool {
-  plain.all.size == watched.all.size and every g in 0..plain.all.size {
-    identical(plain.all[g].logged, watched.all[g].logged)
+// Both have the same files, and `plain` read them without --stuck.
+spec fn trusts_all_readings_of(plain: Gauges, with_stuck: Gauges) -> Bool {
+  plain.all.size == with_stuck.all.size and every g in 0..plain.all.size {
+    identical(plain.all[g].logged, with_stuck.all[g].logged)
       and identical(plain.all[g].trusted, plain.all[g].logged)
   }
 }
 
 // With --stuck, the late and missed responses and the early speed-ups are exactly those without it,
 // and each early restart is still one.
-pub proof fn no_fault_is_hidden(plain: Day, watched: Day) {
-  require identical(plain.log, watched.log) and identical(plain.policy, watched.policy)
-  require is_unwatched(plain.gauges, watched.gauges)
-  claim identical(watched.gauges.readings, plain.gauges.readings)
-  claim watched.lapses() == plain.lapses()
-  claim watched.early_speed_ups() == plain.early_speed_ups()
+pub proof fn no_fault_is_hidden(plain: Day, with_stuck: Day) {
+  require identical(plain.log, with_stuck.log) and identical(plain.policy, with_stuck.policy)
+  require trusts_all_readings_of(plain.gauges, with_stuck.gauges)
+  claim identical(with_stuck.gauges.readings, plain.gauges.readings)
+  claim with_stuck.lapses() == plain.lapses()
+  claim with_stuck.early_speed_ups() == plain.early_speed_ups()
   claim every restart in plain.early_restarts() {
-    any same in watched.early_restarts() {
+    any same in with_stuck.early_restarts() {
       same.number == restart.number and same.stop == restart.stop
     }
   } by {
-    still_early(plain.gauges, watched.gauges, plain.log.stops(), restart.number, plain.policy)
+    still_early_with_stuck(
+      plain.gauges,
+      with_stuck.gauges,
+      plain.log.stops(),
+      restart.number,
+      plain.policy,
+    )
   }
 
-  prove every spell: Spell {
-    is_spell(spell, plain.gauges, plain.log, plain.policy)
-      == is_spell(spell, watched.gauges, plain.log, plain.policy)
-  }
-
-  if plain.early_speed_ups() returns first and watched.early_speed_ups() returns second {
-    same_members_sorted(first, second, (x, y) => x.at < y.at)
-  }
+  same_spells_give_same_speed_ups(plain.gauges, with_stuck.gauges, plain.log, plain.policy)
 }
 
-proof fn still_early(plain: Gauges, watched: Gauges, stops: [Stop], k: Int, policy: Policy) {
-  require is_unwatched(plain, watched)
-  claim if is_early(plain, stops, k, policy) { is_early(watched, stops, k, policy) }
+proof fn still_early_with_stuck(
+  plain: Gauges,
+  with_stuck: Gauges,
+  stops: [Stop],
+  k: Int,
+  policy: Policy,
+) {
+  require trusts_all_readings_of(plain, with_stuck)
+  claim if is_early(plain, stops, k, policy) { is_early(with_stuck, stops, k, policy) }
 
   prove every at: Moment {
-    if all_were_calm_for_wait(watched, at, policy) { all_were_calm_for_wait(plain, at, policy) }
+    if all_were_calm_for_wait(with_stuck, at, policy) { all_were_calm_for_wait(plain, at, policy) }
   } by {
     prove every g in 0..plain.all.size {
       calm.was_calm_for_wait(plain.all[g].trusted, at, policy)
     } by {
-      calm.trusted_calm_was_logged(watched.all[g], at, policy)
+      calm.trusted_calm_was_logged(with_stuck.all[g], at, policy)
     }
   }
 
-  if k > 0 { still_early(plain, watched, stops, k - 1, policy) }
+  if k > 0 {
+    still_early_with_stuck(plain, with_stuck, stops, k - 1, policy)
+  }
 }
 
 // A wait doesn't pass if the gauge's latest reading, at any moment of it, was a stuck one.
