@@ -31,7 +31,12 @@ spec fn is_in_order(changes: [Change]) -> Bool {
   }
 }
 
-pub fn Log.opened(self) -> Moment { @changes[0].at }
+pub fn Log.opened(self) -> Moment {
+  // Other claims call this, so a slip here would otherwise change them too.
+  claim result == @changes[0].at
+
+  @changes[0].at
+}
 
 // A stop that ended in a start, at either speed. The first is the opening.
 pub data Stop { from: Moment, until: Moment } where from <= until
@@ -105,7 +110,7 @@ fn from_entries(entries: [Row]) -> Log {
 
   // The lift's hours are the log's own.
   claim if succeeds {
-    result.changes[0].at == entries[0].at
+    result.opened() == entries[0].at
       and result.closed == entries[entries.size - 1].at
       and result.zone == entries[0].zone
   }

@@ -82,16 +82,16 @@ pub fn Day.gaps(self) -> List<GaugeGap> {
         and is_gap(
           gap.span,
           @gauges.all[gap.gauge].trusted,
-          @log.changes[0].at,
+          @log.opened(),
           @log.closed,
           @policy.interval,
         ))
   }
 
-  // Each gauge is accounted for from the log's first change to its last, whenever the lift ran.
+  // Each gauge is accounted for from the opening to the log's last change, whenever the lift ran.
   claim every g in 0..@gauges.all.size {
     every moment: Moment {
-      if @log.changes[0].at <= moment <= @log.changes[@log.changes.size - 1].at {
+      if @log.opened() <= moment <= @log.changes[@log.changes.size - 1].at {
         is_near_a_reading(moment, @gauges.all[g].trusted.readings, @policy.interval)
           or any gap in result { gap.gauge == g and gap.span.from <= moment <= gap.span.until }
       }
@@ -101,7 +101,7 @@ pub fn Day.gaps(self) -> List<GaugeGap> {
   // No gauge's blank in the lift's hours goes unreported.
   claim every g in 0..@gauges.all.size {
     every blank in @gauges.all[g].trusted.blanks {
-      if @log.changes[0].at <= blank <= @log.closed {
+      if @log.opened() <= blank <= @log.closed {
         any gap in result { gap.gauge == g and gap.span.from <= blank <= gap.span.until }
       }
     }
@@ -109,7 +109,7 @@ pub fn Day.gaps(self) -> List<GaugeGap> {
 
   // The total counts them all.
   claim result.size == @gauges.all.sum(
-    gauge => gap_count(gauge.trusted, @log.changes[0].at, @log.closed, @policy.interval)
+    gauge => gap_count(gauge.trusted, @log.opened(), @log.closed, @policy.interval)
   )
 
   var gaps = List<GaugeGap>()

@@ -99,7 +99,7 @@ fn response_time(log: Log, demand: Demand, at: Moment) -> Moment {
 // too fast then and for the whole of the time to react.
 pub spec fn is_ignored(reading: GaugeReading, log: Log, policy: Policy, demand: Demand) -> Bool {
   is_windy(reading, policy, demand)
-    and reading.at > log.changes[0].at
+    and reading.at > log.opened()
     and every i in 0..log.changes.size {
       if is_cautious_enough(log.changes[i].mode, demand) {
         log.changes[i].at - reading.at > policy.react or has_ended(log.changes, i, reading.at)
@@ -183,7 +183,7 @@ pub spec fn is_windy(reading: GaugeReading, policy: Policy, demand: Demand) -> B
 
 // The lift was as `demand` asks at that moment, or else it hadn't opened.
 pub spec fn was_cautious_at(log: Log, demand: Demand, moment: Moment) -> Bool {
-  moment <= log.changes[0].at or any i in 0..log.changes.size {
+  moment <= log.opened() or any i in 0..log.changes.size {
     is_cautious_enough(log.changes[i].mode, demand)
       and log.changes[i].at <= moment
       and not has_ended(log.changes, i, moment)

@@ -115,17 +115,14 @@ spec fn is_before(moment: Moment, wind: Wind, index: Int) -> Bool {
 
 // Any time that's windy throughout is part of a spell, which this returns.
 pub spec fn widened(part: Spell, gauges: Gauges, log: Log, policy: Policy) -> Spell {
-  require log.changes[0].at <= part.from < part.until <= log.closed
+  require log.opened() <= part.from < part.until <= log.closed
   require is_windy_throughout(part.from, part.until, gauges, log, policy)
   claim is_spell(result, gauges, log, policy)
     and result.from <= part.from
     and part.until <= result.until
-  decreases part.from.micros()
-    - log.changes[0].at.micros()
-    + log.closed.micros()
-    - part.until.micros()
+  decreases part.from.micros() - log.opened().micros() + log.closed.micros() - part.until.micros()
 
-  if part.from > log.changes[0].at and is_windy_at(part.from - 1us, gauges, log, policy) {
+  if part.from > log.opened() and is_windy_at(part.from - 1us, gauges, log, policy) {
     widened(Spell { ..part, from: part.from - 1us }, gauges, log, policy)
   } else if is_windy_at(part.until, gauges, log, policy) {
     widened(Spell { ..part, until: part.until + 1us }, gauges, log, policy)
@@ -137,9 +134,9 @@ pub spec fn widened(part: Spell, gauges: Gauges, log: Log, policy: Policy) -> Sp
 // A spell starts with a windy reading, unless it starts at the opening, when that may be earlier.
 pub proof fn starts_with_a_reading(spell: Spell, gauges: Gauges, log: Log, policy: Policy) {
   require is_spell(spell, gauges, log, policy)
-  claim spell.from >= log.changes[0].at
+  claim spell.from >= log.opened()
   claim any reading in gauges.readings {
-    max(reading.at, log.changes[0].at) == spell.from and reading.speed >= policy.slow
+    max(reading.at, log.opened()) == spell.from and reading.speed >= policy.slow
   }
 }
 
@@ -152,14 +149,14 @@ pub proof fn wind_stands_without_gaps(
   log: Log,
   policy: Policy,
 ) {
-  require g < gauges.all.size and log.changes[0].at <= moment < log.closed
+  require g < gauges.all.size and log.opened() <= moment < log.closed
 
   spec gauge = gauges.all[g]
 
   require is_latest(gauge.logged.readings, i, moment.micros())
   require gauge.logged.readings[i].speed >= policy.slow
   require every span: Gap {
-    not is_gap(span, gauge.trusted, log.changes[0].at, log.closed, policy.interval)
+    not is_gap(span, gauge.trusted, log.opened(), log.closed, policy.interval)
   }
 
   claim is_windy_at(moment, gauges, log, policy)
@@ -167,11 +164,11 @@ pub proof fn wind_stands_without_gaps(
   own = gauge.trusted.readings
   next = own.partition_point(reading => reading.at <= moment)
   around = Gap {
-    from: if next > 0 { own[next - 1].at } else { log.changes[0].at },
+    from: if next > 0 { own[next - 1].at } else { log.opened() },
     until: if next < own.size { own[next].at } else { log.closed },
   }
 
-  prove not is_gap(around, gauge.trusted, log.changes[0].at, log.closed, policy.interval)
+  prove not is_gap(around, gauge.trusted, log.opened(), log.closed, policy.interval)
   prove next > 0 and around.from <= gauge.logged.readings[i].at
   prove shows_wind_at(moment, gauge.logged, log, policy)
 }
@@ -191,7 +188,7 @@ spec fn are_apart(spells: [Spell]) -> Bool {
 pub spec fn is_spell(spell: Spell, gauges: Gauges, log: Log, policy: Policy) -> Bool {
   spell.from < spell.until
     and is_windy_throughout(spell.from, spell.until, gauges, log, policy)
-    and (spell.from == log.changes[0].at or not is_windy_at(spell.from - 1us, gauges, log, policy))
+    and (spell.from == log.opened() or not is_windy_at(spell.from - 1us, gauges, log, policy))
     and not is_windy_at(spell.until, gauges, log, policy)
 }
 
@@ -216,7 +213,7 @@ pub spec fn is_windy_at(moment: Moment, gauges: Gauges, log: Log, policy: Policy
 // or left blank.
 spec fn shows_wind_at(moment: Moment, wind: Wind, log: Log, policy: Policy) -> Bool {
   readings = wind.readings
-  log.changes[0].at <= moment < log.closed and any i in 0..readings.size {
+  log.opened() <= moment < log.closed and any i in 0..readings.size {
     is_latest(readings, i, moment.micros())
       and readings[i].speed >= policy.slow
       and moment - readings[i].at < policy.interval

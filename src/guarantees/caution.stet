@@ -27,7 +27,7 @@ pub proof fn more_caution_is_never_blamed(day: Day, careful: Log) {
 // If a day has no late or missed response and no early speed-up, then it has no early speed-up with
 // any log that opens no earlier, and only runs at full speed when the day's own does.
 pub proof fn more_caution_is_never_an_early_speed_up(day: Day, careful: Log) {
-  require careful.changes[0].at >= day.log.changes[0].at
+  require careful.opened() >= day.log.opened()
   require every moment: Moment {
     if runs_at_full_speed(careful, moment) { runs_at_full_speed(day.log, moment) }
   }

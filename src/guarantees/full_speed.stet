@@ -45,7 +45,7 @@ pub proof fn full_speed_in_wind_is_never_clean(day: Day, g: Size, i: Size, momen
 
   spec own = day.gauges.all[g].logged.readings
 
-  require i < own.size and moment - max(own[i].at, day.log.changes[0].at) >= day.policy.react
+  require i < own.size and moment - max(own[i].at, day.log.opened()) >= day.policy.react
   require every reading in own {
     if own[i].at <= reading.at <= moment { reading.speed >= day.policy.slow }
   }
@@ -64,12 +64,12 @@ pub proof fn full_speed_in_wind_is_never_clean(day: Day, g: Size, i: Size, momen
     }
 
     prove every span: Gap {
-      not is_gap(span, gauges.all[g].trusted, log.changes[0].at, log.closed, policy.interval)
+      not is_gap(span, gauges.all[g].trusted, log.opened(), log.closed, policy.interval)
     } by {
       prove not gaps.has(GaugeGap { gauge: g, span })
     }
 
-    since = max(own[i].at, log.changes[0].at)
+    since = max(own[i].at, log.opened())
     prove every instant: Moment {
       if since <= instant <= moment { is_windy_at(instant, gauges, log, policy) }
     } by {

@@ -106,7 +106,7 @@ pub proof fn a_stuck_reading_is_in_a_gap(day: Day, g: Size, limit: Duration, i: 
 
   spec at = logged.readings[i].at
 
-  require day.log.changes[0].at <= at <= day.log.closed
+  require day.log.opened() <= at <= day.log.closed
 
   claim any finding in day.findings() {
     finding is :gap(gap) and gap.gauge == g and gap.span.from <= at <= gap.span.until
