@@ -27,28 +27,28 @@ spec fn has_reading(wind: Wind, wanted: Reading) -> Bool {
   any reading in wind.readings { identical(reading, wanted) }
 }
 
-// With no `stuck_after`, no reading is stuck.
-pub fn Gauge.new(name: Str, take wind: Wind, stuck_after: Duration?) -> Gauge {
+// Without --stuck, no reading is stuck.
+pub fn Gauge.new(name: Str, take wind: Wind, maybe_stuck_after: Duration?) -> Gauge {
   claim result.name == name and identical(result.logged.value, old wind)
-  claim match stuck_after {
-    some(longest) => is_without_stuck(result.trusted, old wind, longest)
+  claim match maybe_stuck_after {
+    some(stuck_after) => is_without_stuck(result.trusted, old wind, stuck_after)
     none => identical(result.trusted.value, old wind) and result.stuck_runs.is_empty()
   }
 
   logged = Frozen.of(wind)
-  limit = stuck_after else return Gauge { name, logged, trusted: logged }
-  stuck_runs = stuck.stuck_runs(logged, limit)
+  stuck_after = maybe_stuck_after else return Gauge { name, logged, trusted: logged }
+  stuck_runs = stuck.stuck_runs(logged, stuck_after)
   var trusted = logged.value
   trusted.blank_out(reading => stuck.run_during(stuck_runs, reading.at, reading.at) is not none)
   Gauge { name, logged, trusted: Frozen.of(trusted), stuck_runs }
 }
 
 // `wind` is `logged` with a blank in place of each stuck reading, and no other change.
-pub spec fn is_without_stuck(wind: Wind, logged: Wind, limit: Duration) -> Bool {
+pub spec fn is_without_stuck(wind: Wind, logged: Wind, stuck_after: Duration) -> Bool {
   all = logged.readings
   none_is_lost = (every blank in logged.blanks { wind.blanks.has(blank) })
     and every i in 0..all.size {
-      if is_stuck(all, i, limit) {
+      if is_stuck(all, i, stuck_after) {
         wind.blanks.has(all[i].at)
       } else {
         any reading in wind.readings { identical(reading, all[i]) }
@@ -56,12 +56,14 @@ pub spec fn is_without_stuck(wind: Wind, logged: Wind, limit: Duration) -> Bool 
     }
 
   readings_are_real = every reading in wind.readings {
-    any i in 0..all.size { identical(reading, all[i]) and not is_stuck(all, i, limit) }
+    any i in 0..all.size {
+      identical(reading, all[i]) and not is_stuck(all, i, stuck_after)
+    }
   }
 
   blanks_are_real = every blank in wind.blanks {
     logged.blanks.has(blank)
-      or any i in 0..all.size { all[i].at == blank and is_stuck(all, i, limit) }
+      or any i in 0..all.size { all[i].at == blank and is_stuck(all, i, stuck_after) }
   }
 
   none_is_lost and readings_are_real and blanks_are_real

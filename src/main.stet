@@ -21,12 +21,12 @@ data Options {
   react: Length,                // the time allowed to respond, such as 60s
   interval: Interval,           // the longest expected time between readings, such as 10s
   wait: Length,                 // the unbroken calm required before a restart, such as 15m
-  stuck: Duration?,             // a gauge that reads one speed for longer than this is stuck
+  stuck_after: Duration?,       // a gauge that reads one speed for longer than this is stuck
   all_readings: Bool,           // don't shorten long lists of readings
 }
   where slow <= stop, "--slow is above --stop",
     calm < stop, "--calm has to be below --stop",
-    (stuck is not some(limit) or limit > interval), "--stuck has to be longer than --interval"
+    (stuck_after is not some(given) or given > interval), "--stuck has to be longer than --interval"
 
 Options is cli.Cli {
   wind as "WIND",
@@ -38,7 +38,7 @@ Options is cli.Cli {
   react as "--react TIME",
   interval as "--interval TIME",
   wait as "--wait TIME",
-  stuck as "--stuck TIME"
+  stuck_after as "--stuck TIME"
 }
 
 fn load<T: Owned>(file: cli.File, parse: fn(Str) -> T fails rows.Invalid) -> T {
@@ -75,10 +75,10 @@ fn load_gauges(files: [cli.File], zone: rows.Zone, stuck_after: Duration?) -> Ga
   // There's a gauge for each file, in the same order.
   claim if succeeds {
     result.all.size == files.size and every g in 0..files.size {
-      any load_gauge(file, given, limit) returned gauge {
+      any load_gauge(file, given_zone, given_stuck_after) returned gauge {
         identical(file, files[g])
-          and given == zone
-          and limit == stuck_after
+          and given_zone == zone
+          and given_stuck_after == stuck_after
           and identical(gauge, result.all[g])
       }
     }
@@ -130,14 +130,14 @@ fn load_day(options: Options) -> Day {
     any load_gauges(files, zone, stuck_after) returned loaded {
       identical(files, [options.wind] + options.more_gauges)
         and zone == result.log.zone
-        and stuck_after == options.stuck
+        and stuck_after == options.stuck_after
         and identical(loaded, result.gauges)
     }
   }
 
   log = load(options.log, text => lift.parse(text))
   Day {
-    gauges: load_gauges([options.wind] + options.more_gauges, log.zone, options.stuck),
+    gauges: load_gauges([options.wind] + options.more_gauges, log.zone, options.stuck_after),
     log,
     policy: Policy {
       slow: options.slow,

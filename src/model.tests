@@ -15,13 +15,13 @@ pub type Margin = Int where 1 <= it <= 6
 
 // Returns the same day with `--stuck`, and its stuck readings marked.
 pub fn with_stuck(model: Model, margin: Margin) -> Model {
-  limit = model.limits.interval + margin
-  var marked = Model { ..model, stuck_after: limit }
+  stuck_after = model.limits.interval + margin
+  var marked = Model { ..model, stuck_after }
   for gauge in model.gauges() {
     for t in 0..model.ticks.size {
       speed = model.speed(gauge, t) else continue
       first = end_of_run(model, gauge, t, step: -1)
-      if first < t and end_of_run(model, gauge, t, step: 1) - first > limit {
+      if first < t and end_of_run(model, gauge, t, step: 1) - first > stuck_after {
         marked.ticks[t].samples[gauge] = :stuck(speed)
       }
     }

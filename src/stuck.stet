@@ -5,11 +5,11 @@ import ./wind { Reading, Speed, Wind }
 // of its second reading.
 pub data StuckRun { speed: Speed, from: Moment, until: Moment }
 
-// Returns the runs whose last reading is more than `limit` after their first, in order of time.
-pub fn stuck_runs(wind: Wind, limit: Duration) -> List<StuckRun> {
+// Returns the runs whose readings span more than `stuck_after`, in order of time.
+pub fn stuck_runs(wind: Wind, stuck_after: Duration) -> List<StuckRun> {
   // The runs hold every stuck reading, and no other.
   claim every i in 0..wind.readings.size {
-    covers(result, wind.readings[i].at) == is_stuck(wind.readings, i, limit)
+    covers(result, wind.readings[i].at) == is_stuck(wind.readings, i, stuck_after)
   }
 
   claim are_in_order(result)
@@ -27,12 +27,12 @@ pub fn stuck_runs(wind: Wind, limit: Duration) -> List<StuckRun> {
     // The readings before it have been judged.
     invariant every run in found { first > 0 and run.until <= readings[first - 1].at }
     invariant every i in 0..first {
-      covers(found, readings[i].at) == is_stuck(readings, i, limit)
+      covers(found, readings[i].at) == is_stuck(readings, i, stuck_after)
     }
 
     if readings.get(index + 1) is some(next) and next.speed == reading.speed { continue }
 
-    if first < index and reading.at - readings[first].at > limit {
+    if first < index and reading.at - readings[first].at > stuck_after {
       found.push(StuckRun {
         speed: readings[first].speed,
         from: readings[first + 1].at,
@@ -57,11 +57,11 @@ pub fn run_during(runs: [StuckRun], from: Moment, until: Moment) -> StuckRun? {
 }
 
 // The rule itself, for the claims: reading i is one of some consecutive readings of one speed that
-// span more than the limit, and it isn't their first.
-pub spec fn is_stuck(readings: [Reading], i: Int, limit: Duration) -> Bool {
+// span more than `stuck_after`, and it isn't their first.
+pub spec fn is_stuck(readings: [Reading], i: Int, stuck_after: Duration) -> Bool {
   0 <= i < readings.size and any first in 0..i {
     any last in i..readings.size {
-      is_steady(readings, first, last) and readings[last].at - readings[first].at > limit
+      is_steady(readings, first, last) and readings[last].at - readings[first].at > stuck_after
     }
   }
 }

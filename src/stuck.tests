@@ -6,7 +6,7 @@ fn runs_in(readings: Str) -> List<Text> {
     .map(run => "{run.speed} from {seconds_at(run.from)} to {seconds_at(run.until)}")
 }
 
-test "a run is stuck from its second reading, if it lasts longer than the limit" {
+test "a run is stuck from its second reading, if it lasts longer than --stuck" {
   expect runs_in("0:9 10:5 20:5 30:5 40:5 50:9") == []
   expect runs_in("0:9 10:5 20:5 30:5 41:5 50:9") == ["5 from 20 to 41"]
 }

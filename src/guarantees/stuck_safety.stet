@@ -1,5 +1,4 @@
-// Proves that a stuck gauge can't hide a fault, serve a wait, or pass for a quiet day. `limit`
-// is --stuck.
+// Proves that a stuck gauge can't hide a fault, serve a wait, or pass for a quiet day.
 import ../calm { all_were_calm_for_wait, is_latest }
 import ../gauges { Gauge, Gauges, is_without_stuck }
 import ../lift { Stop }
@@ -71,7 +70,7 @@ proof fn still_early_with_stuck(
 pub proof fn no_wait_is_served_by_a_stuck_reading(
   day: Day,
   g: Size,
-  limit: Duration,
+  stuck_after: Duration,
   i: Size,
   moment: Moment,
   restarted: Moment,
@@ -80,8 +79,9 @@ pub proof fn no_wait_is_served_by_a_stuck_reading(
 
   spec logged = day.gauges.all[g].logged
 
-  require is_without_stuck(day.gauges.all[g].trusted, logged, limit)
-  require is_stuck(logged.readings, i, limit) and is_latest(logged.readings, i, moment.micros())
+  require is_without_stuck(day.gauges.all[g].trusted, logged, stuck_after)
+  require is_stuck(logged.readings, i, stuck_after)
+    and is_latest(logged.readings, i, moment.micros())
   require 0s <= restarted - moment <= day.policy.wait
 
   claim not all_were_calm_for_wait(day.gauges, restarted, day.policy)
@@ -96,13 +96,13 @@ pub proof fn no_wait_is_served_by_a_stuck_reading(
 }
 
 // A stuck reading in the lift's hours lies in one of its own gauge's reported gaps.
-pub proof fn a_stuck_reading_is_in_a_gap(day: Day, g: Size, limit: Duration, i: Size) {
+pub proof fn a_stuck_reading_is_in_a_gap(day: Day, g: Size, stuck_after: Duration, i: Size) {
   require g < day.gauges.all.size
 
   spec logged = day.gauges.all[g].logged
 
-  require is_without_stuck(day.gauges.all[g].trusted, logged, limit)
-  require is_stuck(logged.readings, i, limit)
+  require is_without_stuck(day.gauges.all[g].trusted, logged, stuck_after)
+  require is_stuck(logged.readings, i, stuck_after)
 
   spec at = logged.readings[i].at
 
