@@ -58,7 +58,7 @@ fn caution(model: Model, t: Int) -> Int {
   most
 }
 
-pub fn memory(model: Model) -> Int {
+pub fn soon(model: Model) -> Int {
   Limits { react, wait, interval, .. } = model.limits
   max(react, max(wait, interval))
 }
@@ -75,7 +75,7 @@ fn lapses(model: Model, needed: Act, limit: F64) -> List<Finding> {
 
     var last = first, is_all_stop_wind = true
     for t in first..=response {
-      if model.reaches(t, limit) and t <= last + memory(model) {
+      if model.reaches(t, limit) and t <= last + soon(model) {
         last = t
         for gauge in model.gauges() {
           if model.speed(gauge, t) is some(speed) and limit <= speed < stop_speed {
@@ -88,8 +88,8 @@ fn lapses(model: Model, needed: Act, limit: F64) -> List<Finding> {
     reported_through = last
     if needed == :slow and is_all_stop_wind { continue }
     deadline = first + model.limits.react
-    is_missed = response > last + memory(model)
-      or (response == model.closed and response > deadline + memory(model))
+    is_missed = response > last + soon(model)
+      or (response == model.closed and response > deadline + soon(model))
     found.push(:lapse(Lapse { needed, first, last, response, is_missed }))
   }
 
@@ -123,7 +123,7 @@ pub fn makes_wind_stop(model: Model, t: Int, since: Int) -> Bool {
 
     for next in t + 1..model.ticks.size {
       if model.speed(gauge, next) is some(speed) and speed <= model.limits.speeds.calm {
-        return since <= next + memory(model)
+        return since <= next + soon(model)
       }
     }
 
@@ -153,7 +153,7 @@ fn early_restarts(model: Model) -> List<Finding> {
       }
 
       own = if is_wind_stop { last } else { none }
-      if since > skipped_at + memory(model) { owed = none }
+      if since > skipped_at + soon(model) { owed = none }
       owed = if has_waited(model, now) { none } else { own else owed }
       if owed is some(cause) {
         found.push(:restart(Restart { since, at: now, cause }))

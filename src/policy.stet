@@ -12,10 +12,11 @@ pub data Policy {
   wait: Length,
 } where slow <= stop, calm < stop
 
-// How long a windy reading still explains what the operator does. A stop within this time is a
-// response to that wind, however late, and a stop after it is for something else. It's at least an
-// interval, since a reading stands until the next one is due.
-pub fn Policy.memory(self) -> Duration { max(max(@react, @wait), @interval) }
+// The longest delay at which one thing still comes soon after another. That's how long a windy
+// reading explains a response or joins the next windy one, how long a gale makes wind stops once
+// its gauge has read calm, and how long a skipped wait is owed. It's at least an interval, since a
+// reading stands until the next one is due.
+pub fn Policy.soon(self) -> Duration { max(max(@react, @wait), @interval) }
 
 // The rule itself, for the claims.
 pub spec fn is_soon(delay: Duration, policy: Policy) -> Bool {

@@ -40,8 +40,8 @@ pub fn Lapse.is_missed(self, gauges: Gauges, log: Log, policy: Policy) -> Bool {
   }
 
   lateness = @response - gauges.readings[@first].at - policy.react
-  @response - gauges.readings[@last].at > policy.memory()
-    or (@response == log.closed and lateness > policy.memory())
+  @response - gauges.readings[@last].at > policy.soon()
+    or (@response == log.closed and lateness > policy.soon())
 }
 
 pub fn lapses(gauges: Gauges, log: Log, policy: Policy, demand: Demand) -> List<Lapse> {
@@ -70,7 +70,7 @@ pub fn lapses(gauges: Gauges, log: Log, policy: Policy, demand: Demand) -> List<
 
     if edit found.last() is some(lapse)
         and reading.at <= lapse.response
-        and reading.at - gauges.readings[lapse.last].at <= policy.memory() {
+        and reading.at - gauges.readings[lapse.last].at <= policy.soon() {
       lapse.last = index
       continue
     }

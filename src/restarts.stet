@@ -105,7 +105,7 @@ fn makes_wind_stop(wind: Wind, stops: [Stop], index: Size, policy: Policy) -> Bo
   for position in reverse 0..taken {
     reading = wind.readings[position]
     if index > 0 and reading.at <= stops[index - 1].until { break }
-    if reading.speed <= policy.calm and stop.from - reading.at > policy.memory() { break }
+    if reading.speed <= policy.calm and stop.from - reading.at > policy.soon() { break }
     if reading.speed >= policy.stop { return true }
   }
 
@@ -115,7 +115,7 @@ fn makes_wind_stop(wind: Wind, stops: [Stop], index: Size, policy: Policy) -> Bo
 // An early restart doesn't cancel the wait. The next stop still owes it, if that begins soon after
 // the wait was first skipped.
 fn EarlyRestart.leaves_wait_for(self, stop: Stop, number: Size, policy: Policy) -> Bool {
-  @number == number - 1 and stop.from - @skipped_at <= policy.memory()
+  @number == number - 1 and stop.from - @skipped_at <= policy.soon()
 }
 
 // The rule itself, for the claims: stop k needed the wait, and its restart didn't wait.

@@ -1,7 +1,7 @@
 // An operator who responded in time, or was more cautious than required, is never flagged.
 import random
 import ../fixtures { day, seconds_at }
-import ../model { has_waited, makes_wind_stop, memory, program_findings, spell_since }
+import ../model { has_waited, makes_wind_stop, program_findings, soon, spell_since }
 import ../random_days { Act, Limits, Model, random_model }
 
 // Keeps a day's wind, and hands the lift to an operator who does no more than is required: each
@@ -52,7 +52,7 @@ fn with_minimal_operator(take model: Model, edit rng: random.Rng) -> Model {
 
 // Puts off the opening until it passes. If it never would, the lift opens before the first reading.
 fn safe_opening(model: Model) -> Int {
-  for now in model.opened..=max(model.opened, model.ticks.size + memory(model)) {
+  for now in model.opened..=max(model.opened, model.ticks.size + soon(model)) {
     if not is_too_windy_to_open(model, now) { return now }
   }
 
