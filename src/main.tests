@@ -1,7 +1,7 @@
 // These tests run the real main on a simulated machine.
 import server/scenarios { CommandResult, run_command, write_file }
 import ./fixtures { wind_text }
-import ./random_days { Limits, random_model }
+import ./random_days { Limits, random_day }
 import ./runner { limits, refused, with_day, with_files }
 
 test "a quiet day exits with 0" with scenarios {
@@ -71,7 +71,7 @@ test "one bad row anywhere in any file is refused, with its line" (
   damage: Damage,
   position: u8,
 ) with scenarios {
-  files = random_model(seed, day_limits, gauge_count: 2).files()
+  files = random_day(seed, day_limits, gauge_count: 2).files()
   (name, text) = files[each(0..3)]
   var lines = text.lines().map(line => copy line)
   if lines.size == 1 { return }

@@ -1,7 +1,7 @@
 // Compares the findings with a slow model that walks through the day a tick at a time. The model
 // calls none of the program's rules.
 import ./calm
-import ./random_days { Act, Limits, Model, Speeds, random_model }
+import ./random_days { Act, Limits, RandomDay, Speeds, random_day }
 
 // The model's findings. All their times are in ticks.
 pub data Lapse { needed: Act, first: Int, last: Int, response: Int, is_missed: Bool }
@@ -14,14 +14,14 @@ pub type Finding = lapse(Lapse) | restart(Restart) | speed_up(SpeedUp) | gap(Gap
 pub type Margin = Int where 1 <= it <= 6
 
 // Returns the same day with `--stuck`, and its stuck readings marked.
-pub fn with_stuck(model: Model, margin: Margin) -> Model {
-  stuck_after = model.limits.interval + margin
-  var marked = Model { ..model, stuck_after }
-  for gauge in model.gauges() {
-    for t in 0..model.ticks.size {
-      speed = model.speed(gauge, t) else continue
-      first = end_of_run(model, gauge, t, step: -1)
-      if first < t and end_of_run(model, gauge, t, step: 1) - first > stuck_after {
+pub fn with_stuck(day: RandomDay, margin: Margin) -> RandomDay {
+  stuck_after = day.limits.interval + margin
+  var marked = RandomDay { ..day, stuck_after }
+  for gauge in day.gauges() {
+    for t in 0..day.ticks.size {
+      speed = day.speed(gauge, t) else continue
+      first = end_of_run(day, gauge, t, step: -1)
+      if first < t and end_of_run(day, gauge, t, step: 1) - first > stuck_after {
         marked.ticks[t].samples[gauge] = :stuck(speed)
       }
     }
@@ -31,11 +31,11 @@ pub fn with_stuck(model: Model, margin: Margin) -> Model {
 }
 
 // Walks from a reading until the speed differs, and returns the furthest tick that had the same.
-fn end_of_run(model: Model, gauge: Int, start: Int, step: Int) -> Int {
+fn end_of_run(day: RandomDay, gauge: Int, start: Int, step: Int) -> Int {
   var end = start, t = start
-  while 0 <= t < model.ticks.size {
-    if model.speed(gauge, t) is some(speed) {
-      if speed != model.speed(gauge, start) { break }
+  while 0 <= t < day.ticks.size {
+    if day.speed(gauge, t) is some(speed) {
+      if speed != day.speed(gauge, start) { break }
       end = t
     }
 
@@ -46,39 +46,39 @@ fn end_of_run(model: Model, gauge: Int, start: Int, step: Int) -> Int {
 }
 
 // The most cautious that the lift was at any point in tick t.
-fn caution(model: Model, t: Int) -> Int {
-  if t <= model.opened or t >= model.closed { return 2 }
+fn caution(day: RandomDay, t: Int) -> Int {
+  if t <= day.opened or t >= day.closed { return 2 }
 
   var most = 0
-  for earlier in model.opened..t {
-    for act in model.acts(earlier) { most = act.caution }
+  for earlier in day.opened..t {
+    for act in day.acts(earlier) { most = act.caution }
   }
 
-  for act in model.acts(t) { most = max(most, act.caution) }
+  for act in day.acts(t) { most = max(most, act.caution) }
   most
 }
 
-pub fn soon(model: Model) -> Int {
-  Limits { react, wait, interval, .. } = model.limits
+pub fn soon(day: RandomDay) -> Int {
+  Limits { react, wait, interval, .. } = day.limits
   max(react, max(wait, interval))
 }
 
-fn lapses(model: Model, needed: Act, limit: F64) -> List<Finding> {
-  stop_speed = model.limits.speeds.stop
+fn lapses(day: RandomDay, needed: Act, limit: F64) -> List<Finding> {
+  stop_speed = day.limits.speeds.stop
   var found = List<Finding>(), reported_through = -1
-  for first in 0..model.ticks.size {
-    if first <= reported_through or not model.reaches(first, limit) { continue }
+  for first in 0..day.ticks.size {
+    if first <= reported_through or not day.reaches(first, limit) { continue }
 
     var response = first
-    while caution(model, response) < needed.caution { response += 1 }
-    if response <= first + model.limits.react { continue }
+    while caution(day, response) < needed.caution { response += 1 }
+    if response <= first + day.limits.react { continue }
 
     var last = first, is_all_stop_wind = true
     for t in first..=response {
-      if model.reaches(t, limit) and t <= last + soon(model) {
+      if day.reaches(t, limit) and t <= last + soon(day) {
         last = t
-        for gauge in model.gauges() {
-          if model.speed(gauge, t) is some(speed) and limit <= speed < stop_speed {
+        for gauge in day.gauges() {
+          if day.speed(gauge, t) is some(speed) and limit <= speed < stop_speed {
             is_all_stop_wind = false
           }
         }
@@ -87,9 +87,9 @@ fn lapses(model: Model, needed: Act, limit: F64) -> List<Finding> {
 
     reported_through = last
     if needed == :slow and is_all_stop_wind { continue }
-    deadline = first + model.limits.react
-    is_missed = response > last + soon(model)
-      or (response == model.closed and response > deadline + soon(model))
+    deadline = first + day.limits.react
+    is_missed =
+      response > last + soon(day) or (response == day.closed and response > deadline + soon(day))
     found.push(:lapse(Lapse { needed, first, last, response, is_missed }))
   }
 
@@ -97,13 +97,13 @@ fn lapses(model: Model, needed: Act, limit: F64) -> List<Finding> {
 }
 
 // Runs a stopwatch, which a gust, a blank or an overdue reading resets, and a calm reading starts.
-pub fn calm_since(model: Model, gauge: Int, now: Int) -> Int? {
+pub fn calm_since(day: RandomDay, gauge: Int, now: Int) -> Int? {
   var since: Int? = none, due = 0
   for t in 0..=now {
-    if model.trusted_speed(gauge, t) is some(speed) {
-      since = if speed <= model.limits.speeds.calm { some(since else t) } else { none }
-      due = t + model.limits.interval
-    } else if t >= due or model.is_blank(gauge, t) {
+    if day.trusted_speed(gauge, t) is some(speed) {
+      since = if speed <= day.limits.speeds.calm { some(since else t) } else { none }
+      due = t + day.limits.interval
+    } else if t >= due or day.is_blank(gauge, t) {
       since = none
     }
   }
@@ -111,19 +111,19 @@ pub fn calm_since(model: Model, gauge: Int, now: Int) -> Int? {
   since
 }
 
-pub fn has_waited(model: Model, now: Int) -> Bool {
-  model.gauges()
-    .all(gauge => calm_since(model, gauge, now) is some(since) and now - since >= model.limits.wait)
+pub fn has_waited(day: RandomDay, now: Int) -> Bool {
+  day.gauges()
+    .all(gauge => calm_since(day, gauge, now) is some(since) and now - since >= day.limits.wait)
 }
 
 // Whether a reading in tick t makes a wind stop of a stop that begins in tick `since`.
-pub fn makes_wind_stop(model: Model, t: Int, since: Int) -> Bool {
-  model.gauges().any(gauge => {
-    if not model.reads_at_least(gauge, t, model.limits.speeds.stop) { return false }
+pub fn makes_wind_stop(day: RandomDay, t: Int, since: Int) -> Bool {
+  day.gauges().any(gauge => {
+    if not day.reads_at_least(gauge, t, day.limits.speeds.stop) { return false }
 
-    for next in t + 1..model.ticks.size {
-      if model.speed(gauge, next) is some(speed) and speed <= model.limits.speeds.calm {
-        return since <= next + soon(model)
+    for next in t + 1..day.ticks.size {
+      if day.speed(gauge, next) is some(speed) and speed <= day.limits.speeds.calm {
+        return since <= next + soon(day)
       }
     }
 
@@ -131,14 +131,14 @@ pub fn makes_wind_stop(model: Model, t: Int, since: Int) -> Bool {
   })
 }
 
-fn early_restarts(model: Model) -> List<Finding> {
-  var found = List<Finding>(), stopped_at: Int? = model.opened, started_at = -1
+fn early_restarts(day: RandomDay) -> List<Finding> {
+  var found = List<Finding>(), stopped_at: Int? = day.opened, started_at = -1
 
   // The reading whose wait the last restart didn't serve, and the latest early restart whose stop
   // had a reading of its own.
   var owed: Int? = none, skipped_at = -1
-  for now in model.opened..=model.closed {
-    acts = if now == model.opened { [Act.restart] + model.acts(now) } else { model.acts(now) }
+  for now in day.opened..=day.closed {
+    acts = if now == day.opened { [Act.restart] + day.acts(now) } else { day.acts(now) }
     for act in acts {
       if act == :stop {
         stopped_at = stopped_at else now
@@ -148,13 +148,13 @@ fn early_restarts(model: Model) -> List<Finding> {
       since = stopped_at else continue
       var last: Int? = none, is_wind_stop = false
       for t in started_at + 1..=now {
-        if model.reaches(t, model.limits.speeds.stop) { last = t }
-        if makes_wind_stop(model, t, since) { is_wind_stop = true }
+        if day.reaches(t, day.limits.speeds.stop) { last = t }
+        if makes_wind_stop(day, t, since) { is_wind_stop = true }
       }
 
       own = if is_wind_stop { last } else { none }
-      if since > skipped_at + soon(model) { owed = none }
-      owed = if has_waited(model, now) { none } else { own else owed }
+      if since > skipped_at + soon(day) { owed = none }
+      owed = if has_waited(day, now) { none } else { own else owed }
       if owed is some(cause) {
         found.push(:restart(Restart { since, at: now, cause }))
         if own is not none { skipped_at = now }
@@ -171,13 +171,13 @@ fn early_restarts(model: Model) -> List<Finding> {
 // Runs a stopwatch for the spell that tick `now` is in, if there is one. It runs for as long as any
 // gauge is in a spell of its own, which lasts until that gauge's tick in `ends`. The opening sets
 // it back to zero.
-pub fn spell_since(model: Model, now: Int) -> Int? {
-  var since: Int? = none, ends = List.filled(model.gauge_count, 0)
+pub fn spell_since(day: RandomDay, now: Int) -> Int? {
+  var since: Int? = none, ends = List.filled(day.gauge_count, 0)
   for t in 0..=now {
-    for gauge in 0..model.gauge_count {
-      if model.reads_at_least(gauge, t, model.limits.speeds.slow) {
-        ends[gauge] = t + model.limits.interval
-      } else if model.speed(gauge, t) is not none or model.is_blank(gauge, t) {
+    for gauge in 0..day.gauge_count {
+      if day.reads_at_least(gauge, t, day.limits.speeds.slow) {
+        ends[gauge] = t + day.limits.interval
+      } else if day.speed(gauge, t) is not none or day.is_blank(gauge, t) {
         ends[gauge] = t
       }
     }
@@ -185,13 +185,13 @@ pub fn spell_since(model: Model, now: Int) -> Int? {
     since = if ends.any(end => t < end) { some(since else t) } else { none }
   }
 
-  since.map(start => max(start, model.opened))
+  since.map(start => max(start, day.opened))
 }
 
-fn early_speed_ups(model: Model) -> List<Finding> {
-  var entries: List<(Int, Act)> = [(model.opened, Act.stop), (model.opened, Act.restart)]
-  for t in model.opened..=model.closed {
-    for act in model.acts(t) { entries.push((t, act)) }
+fn early_speed_ups(day: RandomDay) -> List<Finding> {
+  var entries: List<(Int, Act)> = [(day.opened, Act.stop), (day.opened, Act.restart)]
+  for t in day.opened..=day.closed {
+    for act in day.acts(t) { entries.push((t, act)) }
   }
 
   var found = List<Finding>()
@@ -199,12 +199,11 @@ fn early_speed_ups(model: Model) -> List<Finding> {
     (at, act) = entries[i]
     if act != :restart or entries[i - 1].1 == :restart { continue }
 
-    since = spell_since(model, at) else continue
-    (slowed, _) =
-      entries[i..].first_where(entry => entry.1 != :restart) else (model.closed, Act.stop)
+    since = spell_since(day, at) else continue
+    (slowed, _) = entries[i..].first_where(entry => entry.1 != :restart) else (day.closed, Act.stop)
     var until = at, overrun = 0
-    while until < slowed and spell_since(model, until) == since {
-      if until >= since + model.limits.react { overrun += 1 }
+    while until < slowed and spell_since(day, until) == since {
+      if until >= since + day.limits.react { overrun += 1 }
       until += 1
     }
 
@@ -214,21 +213,21 @@ fn early_speed_ups(model: Model) -> List<Finding> {
   found
 }
 
-fn gaps(model: Model, gauge: Int) -> List<Finding> {
+fn gaps(day: RandomDay, gauge: Int) -> List<Finding> {
   var marks = List<Int>(), blanks = List<Int>()
-  for t in 0..model.ticks.size {
-    if model.trusted_speed(gauge, t) is not none { marks.push(t) }
-    if model.is_blank(gauge, t) { blanks.push(t) }
+  for t in 0..day.ticks.size {
+    if day.trusted_speed(gauge, t) is not none { marks.push(t) }
+    if day.is_blank(gauge, t) { blanks.push(t) }
   }
 
   if marks.is_empty() {
-    return [:gap(Gap { gauge, from: model.opened, until: model.closed })]
+    return [:gap(Gap { gauge, from: day.opened, until: day.closed })]
   }
 
-  marks = [model.opened] + marks + [model.closed]
+  marks = [day.opened] + marks + [day.closed]
   var found = List<Finding>()
   for i in 1..marks.size {
-    if marks[i] > marks[i - 1] + model.limits.interval
+    if marks[i] > marks[i - 1] + day.limits.interval
         or blanks.any(t => marks[i - 1] <= t <= marks[i]) {
       found.push(:gap(Gap { gauge, from: marks[i - 1], until: marks[i] }))
     }
@@ -237,12 +236,12 @@ fn gaps(model: Model, gauge: Int) -> List<Finding> {
   found
 }
 
-pub fn expected_findings(model: Model) -> List<Finding> {
-  findings = lapses(model, :slow, model.limits.speeds.slow)
-    + lapses(model, :stop, model.limits.speeds.stop)
-    + model.gauges().flat_map(gauge => gaps(model, gauge))
-    + early_restarts(model)
-    + early_speed_ups(model)
+pub fn expected_findings(day: RandomDay) -> List<Finding> {
+  findings = lapses(day, :slow, day.limits.speeds.slow)
+    + lapses(day, :stop, day.limits.speeds.stop)
+    + day.gauges().flat_map(gauge => gaps(day, gauge))
+    + early_restarts(day)
+    + early_speed_ups(day)
   findings.sorted_by(finding => match finding {
     :lapse(lapse) => lapse.first
     :restart(restart) => restart.at
@@ -251,17 +250,17 @@ pub fn expected_findings(model: Model) -> List<Finding> {
   })
 }
 
-pub fn program_findings(model: Model) -> List<Finding> {
-  today = model.day()
-  timing = model.timing
-  readings = today.gauges.readings
-  today.findings().map(finding => match finding {
+pub fn program_findings(day: RandomDay) -> List<Finding> {
+  parsed = day.parsed()
+  timing = day.timing
+  readings = parsed.gauges.readings
+  parsed.findings().map(finding => match finding {
     :lapse(lapse) => Finding.lapse(Lapse {
       needed: if lapse.demand == :stop { :stop } else { :slow },
       first: timing.tick_at(readings[lapse.first].at),
       last: timing.tick_at(readings[lapse.last].at),
       response: timing.tick_at(lapse.response),
-      is_missed: lapse.is_missed(today.gauges, today.log, today.policy),
+      is_missed: lapse.is_missed(parsed.gauges, parsed.log, parsed.policy),
     })
     :early_restart(restart) => Finding.restart(Restart {
       since: timing.tick_at(restart.stop.from),
@@ -272,7 +271,7 @@ pub fn program_findings(model: Model) -> List<Finding> {
       since: timing.tick_at(speed_up.spell.from),
       at: timing.tick_at(speed_up.at),
       until: timing.tick_at(speed_up.until),
-      overrun: speed_up.overrun(today.policy) / timing.tick,
+      overrun: speed_up.overrun(parsed.policy) / timing.tick,
     })
     :gap(gap) => Finding.gap(Gap {
       gauge: gap.gauge,
@@ -283,9 +282,9 @@ pub fn program_findings(model: Model) -> List<Finding> {
 }
 
 test "the findings match the model's" (seed: u64, limits: Limits, margin: Margin) {
-  plain = random_model(seed, limits, gauge_count: each(1..=3))
-  model = each(plain, with_stuck(plain, margin))
-  expect program_findings(model) == expected_findings(model)
+  plain = random_day(seed, limits, gauge_count: each(1..=3))
+  day = each(plain, with_stuck(plain, margin))
+  expect program_findings(day) == expected_findings(day)
 }
 
 test "a blank or stuck reading is in a gap if the lift was open, and no wait passes over it" (
@@ -293,23 +292,23 @@ test "a blank or stuck reading is in a gap if the lift was open, and no wait pas
   limits: Limits,
   margin: Margin,
 ) {
-  plain = random_model(seed, limits, gauge_count: each(1..=3))
-  model = each(plain, with_stuck(plain, margin))
-  today = model.day()
-  findings = program_findings(model)
-  for gauge in model.gauges() {
-    for t in 0..model.ticks.size {
-      if not model.is_blank(gauge, t) { continue }
+  plain = random_day(seed, limits, gauge_count: each(1..=3))
+  day = each(plain, with_stuck(plain, margin))
+  parsed = day.parsed()
+  findings = program_findings(day)
+  for gauge in day.gauges() {
+    for t in 0..day.ticks.size {
+      if not day.is_blank(gauge, t) { continue }
 
-      if model.opened <= t <= model.closed {
+      if day.opened <= t <= day.closed {
         expect findings.any(
           finding => finding is :gap(gap) and gap.gauge == gauge and gap.from <= t <= gap.until
         )
       }
 
       for now in t..=t + limits.wait {
-        at = model.timing.start + model.timing.tick * now
-        expect not calm.all_have_waited(today.gauges, at, today.policy)
+        at = day.timing.start + day.timing.tick * now
+        expect not calm.all_have_waited(parsed.gauges, at, parsed.policy)
       }
     }
   }
@@ -321,7 +320,7 @@ test "with any speeds, the random days have every kind of finding" {
   gauge_count = each(1..=3)
   var findings = List<Finding>()
   for seed in 0..20 {
-    findings += expected_findings(random_model(u64(seed), limits, gauge_count))
+    findings += expected_findings(random_day(u64(seed), limits, gauge_count))
   }
 
   expect findings.any(finding => finding is :lapse(Lapse { needed: :stop, is_missed: true, .. }))
@@ -337,7 +336,7 @@ test "on some random days, --stuck is what gets a restart flagged" {
   limits = Limits { speeds: :usual, react: 1, wait: 2, interval: 2 }
   var days = 0
   for seed in 0..300 {
-    plain = random_model(u64(seed), limits)
+    plain = random_day(u64(seed), limits)
     if early_restarts(with_stuck(plain, 1)).size > early_restarts(plain).size { days += 1 }
   }
 

@@ -4,15 +4,15 @@ import server/scenarios { CommandResult }
 import ./model {
   Finding, Gap, Lapse, Margin, Restart, SpeedUp, calm_since, expected_findings, with_stuck,
 }
-import ./random_days { Limits, Model, gauge_name, random_model }
+import ./random_days { Limits, RandomDay, gauge_name, random_day }
 import ./runner { run_on }
 
 // The report uses the offset of the log's first row.
-fn when(model: Model, t: Int) -> Text { model.timing.written(t, row: 0) }
+fn when(day: RandomDay, t: Int) -> Text { day.timing.written(t, row: 0) }
 
 // Every tick is a whole number of microseconds, or of quarter seconds.
-fn length(model: Model, ticks: Int) -> Text {
-  span = model.timing.tick * ticks
+fn length(day: RandomDay, ticks: Int) -> Text {
+  span = day.timing.tick * ticks
   if span == 0s { return "0s" }
   if span < 1ms { return "{span.micros()}µs" }
   if span < 1s { return "{span.ms()}ms" }
@@ -24,11 +24,11 @@ fn length(model: Model, ticks: Int) -> Text {
 data Reading { t: Int, gauge: Int, speed: F64 }
 
 // Returns the readings of at least `limit` in `from..=until`.
-fn readings(model: Model, from: Int, until: Int, limit: F64 = 0.0) -> List<Reading> {
+fn readings(day: RandomDay, from: Int, until: Int, limit: F64 = 0.0) -> List<Reading> {
   var found = List<Reading>()
   for t in from..=until {
-    for gauge in model.gauges() {
-      if model.speed(gauge, t) is some(speed) and speed >= limit {
+    for gauge in day.gauges() {
+      if day.speed(gauge, t) is some(speed) and speed >= limit {
         found.push(Reading { t, gauge, speed })
       }
     }
@@ -37,19 +37,19 @@ fn readings(model: Model, from: Int, until: Int, limit: F64 = 0.0) -> List<Readi
   found
 }
 
-fn trusted_readings(model: Model, gauge: Int, from: Int, until: Int) -> List<Reading> {
-  readings(model, from, until)
-    .filter(reading => reading.gauge == gauge and not model.is_blank(gauge, reading.t))
+fn trusted_readings(day: RandomDay, gauge: Int, from: Int, until: Int) -> List<Reading> {
+  readings(day, from, until)
+    .filter(reading => reading.gauge == gauge and not day.is_blank(gauge, reading.t))
 }
 
 fn peak(listed: [Reading]) -> Reading? { listed.sorted_by(reading => -reading.speed).first() }
 
 // Returns words that are only printed if there are several gauges.
-fn if_several(model: Model, words: Str) -> Text {
-  if model.gauge_count > 1 { words } else { "" }
+fn if_several(day: RandomDay, words: Str) -> Text {
+  if day.gauge_count > 1 { words } else { "" }
 }
 
-fn listing(model: Model, listed: [Reading], is_whole: Bool) -> List<Text> {
+fn listing(day: RandomDay, listed: [Reading], is_whole: Bool) -> List<Text> {
   var lines = List<Text>(), next = 0
   for index, reading in listed {
     if is_whole or index < 4 or index >= listed.size - 4 or reading == peak(listed) {
@@ -58,9 +58,9 @@ fn listing(model: Model, listed: [Reading], is_whole: Bool) -> List<Text> {
       }
 
       Reading { t, gauge, speed } = reading
-      line = 2 + model.ticks[..t].count(tick => tick.samples[gauge] is not :silent)
-      file = if_several(model, "{gauge_name(gauge)} ")
-      lines.push("    {when(model, t)}  {"{speed}".pad_start(5)}  ({file}line {line})")
+      line = 2 + day.ticks[..t].count(tick => tick.samples[gauge] is not :silent)
+      file = if_several(day, "{gauge_name(gauge)} ")
+      lines.push("    {when(day, t)}  {"{speed}".pad_start(5)}  ({file}line {line})")
       next = index + 1
     }
   }
@@ -68,126 +68,126 @@ fn listing(model: Model, listed: [Reading], is_whole: Bool) -> List<Text> {
   lines
 }
 
-fn gauge_line(model: Model, gauge: Int) -> Text {
-  own = trusted_readings(model, gauge, 0, model.ticks.size)
-  file = if_several(model, " in {gauge_name(gauge)}")
+fn gauge_line(day: RandomDay, gauge: Int) -> Text {
+  own = trusted_readings(day, gauge, 0, day.ticks.size)
+  file = if_several(day, " in {gauge_name(gauge)}")
   top = peak(own) else return "Readings:   none{file}"
-  "Readings:   {own.size}{file}, with a peak of {top.speed} at {when(model, top.t)}"
+  "Readings:   {own.size}{file}, with a peak of {top.speed} at {when(day, top.t)}"
 }
 
-fn heading(model: Model) -> List<Text> {
-  Limits { speeds, react, wait, interval } = model.limits
+fn heading(day: RandomDay) -> List<Text> {
+  Limits { speeds, react, wait, interval } = day.limits
   [
-    "Lift open:  {when(model, model.opened)} to {when(model, model.closed)}",
-    model.gauges().map(gauge => gauge_line(model, gauge)).join("\n"),
+    "Lift open:  {when(day, day.opened)} to {when(day, day.closed)}",
+    day.gauges().map(gauge => gauge_line(day, gauge)).join("\n"),
     "Speeds:     slow at {speeds.slow}, stop at {speeds.stop}, calm up to {speeds.calm}",
-    "Times:      {length(model, react)} to react, a reading every {length(model, interval)}, "
-      + "a wait of {length(model, wait)}",
+    "Times:      {length(day, react)} to react, a reading every {length(day, interval)}, "
+      + "a wait of {length(day, wait)}",
   ]
 }
 
-fn lapse_lines(model: Model, lapse: Lapse, is_whole: Bool) -> List<Text> {
+fn lapse_lines(day: RandomDay, lapse: Lapse, is_whole: Bool) -> List<Text> {
   (title, needed, limit) = if lapse.needed == :stop {
-    ("STOP", "stopped", model.limits.speeds.stop)
+    ("STOP", "stopped", day.limits.speeds.stop)
   } else {
-    ("SLOWDOWN", "slowed or stopped", model.limits.speeds.slow)
+    ("SLOWDOWN", "slowed or stopped", day.limits.speeds.slow)
   }
 
-  listed = readings(model, lapse.first, lapse.last, limit)
-  deadline = lapse.first + model.limits.react
-  response = when(model, lapse.response)
+  listed = readings(day, lapse.first, lapse.last, limit)
+  deadline = lapse.first + day.limits.react
+  response = when(day, lapse.response)
   lines: List<Text> = [
-    "{if lapse.is_missed { "MISSED" } else { "LATE" }} {title}  {when(model, lapse.first)}",
+    "{if lapse.is_missed { "MISSED" } else { "LATE" }} {title}  {when(day, lapse.first)}",
     "  The wind read {listed[0].speed}, "
-      + "so the lift had to be {needed} by {when(model, deadline)}.",
+      + "so the lift had to be {needed} by {when(day, deadline)}.",
     if lapse.is_missed {
       "  There was no response. It wasn't {needed} until {response}."
     } else {
-      "  That was done at {response}, {length(model, lapse.response - deadline)} late."
+      "  That was done at {response}, {length(day, lapse.response - deadline)} late."
     },
     "  Readings of {limit} or more:",
   ]
-  lines + listing(model, listed, is_whole)
+  lines + listing(day, listed, is_whole)
 }
 
-fn restart_lines(model: Model, restart: Restart, is_whole: Bool) -> List<Text> {
-  var lines: List<Text> = ["EARLY RESTART  {when(model, restart.at)}"]
+fn restart_lines(day: RandomDay, restart: Restart, is_whole: Bool) -> List<Text> {
+  var lines: List<Text> = ["EARLY RESTART  {when(day, restart.at)}"]
   lines.push(
-    if restart.at == model.opened {
+    if restart.at == day.opened {
       "  The lift was opening for the day, and this reading called for a stop:"
     } else {
-      "  The lift had been stopped since {when(model, restart.since)}, "
+      "  The lift had been stopped since {when(day, restart.since)}, "
         + "and this reading called for a stop:"
     }
   )
-  causes = readings(model, restart.cause, restart.cause, model.limits.speeds.stop)
-  lines += listing(model, causes.last_items(1), is_whole)
+  causes = readings(day, restart.cause, restart.cause, day.limits.speeds.stop)
+  lines += listing(day, causes.last_items(1), is_whole)
 
   // The shortest calm is the one that began last, or hasn't begun.
-  starts = model.gauges().map(each_gauge => calm_since(model, each_gauge, restart.at))
+  starts = day.gauges().map(each_gauge => calm_since(day, each_gauge, restart.at))
   gauge = starts.find(none)
     else starts.find(starts.filter_map(start => start).max())
     else panic("there's a gauge")
-  if model.gauge_count > 1 {
+  if day.gauge_count > 1 {
     lines.push("  The shortest calm was in {gauge_name(gauge)}.")
   }
 
   since = starts[gauge]
   lines.push(match since {
-    some(start) => "  The wind had been calm for {length(model, restart.at - start)}, "
-      + "which is {length(model, start + model.limits.wait - restart.at)} short of the wait."
-    none => "  None of the {length(model, model.limits.wait)} wait had been served."
+    some(start) => "  The wind had been calm for {length(day, restart.at - start)}, "
+      + "which is {length(day, start + day.limits.wait - restart.at)} short of the wait."
+    none => "  None of the {length(day, day.limits.wait)} wait had been served."
   })
 
   // The last tick that's known not to be part of the calm, and the last reading by then.
   broken = if since is some(start) { start - 1 } else { restart.at }
-  before = trusted_readings(model, gauge, 0, broken).last().map(reading => reading.t)
+  before = trusted_readings(day, gauge, 0, broken).last().map(reading => reading.t)
   lines.push(match before {
-    some(t) => break_line(model, gauge, t, broken)
+    some(t) => break_line(day, gauge, t, broken)
     none => "  The wait couldn't start before that gauge's first reading."
   })
 
-  listed = trusted_readings(model, gauge, before else 0, restart.at)
+  listed = trusted_readings(day, gauge, before else 0, restart.at)
   if not listed.is_empty() { lines.push("  Readings up to the restart:") }
-  lines + listing(model, listed, is_whole)
+  lines + listing(day, listed, is_whole)
 }
 
-fn break_line(model: Model, gauge: Int, before: Int, broken: Int) -> Text {
+fn break_line(day: RandomDay, gauge: Int, before: Int, broken: Int) -> Text {
   var due = before + 1
-  while due < before + model.limits.interval and not model.is_blank(gauge, due) { due += 1 }
+  while due < before + day.limits.interval and not day.is_blank(gauge, due) { due += 1 }
   if due <= broken {
-    "  The wait last started over with the missing reading due at {when(model, due)}."
+    "  The wait last started over with the missing reading due at {when(day, due)}."
   } else {
-    "  The wait last started over with the gust at {when(model, before)}."
+    "  The wait last started over with the gust at {when(day, before)}."
   }
 }
 
-fn speed_up_lines(model: Model, speed_up: SpeedUp, is_whole: Bool) -> List<Text> {
-  slow = model.limits.speeds.slow
+fn speed_up_lines(day: RandomDay, speed_up: SpeedUp, is_whole: Bool) -> List<Text> {
+  slow = day.limits.speeds.slow
   lines: List<Text> = [
-    "EARLY SPEED-UP  {when(model, speed_up.at)}",
-    "  The wind had read {slow} or more since {when(model, speed_up.since)}.",
-    "  The lift ran at full speed in it for {length(model, speed_up.overrun)} "
+    "EARLY SPEED-UP  {when(day, speed_up.at)}",
+    "  The wind had read {slow} or more since {when(day, speed_up.since)}.",
+    "  The lift ran at full speed in it for {length(day, speed_up.overrun)} "
       + "after the time to react.",
     "  Readings of {slow} or more:",
   ]
-  latest = readings(model, 0, speed_up.at, slow).last() else panic("a spell starts with a reading")
-  lines + listing(model, readings(model, latest.t, speed_up.until - 1, slow), is_whole)
+  latest = readings(day, 0, speed_up.at, slow).last() else panic("a spell starts with a reading")
+  lines + listing(day, readings(day, latest.t, speed_up.until - 1, slow), is_whole)
 }
 
-fn gap_lines(model: Model, gap: Gap) -> List<Text> {
+fn gap_lines(day: RandomDay, gap: Gap) -> List<Text> {
   var lines: List<Text> = [
-    "GAP  {when(model, gap.from)}" + if_several(model, "  {gauge_name(gap.gauge)}"),
-    "  No readings for {length(model, gap.until - gap.from)}, until {when(model, gap.until)}. "
+    "GAP  {when(day, gap.from)}" + if_several(day, "  {gauge_name(gap.gauge)}"),
+    "  No readings for {length(day, gap.until - gap.from)}, until {when(day, gap.until)}. "
       + "The wind in that time is unknown.",
   ]
-  if stuck_line(model, gap) is some(line) { lines.push(line) }
+  if stuck_line(day, gap) is some(line) { lines.push(line) }
 
   var is_stopped = false
   for t in 0..gap.until {
-    for act in model.acts(t) {
+    for act in day.acts(t) {
       if is_stopped and act != :stop and t > gap.from {
-        lines.push("  The lift was restarted during this gap, at {when(model, t)}.")
+        lines.push("  The lift was restarted during this gap, at {when(day, t)}.")
       }
 
       is_stopped = act == :stop
@@ -198,12 +198,12 @@ fn gap_lines(model: Model, gap: Gap) -> List<Text> {
 }
 
 // The run goes on until the gauge's next real reading, which may be after the closing.
-fn stuck_line(model: Model, gap: Gap) -> Text? {
+fn stuck_line(day: RandomDay, gap: Gap) -> Text? {
   var line: Text? = none
-  for t in max(gap.from + 1, 0)..model.ticks.size {
-    if model.trusted_speed(gap.gauge, t) is not none { break }
-    if model.ticks[t].samples[gap.gauge] is :stuck(speed) and (t <= gap.until or line is not none) {
-      line = "  The gauge was stuck at {speed} until {when(model, t)}."
+  for t in max(gap.from + 1, 0)..day.ticks.size {
+    if day.trusted_speed(gap.gauge, t) is not none { break }
+    if day.ticks[t].samples[gap.gauge] is :stuck(speed) and (t <= gap.until or line is not none) {
+      line = "  The gauge was stuck at {speed} until {when(day, t)}."
     }
   }
 
@@ -220,15 +220,15 @@ const totals = [
   ("GAP", "Gaps in readings:  "),
 ]
 
-fn expected_report(model: Model, findings: [Finding], is_whole: Bool) -> Text {
-  var lines = heading(model)
+fn expected_report(day: RandomDay, findings: [Finding], is_whole: Bool) -> Text {
+  var lines = heading(day)
   for finding in findings {
     lines.push("")
     lines += match finding {
-      :lapse(lapse) => lapse_lines(model, lapse, is_whole)
-      :restart(restart) => restart_lines(model, restart, is_whole)
-      :speed_up(speed_up) => speed_up_lines(model, speed_up, is_whole)
-      :gap(gap) => gap_lines(model, gap)
+      :lapse(lapse) => lapse_lines(day, lapse, is_whole)
+      :restart(restart) => restart_lines(day, restart, is_whole)
+      :speed_up(speed_up) => speed_up_lines(day, speed_up, is_whole)
+      :gap(gap) => gap_lines(day, gap)
     }
   }
 
@@ -240,13 +240,13 @@ fn expected_report(model: Model, findings: [Finding], is_whole: Bool) -> Text {
   lines.join("\n") + "\n"
 }
 
-fn command_line(model: Model, is_whole: Bool) -> Text {
-  Limits { speeds, react, wait, interval } = model.limits
-  tick = model.timing.tick.micros()
+fn command_line(day: RandomDay, is_whole: Bool) -> Text {
+  Limits { speeds, react, wait, interval } = day.limits
+  tick = day.timing.tick.micros()
   "wind.csv log.csv --slow {speeds.slow} --stop {speeds.stop} --calm {speeds.calm} "
     + "--react {react * tick}us --interval {interval * tick}us --wait {wait * tick}us"
-    + model.gauges()[1..].map(gauge => " --gauge {gauge_name(gauge)}").join("")
-    + (model.stuck_after.map(ticks => " --stuck {ticks * tick}us") else "")
+    + day.gauges()[1..].map(gauge => " --gauge {gauge_name(gauge)}").join("")
+    + (day.stuck_after.map(ticks => " --stuck {ticks * tick}us") else "")
     + if is_whole { " --all-readings" } else { "" }
 }
 
@@ -256,11 +256,11 @@ test "the report and the exit code match the model's" (
   margin: Margin,
   is_whole: Bool,
 ) with scenarios {
-  plain = random_model(seed, limits, gauge_count: each(1..=3))
-  model = each(plain, with_stuck(plain, margin))
-  findings = expected_findings(model)
-  expect run_on(model.files(), command_line(model, is_whole)) == CommandResult {
+  plain = random_day(seed, limits, gauge_count: each(1..=3))
+  day = each(plain, with_stuck(plain, margin))
+  findings = expected_findings(day)
+  expect run_on(day.files(), command_line(day, is_whole)) == CommandResult {
     exit_code: if findings.is_empty() { 0 } else { 1 },
-    stdout: expected_report(model, findings, is_whole),
+    stdout: expected_report(day, findings, is_whole),
   }
 }

@@ -42,7 +42,7 @@ pub data Tick { samples: List<Sample>, acts: List<Act> }
 pub data Timing { start: Moment, tick: Duration, offsets: List<Int> }
 
 // The lift opens in tick `opened`, and closes in tick `closed`. The gauges may run for longer.
-pub data Model {
+pub data RandomDay {
   gauge_count: Int,
   ticks: List<Tick>,
   opened: Int,
@@ -53,41 +53,41 @@ pub data Model {
 }
 
 // Returns the gauges' positions.
-pub fn Model.gauges(self) -> List<Int> { List.filled_by(@gauge_count, gauge => gauge) }
+pub fn RandomDay.gauges(self) -> List<Int> { List.filled_by(@gauge_count, gauge => gauge) }
 
 pub fn gauge_name(gauge: Int) -> Text {
   if gauge == 0 { "wind.csv" } else { "tower{gauge}.csv" }
 }
 
-pub fn Model.speed(self, gauge: Int, t: Int) -> F64? {
+pub fn RandomDay.speed(self, gauge: Int, t: Int) -> F64? {
   if (try @ticks.get(t)).samples[gauge] is :reading(speed) | :stuck(speed) { speed } else { none }
 }
 
 // For gaps, waits and the heading, a stuck reading has no speed, and counts as a blank.
-pub fn Model.trusted_speed(self, gauge: Int, t: Int) -> F64? {
+pub fn RandomDay.trusted_speed(self, gauge: Int, t: Int) -> F64? {
   if @is_blank(gauge, t) { none } else { @speed(gauge, t) }
 }
 
-pub fn Model.is_blank(self, gauge: Int, t: Int) -> Bool {
+pub fn RandomDay.is_blank(self, gauge: Int, t: Int) -> Bool {
   @ticks.get(t) is some(tick) and tick.samples[gauge] is :blank(_) | :stuck(_)
 }
 
-pub fn Model.reads_at_least(self, gauge: Int, t: Int, limit: F64) -> Bool {
+pub fn RandomDay.reads_at_least(self, gauge: Int, t: Int, limit: F64) -> Bool {
   @speed(gauge, t) is some(speed) and speed >= limit
 }
 
 // Some gauge reads the limit or more.
-pub fn Model.reaches(self, t: Int, limit: F64) -> Bool {
+pub fn RandomDay.reaches(self, t: Int, limit: F64) -> Bool {
   @gauges().any(gauge => @reads_at_least(gauge, t, limit))
 }
 
-pub fn Model.acts(self, t: Int) -> List<Act> {
+pub fn RandomDay.acts(self, t: Int) -> List<Act> {
   if @opened <= t <= @closed and @ticks.get(t) is some(tick) { tick.acts } else { [] }
 }
 
 // Most ticks are quiet ones for the operator, and the wind tends to stay as it is, so that a day
 // has long stops and long calms.
-pub fn random_model(seed: u64, limits: Limits, gauge_count: Int = 1) -> Model {
+pub fn random_day(seed: u64, limits: Limits, gauge_count: Int = 1) -> RandomDay {
   var rng = random.new(seed), ticks = List<Tick>(), sample = Sample.reading(0.0)
   samples = samples_for(limits.speeds)
   for _ in 0..rng.below(60) {
@@ -101,7 +101,7 @@ pub fn random_model(seed: u64, limits: Limits, gauge_count: Int = 1) -> Model {
   closed = opened + rng.below(60)
   timing = random_timing(edit rng)
   for _ in 1..gauge_count { add_tower(edit ticks, limits, edit rng) }
-  Model { gauge_count, ticks, opened, closed, limits, timing }
+  RandomDay { gauge_count, ticks, opened, closed, limits, timing }
 }
 
 // A tower's gauge may start late, and keeps its own beat. Some are sheltered, or else a day with
@@ -174,7 +174,7 @@ pub fn Timing.written(self, t: Int, row: Int) -> Text {
   "{time.date(shown)} {digits}{fraction}{suffix}"
 }
 
-pub fn Model.wind_text(self, gauge: Int) -> Text {
+pub fn RandomDay.wind_text(self, gauge: Int) -> Text {
   var text = "time,speed\n"
   for t, tick in @ticks {
     cell = match tick.samples[gauge] {
@@ -189,7 +189,7 @@ pub fn Model.wind_text(self, gauge: Int) -> Text {
   text
 }
 
-pub fn Model.log_text(self) -> Text {
+pub fn RandomDay.log_text(self) -> Text {
   var text = "time,action\n{@timing.written(@opened, row: 0)},open\n"
   for t in 0..@ticks.size {
     for act in @acts(t) { text.add("{@timing.written(t, row: t)},{act.name}\n") }
@@ -199,14 +199,14 @@ pub fn Model.log_text(self) -> Text {
 }
 
 // Returns each file's name and text, with the log first.
-pub fn Model.files(self) -> List<(Text, Text)> {
+pub fn RandomDay.files(self) -> List<(Text, Text)> {
   var files: List<(Text, Text)> = [("log.csv", @log_text())]
   for gauge in @gauges() { files.push((gauge_name(gauge), @wind_text(gauge))) }
   files
 }
 
 // Has the program read the day's files.
-pub fn Model.day(self) -> Day {
+pub fn RandomDay.parsed(self) -> Day {
   log = lift.parse(@log_text())
   Day {
     gauges: Gauges(

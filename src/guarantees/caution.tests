@@ -1,35 +1,35 @@
 // An operator who responded in time, or was more cautious than required, is never flagged.
 import random
-import ../fixtures { day, seconds_at }
+import ../fixtures { seconds_at }
 import ../model { has_waited, makes_wind_stop, program_findings, soon, spell_since }
-import ../random_days { Act, Limits, Model, random_model }
+import ../random_days { Act, Limits, RandomDay, random_day }
 
 // Keeps a day's wind, and hands the lift to an operator who does no more than is required: each
 // response is on its deadline, and a restart can come as soon as it's allowed.
-fn with_minimal_operator(take model: Model, edit rng: random.Rng) -> Model {
-  Limits { speeds, react, .. } = model.limits
-  model.opened = safe_opening(model)
-  model.closed = max(model.closed, model.opened)
+fn with_minimal_operator(take day: RandomDay, edit rng: random.Rng) -> RandomDay {
+  Limits { speeds, react, .. } = day.limits
+  day.opened = safe_opening(day)
+  day.closed = max(day.closed, day.opened)
 
   var doing = Act.restart, stop_by: Int? = none, owes_wait = false
-  var slow_by = spell_since(model, model.opened).map(since => since + react)
-  for t in 0..model.ticks.size {
-    model.ticks[t].acts = []
-    if t < model.opened { continue }
+  var slow_by = spell_since(day, day.opened).map(since => since + react)
+  for t in 0..day.ticks.size {
+    day.ticks[t].acts = []
+    if t < day.opened { continue }
 
-    if t > model.opened {
-      if model.reaches(t, speeds.slow) and doing == :restart { slow_by = slow_by else (t + react) }
-      if model.reaches(t, speeds.stop) {
+    if t > day.opened {
+      if day.reaches(t, speeds.slow) and doing == :restart { slow_by = slow_by else (t + react) }
+      if day.reaches(t, speeds.stop) {
         owes_wait = true
         if doing != :stop { stop_by = stop_by else (t + react) }
       }
     }
 
     // Full speed is only allowed in a spell until its deadline.
-    deadline = spell_since(model, t).map(since => since + react)
+    deadline = spell_since(day, t).map(since => since + react)
     may_restart = doing != :restart
       and stop_by is none
-      and (not owes_wait or has_waited(model, t))
+      and (not owes_wait or has_waited(day, t))
       and not (deadline is some(last) and last <= t)
     if stop_by == t {
       (doing, slow_by, stop_by) = (:stop, none, none)
@@ -41,48 +41,48 @@ fn with_minimal_operator(take model: Model, edit rng: random.Rng) -> Model {
       continue
     }
 
-    model.ticks[t].acts.push(doing)
+    day.ticks[t].acts.push(doing)
   }
 
   // The log ends with the gauge's last tick, so a response that's still due has to be the closing.
-  model.closed = min(model.closed, slow_by else model.closed)
-  model.closed = min(model.closed, stop_by else model.closed)
-  model
+  day.closed = min(day.closed, slow_by else day.closed)
+  day.closed = min(day.closed, stop_by else day.closed)
+  day
 }
 
 // Puts off the opening until it passes. If it never would, the lift opens before the first reading.
-fn safe_opening(model: Model) -> Int {
-  for now in model.opened..=max(model.opened, model.ticks.size + soon(model)) {
-    if not is_too_windy_to_open(model, now) { return now }
+fn safe_opening(day: RandomDay) -> Int {
+  for now in day.opened..=max(day.opened, day.ticks.size + soon(day)) {
+    if not is_too_windy_to_open(day, now) { return now }
   }
 
   -1
 }
 
-fn is_too_windy_to_open(model: Model, now: Int) -> Bool {
+fn is_too_windy_to_open(day: RandomDay, now: Int) -> Bool {
   for t in 0..=now {
-    if makes_wind_stop(model, t, since: now) { return not has_waited(model, now) }
+    if makes_wind_stop(day, t, since: now) { return not has_waited(day, now) }
   }
 
   false
 }
 
 // Moves each response to any time since the operator's previous act.
-fn with_earlier_responses(take model: Model, edit rng: random.Rng) -> Model {
-  var previous = max(model.opened, 0)
-  for t in 0..model.ticks.size {
-    for act in replace(edit model.ticks[t].acts, []) {
+fn with_earlier_responses(take day: RandomDay, edit rng: random.Rng) -> RandomDay {
+  var previous = max(day.opened, 0)
+  for t in 0..day.ticks.size {
+    for act in replace(edit day.ticks[t].acts, []) {
       previous = if act == :restart { t } else { previous + rng.below(t - previous + 1) }
-      model.ticks[previous].acts.push(act)
+      day.ticks[previous].acts.push(act)
     }
   }
 
-  model
+  day
 }
 
 // Makes some slowdowns into stops, and some restarts into slow ones.
-fn with_stronger_responses(take model: Model, edit rng: random.Rng) -> Model {
-  for edit tick in model.ticks {
+fn with_stronger_responses(take day: RandomDay, edit rng: random.Rng) -> RandomDay {
+  for edit tick in day.ticks {
     for edit act in tick.acts {
       if rng.below(2) == 0 {
         act = if act == :restart { :slow } else { :stop }
@@ -90,12 +90,12 @@ fn with_stronger_responses(take model: Model, edit rng: random.Rng) -> Model {
     }
   }
 
-  model
+  day
 }
 
 // A gap is the gauge's fault, and not the operator's.
-fn expect_no_blame(model: Model) {
-  expect program_findings(model).filter(finding => finding is not :gap(_)) == []
+fn expect_no_blame(day: RandomDay) {
+  expect program_findings(day).filter(finding => finding is not :gap(_)) == []
 }
 
 test "a clean day stays clean if its responses are earlier or stronger" (
@@ -103,7 +103,7 @@ test "a clean day stays clean if its responses are earlier or stronger" (
   limits: Limits,
 ) {
   var rng = random.new(~seed)
-  clean = with_minimal_operator(random_model(seed, limits, gauge_count: each(1..=3)), edit rng)
+  clean = with_minimal_operator(random_day(seed, limits, gauge_count: each(1..=3)), edit rng)
   earlier = with_earlier_responses(clean, edit rng)
   expect_no_blame(clean)
   expect_no_blame(earlier)
@@ -116,9 +116,9 @@ test "the minimal operator is flagged if the time to react is shorter, or the wa
   limits = Limits { speeds: :usual, react: 2, wait: 2, interval: 2 }
   var rng = random.new(1), late_days = 0, early_days = 0
   for seed in 0..100 {
-    clean = with_minimal_operator(random_model(u64(seed), limits), edit rng)
-    hurried = program_findings(Model { ..clean, limits: Limits { ..limits, react: 1 } })
-    held = program_findings(Model { ..clean, limits: Limits { ..limits, wait: 3 } })
+    clean = with_minimal_operator(random_day(u64(seed), limits), edit rng)
+    hurried = program_findings(RandomDay { ..clean, limits: Limits { ..limits, react: 1 } })
+    held = program_findings(RandomDay { ..clean, limits: Limits { ..limits, wait: 3 } })
     if hurried.any(finding => finding is :lapse(_)) { late_days += 1 }
     if held.any(finding => finding is :restart(_)) { early_days += 1 }
   }
@@ -127,7 +127,7 @@ test "the minimal operator is flagged if the time to react is shorter, or the wa
 }
 
 fn flagged_at(readings: Str, entries: Str) -> List<Int> {
-  today = day(readings, entries)
+  today = fixtures.day(readings, entries)
   today.findings().map(finding => seconds_at(today.time_of(finding)))
 }
 

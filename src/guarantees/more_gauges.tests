@@ -1,5 +1,5 @@
 // Adding a gauge never hides a fault, and the gauges' order never changes the totals.
-import ../random_days { Limits, random_model }
+import ../random_days { Limits, random_day }
 import ../replay { Finding }
 import ../report
 
@@ -29,7 +29,7 @@ fn all_faults(day: Day) -> Set<Text> {
 }
 
 test "adding a gauge never hides a fault" (seed: u64, limits: Limits) {
-  day = random_model(seed, limits, gauge_count: 3).day()
+  day = random_day(seed, limits, gauge_count: 3).parsed()
   two = with_gauges(day, each([0, 1], [0, 2], [1, 2]))
   expect all_faults(day).has_all(all_faults(two))
   expect all_faults(two).has_all(all_faults(with_gauges(two, [each(0, 1)])))
@@ -41,7 +41,7 @@ fn totals(day: Day) -> List<Text> {
 }
 
 test "the order of the gauges never changes the totals" (seed: u64, limits: Limits) {
-  day = random_model(seed, limits, gauge_count: 3).day()
+  day = random_day(seed, limits, gauge_count: 3).parsed()
   order = each([0, 2, 1], [1, 0, 2], [1, 2, 0], [2, 0, 1], [2, 1, 0])
   expect totals(with_gauges(day, order)) == totals(day)
 }
