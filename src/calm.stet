@@ -170,7 +170,8 @@ pub spec fn all_were_calm_for_wait(gauges: Gauges, at: Moment, policy: Policy) -
   every gauge in gauges.all { was_calm_for_wait(gauge.trusted, at, policy) }
 }
 
-// Instants are in microseconds.
+// Instants are in microseconds, since a very long wait starts before the earliest Moment, and
+// `at - policy.wait` would then be clamped.
 pub spec fn was_calm_for_wait(wind: Wind, at: Moment, policy: Policy) -> Bool {
   every instant: Int {
     if at.micros() - policy.wait.micros() <= instant <= at.micros() {
@@ -218,6 +219,8 @@ spec fn is_known_calm(wind: Wind, instant: Int, policy: Policy) -> Bool {
   }
 }
 
+// Reading i is the last one taken by that instant. That's in microseconds for the sake of
+// `was_calm_for_wait`, which asks about instants that no Moment can hold.
 pub spec fn is_latest(readings: [Reading], i: Int, instant: Int) -> Bool {
   0 <= i < readings.size
     and readings[i].at.micros() <= instant

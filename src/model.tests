@@ -103,7 +103,7 @@ pub fn calm_since(day: RandomDay, gauge: Int, now: Int) -> Int? {
     if day.trusted_speed(gauge, t) is some(speed) {
       since = if speed <= day.limits.speeds.calm { some(since else t) } else { none }
       due = t + day.limits.interval
-    } else if t >= due or day.is_blank(gauge, t) {
+    } else if t >= due or day.is_blank_or_stuck(gauge, t) {
       since = none
     }
   }
@@ -177,7 +177,7 @@ pub fn spell_since(day: RandomDay, now: Int) -> Int? {
     for gauge in 0..day.gauge_count {
       if day.reads_at_least(gauge, t, day.limits.speeds.slow) {
         ends[gauge] = t + day.limits.interval
-      } else if day.speed(gauge, t) is not none or day.is_blank(gauge, t) {
+      } else if day.speed(gauge, t) is not none or day.is_blank_or_stuck(gauge, t) {
         ends[gauge] = t
       }
     }
@@ -217,7 +217,7 @@ fn gaps(day: RandomDay, gauge: Int) -> List<Finding> {
   var marks = List<Int>(), blanks = List<Int>()
   for t in 0..day.ticks.size {
     if day.trusted_speed(gauge, t) is not none { marks.push(t) }
-    if day.is_blank(gauge, t) { blanks.push(t) }
+    if day.is_blank_or_stuck(gauge, t) { blanks.push(t) }
   }
 
   if marks.is_empty() {
@@ -298,7 +298,7 @@ test "a blank or stuck reading is in a gap if the lift was open, and no wait pas
   findings = program_findings(day)
   for gauge in day.gauges() {
     for t in 0..day.ticks.size {
-      if not day.is_blank(gauge, t) { continue }
+      if not day.is_blank_or_stuck(gauge, t) { continue }
 
       if day.opened <= t <= day.closed {
         expect findings.any(

@@ -39,7 +39,7 @@ fn readings(day: RandomDay, from: Int, until: Int, limit: F64 = 0.0) -> List<Rea
 
 fn trusted_readings(day: RandomDay, gauge: Int, from: Int, until: Int) -> List<Reading> {
   readings(day, from, until)
-    .filter(reading => reading.gauge == gauge and not day.is_blank(gauge, reading.t))
+    .filter(reading => reading.gauge == gauge and not day.is_blank_or_stuck(gauge, reading.t))
 }
 
 fn peak(listed: [Reading]) -> Reading? { listed.sorted_by(reading => -reading.speed).first() }
@@ -154,7 +154,7 @@ fn restart_lines(day: RandomDay, restart: Restart, is_whole: Bool) -> List<Text>
 
 fn break_line(day: RandomDay, gauge: Int, before: Int, broken: Int) -> Text {
   var due = before + 1
-  while due < before + day.limits.interval and not day.is_blank(gauge, due) { due += 1 }
+  while due < before + day.limits.interval and not day.is_blank_or_stuck(gauge, due) { due += 1 }
   if due <= broken {
     "  The wait last started over with the missing reading due at {when(day, due)}."
   } else {

@@ -65,10 +65,10 @@ pub fn RandomDay.speed(self, gauge: Int, t: Int) -> F64? {
 
 // For gaps, waits and the heading, a stuck reading has no speed, and counts as a blank.
 pub fn RandomDay.trusted_speed(self, gauge: Int, t: Int) -> F64? {
-  if @is_blank(gauge, t) { none } else { @speed(gauge, t) }
+  if @is_blank_or_stuck(gauge, t) { none } else { @speed(gauge, t) }
 }
 
-pub fn RandomDay.is_blank(self, gauge: Int, t: Int) -> Bool {
+pub fn RandomDay.is_blank_or_stuck(self, gauge: Int, t: Int) -> Bool {
   @ticks.get(t) is some(tick) and tick.samples[gauge] is :blank(_) | :stuck(_)
 }
 

@@ -195,7 +195,8 @@ fn Report.add_wait(edit self, gauge: Size, restarted: Moment) {
     @add_line("  None of the {length(policy.wait)} wait had been served.")
   }
 
-  // This takes several gauges, since the one that called for the stop wasn't calm then.
+  // A lone gauge always has a reading before its calm, since it called for the stop. So "that
+  // gauge" is only printed when there are several, and one has just been named.
   if lull.from == 0 {
     @add_line("  The wait couldn't start before that gauge's first reading.")
   } else {
@@ -240,7 +241,8 @@ fn Report.add_gap(edit self, gauge: Size, gap: Gap) {
     @add_line("  The gauge was stuck at {run.speed} until {@when(run.until)}.")
   }
 
-  // With no reading at the stop speed, such a restart isn't flagged as early, so point it out here.
+  // Every restart in the gap is listed, early or not. One that needed no wait has no finding of its
+  // own, so nothing else would show that it was made in unknown wind.
   for at in @day.log.restarts_between(gap.from, gap.until) {
     @add_line("  The lift was restarted during this gap, at {@when(at)}.")
   }

@@ -81,7 +81,7 @@ pub fn early_restarts(gauges: Gauges, stops: [Stop], policy: Policy) -> List<Ear
 // gauge.
 fn find_cause(gauges: Gauges, stops: [Stop], index: Size, policy: Policy) -> Size? {
   require index < stops.size
-  claim (result is not none) == has_stop_wind(gauges, stops, index, policy)
+  claim (result is not none) == is_wind_stop(gauges, stops, index, policy)
   claim if result is some(i) {
     is_last_stop_wind(gauges.readings, i, stops[index].until, policy)
   }
@@ -127,13 +127,13 @@ pub spec fn is_early(gauges: Gauges, stops: [Stop], k: Int, policy: Policy) -> B
     skips_own_wait(gauges, stops, j, policy) and is_soon(stops[k].from - stops[j].until, policy)
   }
 
-  (has_stop_wind(gauges, stops, k, policy) or is_wait_still_owed)
+  (is_wind_stop(gauges, stops, k, policy) or is_wait_still_owed)
     and not all_were_calm_for_wait(gauges, stops[k].until, policy)
 }
 
 // Stop k was a wind stop, and its restart didn't wait.
 pub spec fn skips_own_wait(gauges: Gauges, stops: [Stop], k: Int, policy: Policy) -> Bool {
-  has_stop_wind(gauges, stops, k, policy)
+  is_wind_stop(gauges, stops, k, policy)
     and not all_were_calm_for_wait(gauges, stops[k].until, policy)
 }
 
@@ -149,7 +149,7 @@ pub proof fn stop_wind_during_a_stop_needs_the_wait(gauges: Gauges, stops: [Stop
   }
 }
 
-spec fn has_stop_wind(gauges: Gauges, stops: [Stop], k: Int, policy: Policy) -> Bool {
+spec fn is_wind_stop(gauges: Gauges, stops: [Stop], k: Int, policy: Policy) -> Bool {
   any gauge in gauges.all { called_for_stop(gauge.logged, stops, k, policy) }
 }
 
