@@ -79,9 +79,7 @@ pub fn taken_by(gauge: Size, reading: Reading) -> GaugeReading {
 // `readings` has every gauge's, in order of time, and at the same time in the gauges' order.
 pub type Gauges { pub readonly all: List<Gauge>, pub readonly readings: List<GaugeReading> }
   claim is_in_order(@readings)
-
-  // They depend on nothing but what was logged.
-  claim identical(@readings, taken_together(@all.map(gauge => gauge.logged)))
+  claim is_strictly_in_order(@readings)
 
   // No reading is lost, repeated or made up.
   claim @readings.size == @all.sum(gauge => gauge.logged.readings.size)
@@ -102,8 +100,19 @@ pub spec fn is_in_order(readings: [GaugeReading]) -> Bool {
   }
 }
 
+// Readings with the same time are in the gauges' order too, so each has only one possible place.
+spec fn is_strictly_in_order(readings: [GaugeReading]) -> Bool {
+  every i in 0..readings.size {
+    every j in i + 1..readings.size { comes_before(readings[i], readings[j]) }
+  }
+}
+
+spec fn comes_before(a: GaugeReading, b: GaugeReading) -> Bool {
+  a.at < b.at or (a.at == b.at and a.gauge < b.gauge)
+}
+
 spec fn is_same(reading: GaugeReading, own: Reading) -> Bool {
-  reading.at == own.at and reading.speed == own.speed and reading.line == own.line
+  reading.at == own.at and identical(reading.speed, own.speed) and reading.line == own.line
 }
 
 pub fn Gauges.new(take all: List<Gauge>) -> Gauges {
@@ -115,16 +124,47 @@ pub fn Gauges.new(take all: List<Gauge>) -> Gauges {
 
 fn taken_together(winds: [Frozen<Wind>]) -> List<GaugeReading> {
   claim is_in_order(result)
+  claim is_strictly_in_order(result)
   claim result.size == winds.sum(wind => wind.readings.size)
 
   var readings = List<GaugeReading>()
   for position, wind in winds {
+    invariant every reading in readings { reading.gauge < position }
+    invariant ties_are_in_gauge_order(readings)
+
     readings += wind.readings.map(reading => taken_by(position, reading))
   }
 
+  spec unsorted = readings
+
   // The sort is stable, so readings with the same time stay in the gauges' order.
   readings.sort_by(reading => reading.at)
+  prove every i in 0..readings.size {
+    every j in i + 1..readings.size { comes_before(readings[i], readings[j]) }
+  } by {
+    tied_items_kept_order(readings, unsorted, i, j, (a, b) => a.at < b.at)
+  }
+
   readings
+}
+
+spec fn ties_are_in_gauge_order(readings: [GaugeReading]) -> Bool {
+  every i in 0..readings.size {
+    every j in i + 1..readings.size {
+      readings[i].at != readings[j].at or readings[i].gauge < readings[j].gauge
+    }
+  }
+}
+
+// The readings depend on nothing but what was logged, since the claims on Gauges allow only one
+// list. A claim there that named `taken_together` would show that too, but every proof about a
+// Gauges would then assume that it returns.
+pub proof fn same_files_give_same_readings(a: Gauges, b: Gauges) {
+  require a.all.size == b.all.size
+  require every g in 0..a.all.size { identical(a.all[g].logged, b.all[g].logged) }
+  claim identical(a.readings, b.readings)
+
+  same_members_sorted(a.readings, b.readings, (x, y) => comes_before(x, y))
 }
 
 // A report only names the gauges if there's more than one.

@@ -38,6 +38,7 @@ pub proof fn no_fault_is_hidden(plain: Day, with_stuck: Day) {
     )
   }
 
+  gauges.same_files_give_same_readings(plain.gauges, with_stuck.gauges)
   same_spells_give_same_speed_ups(plain.gauges, with_stuck.gauges, plain.log, plain.policy)
 }
 
