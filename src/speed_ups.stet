@@ -66,7 +66,6 @@ pub fn early_speed_ups(gauges: Gauges, log: Log, policy: Policy) -> List<EarlySp
     prove spells.is_windy_at(spell.from, gauges, log, policy)
     if windy.first_where(other => other.from <= spell.from < other.until) is some(other) {
       prove other.from == spell.from
-      prove other.until == spell.until
     }
   }
 

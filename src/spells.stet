@@ -79,6 +79,7 @@ fn own_spells(wind: Wind, log: Log, policy: Policy) -> List<Spell> {
         and (index == wind.readings.size or spell.until <= wind.readings[index].at)
     }
 
+    // The spells so far cover exactly the windy moments before this reading.
     invariant every moment: Moment {
       covers(found, moment)
         == (is_before(moment, wind, index) and shows_wind_at(moment, wind, log, policy))

@@ -20,6 +20,8 @@ pub proof fn full_speed_in_a_spell_is_blamed(day: Day, since: Moment, moment: Mo
   prove spell.from <= since
 
   i = log.changes.partition_point(change => change.at <= moment) - 1
+
+  // Change i is the one that put the lift at full speed.
   prove 0 < i < log.changes.size - 1 and log.changes[i].mode == :full_speed
   if log.changes[i].at >= spell.from {
     until = min(log.changes[i + 1].at, spell.until)

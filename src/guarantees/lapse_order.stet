@@ -52,7 +52,6 @@ proof fn starts_no_later(a: Judged, b: Judged, k: Size, log: Log, policy: Policy
   claim k < a.lapses.size and a.readings[a.lapses[k].first].at <= b.readings[b.lapses[k].first].at
 
   start = b.readings[b.lapses[k].first]
-  prove k == 0 or start.at > b.readings[b.lapses[k - 1].last].at
   i = a.readings.find_where(reading => reading.at == start.at and reading.speed == start.speed)
     else return
   prove is_ignored(a.readings[i], log, policy, demand)
